@@ -1,0 +1,120 @@
+// The rules of a sorting line's node. Each method is one step: whoever runs the node saves its
+// `journal` after the step, and only then sends the report that the step returned.
+import ./bales { Bale, Kilograms, Material, Time }
+import ./messages { Receipt, Report, Watermark }
+
+// How often a line reports, in milliseconds, whether or not it has anything to send again.
+pub const report_interval = 30_000
+
+// The most bales in one report, so that reports stay small after a long outage.
+pub const batch_size = 32
+
+// All that a line keeps through a crash.
+pub type Journal {
+  pub readonly line: Size,
+  // The latest time that the line has used. It never goes back, even if the machine's clock does,
+  // since a bale stamped before a watermark that was already sent would break that promise.
+  pub readonly clock: Time = 0,
+  pub readonly confirmed_count: Size = 0,
+  pub readonly unconfirmed: List<Bale> = [],
+  pub readonly weighed: ProofOnly<List<Bale>> = proof_only([]),
+}
+  // A line holds on to every bale until it has a receipt for it.
+  claim @confirmed_count + @unconfirmed.size == @weighed.size
+  claim every at, bale in @unconfirmed { bale == @weighed[@confirmed_count + at] }
+  claim every number, bale in @weighed { bale.line == @line and bale.number == number }
+
+pub fn Journal.new(line: Size) -> Journal { Journal { line } }
+
+pub spec fn Journal.has_weighed(self, bale: Bale) -> Bool {
+  bale.number < @weighed.size and @weighed[bale.number] == bale
+}
+
+// The promise is true of the bales so far, and the clock is too far on for a new one to break it.
+pub spec fn Journal.keeps_promise(self, watermark: Watermark) -> Bool {
+  watermark.time <= @clock and every number, bale in @weighed {
+    if bale.weighed_at < watermark.time { number < watermark.bale_count }
+  }
+}
+
+pub spec fn Journal.bears_out(self, report: Report) -> Bool {
+  report.line == @line
+    and @keeps_promise(report.watermark)
+    and every bale in report.bales { @has_weighed(bale) }
+}
+
+fn Journal.bale_count(self) -> Size { @confirmed_count + @unconfirmed.size }
+
+fn Journal.report(self, take bales: List<Bale>) -> Report {
+  Report { line: @line, bales, watermark: Watermark { time: @clock, bale_count: @bale_count() } }
+}
+
+pub type Line { pub readonly journal: Journal, pub readonly next_report_at: Time }
+  // A bale that has been weighed stays as it is, and a promise stays kept.
+  claim every method {
+    @journal.line == old @journal.line
+      and (old @journal.weighed).is_prefix_of(@journal.weighed)
+      and every watermark: Watermark {
+        if (old @journal).keeps_promise(watermark) { @journal.keeps_promise(watermark) }
+      }
+  }
+
+// Starts a line, for the first time or after a crash. Its first report is due at once.
+pub fn Line.start(take journal: Journal, now: Time) -> Line {
+  Line { journal, next_report_at: now }
+}
+
+// Records a new bale, and returns the report that sends it for the first time.
+pub fn Line.weigh(edit self, material: Material, kilograms: Kilograms, now: Time) -> Report {
+  claim @journal.bears_out(result)
+  claim result.bales.size == 1 and @journal.weighed == old @journal.weighed + result.bales
+  claim every bale in result.bales {
+    bale.material == material
+      and bale.kilograms == kilograms
+      and bale.weighed_at == max(now, old @journal.clock)
+  }
+
+  claim @journal.confirmed_count == old @journal.confirmed_count
+
+  @journal.clock = max(@journal.clock, now)
+  bale = Bale {
+    line: @journal.line,
+    number: @journal.bale_count(),
+    material,
+    kilograms,
+    weighed_at: @journal.clock,
+  }
+
+  @journal.unconfirmed.push(bale)
+  @journal.weighed = proof_only(@journal.weighed + [bale])
+  @journal.report([bale])
+}
+
+// If a report is due, returns it: a fresh watermark, and the oldest bales that have no receipt.
+pub fn Line.tick(edit self, now: Time) -> Report? {
+  claim (result is none) == (now < old @next_report_at)
+  claim if result is some(report) {
+    @journal.bears_out(report)
+      and report.watermark.time >= now
+      and report.bales == @journal.unconfirmed.first_items(batch_size)
+  }
+
+  claim @journal.weighed == old @journal.weighed
+  claim @journal.confirmed_count == old @journal.confirmed_count
+
+  if now < @next_report_at { return none }
+  @next_report_at = now + report_interval
+  @journal.clock = max(@journal.clock, now)
+  @journal.report(@journal.unconfirmed.first_items(batch_size))
+}
+
+// Forgets the bales that a receipt covers. An old or repeated receipt changes nothing.
+pub fn Line.receive(edit self, receipt: Receipt) {
+  require receipt.line == @journal.line and receipt.bale_count <= @journal.bale_count()
+  claim @journal.confirmed_count == max(old @journal.confirmed_count, receipt.bale_count)
+  claim @journal.weighed == old @journal.weighed
+
+  if receipt.bale_count <= @journal.confirmed_count { return }
+  @journal.unconfirmed.remove_range(0, receipt.bale_count - @journal.confirmed_count)
+  @journal.confirmed_count = receipt.bale_count
+}

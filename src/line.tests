@@ -1,0 +1,56 @@
+fn line_with_bales(count: Size) -> Line {
+  var line = Line.start(Journal.new(2), 0)
+  for time in 0..count { _ = line.weigh(:paper, 500, time) }
+  line
+}
+
+fn Line.numbers_resent(edit self, now: Time) -> List<Size> {
+  report = @tick(now) else panic("a report is due")
+  report.bales.map(bale => bale.number)
+}
+
+test "a new bale is sent at once, with a watermark that covers the earlier ones" {
+  var line = line_with_bales(2)
+  expect line.weigh(:steel, 700, 50) == Report {
+    line: 2,
+    bales: [Bale { line: 2, number: 2, material: :steel, kilograms: 700, weighed_at: 50 }],
+    watermark: Watermark { time: 50, bale_count: 3 },
+  }
+}
+
+test "an idle line reports every 30 seconds" {
+  var line = line_with_bales(0)
+  expect line.tick(0)?.watermark == Watermark { time: 0, bale_count: 0 }
+  expect line.tick(29_999) is none
+  expect line.tick(30_000)?.watermark == Watermark { time: 30_000, bale_count: 0 }
+}
+
+test "bales are sent again until a receipt covers them" {
+  var line = line_with_bales(3)
+  expect line.numbers_resent(30_000) == [0, 1, 2]
+  line.receive(Receipt { line: 2, bale_count: 2 })
+  line.receive(Receipt { line: 2, bale_count: each(1, 2) })
+  expect line.numbers_resent(60_000) == [2]
+  line.receive(Receipt { line: 2, bale_count: 3 })
+  expect line.numbers_resent(90_000).is_empty()
+}
+
+test "a backlog is sent a batch at a time, oldest first" {
+  var line = line_with_bales(34)
+  expect line.numbers_resent(30_000) == List.filled_by(32, number => Size(number))
+  line.receive(Receipt { line: 2, bale_count: 32 })
+  expect line.numbers_resent(60_000) == [32, 33]
+}
+
+test "a restarted line sends its bales again, and doesn't reuse their numbers" {
+  var line = Line.start(line_with_bales(2).journal, 10)
+  expect line.numbers_resent(10) == [0, 1]
+  expect line.weigh(:paper, 500, 20).bales[0].number == 2
+}
+
+test "a clock that goes back can't break a promise, even across a restart" {
+  var line = line_with_bales(0)
+  _ = line.tick(1000)
+  line = Line.start(line.journal, 400)
+  expect line.weigh(:paper, 500, 400).bales[0].weighed_at == 1000
+}
