@@ -1,0 +1,82 @@
+// What the aggregator has had from one line: which bales have arrived, and which watermark counts.
+import ./bales { Time }
+import ./messages { Watermark }
+
+pub type Inbox {
+  // The number of the first bale that hasn't arrived.
+  pub readonly first_gap: Size = 0,
+  beyond_gap: Set<Size> = Set(),
+  // The latest watermark that counts.
+  pub readonly watermark: Watermark = Watermark { time: 0, bale_count: 0 },
+  // The times of watermarks that are ahead of their bales, by bale count. If only the newest were
+  // kept, a busy line on a slow network might never have one that counts.
+  waiting: Map<Size, Time> = Map(),
+}
+  // A watermark counts only once all the bales that it covers have arrived.
+  claim every number in 0..@watermark.bale_count { @has_arrived(number) }
+  claim @watermark.bale_count <= @first_gap
+  claim every number in @beyond_gap { number > @first_gap }
+  claim every count, _ in @waiting { count > @first_gap }
+  claim every method {
+    @watermark.time >= old @watermark.time and @first_gap >= old @first_gap
+  }
+
+pub fn Inbox.new() -> Inbox { Inbox {} }
+
+pub fn Inbox.has_arrived(self, number: Size) -> Bool {
+  number < @first_gap or @beyond_gap.has(number)
+}
+
+// Whether this watermark is the one that counts, or is waiting to.
+pub spec fn Inbox.holds(self, watermark: Watermark) -> Bool {
+  watermark == @watermark or @waiting.get(watermark.bale_count) == watermark.time
+}
+
+// Notes that a bale has arrived. Returns false if it had already.
+pub fn Inbox.add_bale(edit self, number: Size) -> Bool {
+  claim result == not (old self).has_arrived(number)
+  claim every other: Size {
+    @has_arrived(other) == (other == number or (old self).has_arrived(other))
+  }
+
+  claim every held: Watermark {
+    if @holds(held) { (old self).holds(held) }
+  }
+
+  if @has_arrived(number) { return false }
+  @beyond_gap.add(number)
+  while @beyond_gap.has(@first_gap) {
+    invariant every other in @beyond_gap { other >= @first_gap }
+    invariant every other: Size {
+      @has_arrived(other) == (other == number or (old self).has_arrived(other))
+    }
+
+    invariant every held: Watermark {
+      if @holds(held) { (old self).holds(held) }
+    }
+
+    _ = @beyond_gap.swap_remove(@first_gap)
+    @first_gap += 1
+    if @waiting.swap_remove(@first_gap) is some(time) and time > @watermark.time {
+      @watermark = Watermark { time, bale_count: @first_gap }
+    }
+  }
+
+  true
+}
+
+pub fn Inbox.add_watermark(edit self, watermark: Watermark) {
+  claim if watermark.bale_count <= @first_gap { @watermark.time >= watermark.time }
+  claim every held: Watermark {
+    if @holds(held) { held == watermark or (old self).holds(held) }
+  }
+
+  claim every number: Size { @has_arrived(number) == (old self).has_arrived(number) }
+
+  if watermark.bale_count > @first_gap {
+    edit time = @waiting.get_or_insert(watermark.bale_count, watermark.time)
+    time = max(time, watermark.time)
+  } else if watermark.time > @watermark.time {
+    @watermark = watermark
+  }
+}
