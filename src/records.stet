@@ -1,0 +1,118 @@
+// All that the aggregator keeps through a crash: the ledger, and an inbox for each line. They're
+// saved together, so a bale is never in one and not the other.
+import ./bales { Bale, Span, Time }
+import ./inbox { Inbox }
+import ./ledger { Ledger }
+import ./messages { Report, Watermark }
+
+pub type Records { pub readonly ledger: Ledger, pub readonly inboxes: List<Inbox> }
+  // A bale is in the ledger once if it has arrived, and otherwise not at all.
+  claim every line, inbox in @inboxes {
+    every number: Size {
+      times_listed(@ledger.entered, line, number) == if inbox.has_arrived(number) { 1 } else { 0 }
+    }
+  }
+  // Every line that a closed shift doesn't name as missing has a watermark past its end.
+  claim every shift, closed in @ledger.closed {
+    every line, inbox in @inboxes {
+      closed.missing_lines.has(line) or inbox.watermark.time > (shift + 1) * @ledger.shift_length
+    }
+  }
+  claim every method {
+    (old @ledger).is_kept_by(@ledger) and @inboxes.size == old @inboxes.size
+  }
+
+pub spec fn times_listed(bales: [Bale], line: Int, number: Int) -> Int {
+  bales.count(bale => bale.line == line and bale.number == number)
+}
+
+// Whether the oldest open shift is over, and every line is missing or has a watermark past its end.
+pub spec fn Records.is_ready_to_close(self, missing_lines: [Size], now: Time) -> Bool {
+  end = (@ledger.closed.size + 1) * @ledger.shift_length
+  now > end
+    and every line, inbox in @inboxes { missing_lines.has(line) or inbox.watermark.time > end }
+}
+
+pub fn Records.new(line_count: Size, shift_length: Span) -> Records {
+  Records { ledger: Ledger.new(shift_length), inboxes: List.filled(line_count, Inbox.new()) }
+}
+
+// Every bale and watermark that these records have and `earlier` didn't is from the report.
+pub spec fn Records.adds_only(self, earlier: Records, report: Report) -> Bool {
+  @inboxes.size == earlier.inboxes.size
+    and every bale in @ledger.entered { earlier.ledger.entered.has(bale) or report.bales.has(bale) }
+    and every line, inbox in @inboxes {
+      every held: Watermark {
+        if inbox.holds(held) {
+          earlier.inboxes[line].holds(held) or (line == report.line and held == report.watermark)
+        }
+      }
+    }
+}
+
+// Enters a report's bales, apart from those that have arrived before, and notes its watermark.
+pub fn Records.add_report(edit self, report: Report) {
+  require report.line < @inboxes.size
+  claim every bale in report.bales { @inboxes[report.line].has_arrived(bale.number) }
+  claim @adds_only(old self, report)
+  claim every line, inbox in @inboxes { inbox.first_gap >= (old @inboxes)[line].first_gap }
+  claim identical(@ledger.closed, old @ledger.closed)
+
+  for at, bale in report.bales {
+    invariant @adds_only(old self, report)
+    invariant every done in report.bales[..at] { @inboxes[report.line].has_arrived(done.number) }
+    invariant every line, inbox in @inboxes { inbox.first_gap >= (old @inboxes)[line].first_gap }
+
+    @add_bale(bale)
+  }
+
+  @inboxes[report.line].add_watermark(report.watermark)
+}
+
+fn Records.add_bale(edit self, bale: Bale) {
+  require bale.line < @inboxes.size
+
+  if @inboxes[bale.line].add_bale(bale.number) { @ledger.enter(bale) }
+}
+
+// Closes every shift that's ready, oldest first.
+pub fn Records.close_shifts(edit self, missing_lines: [Size], now: Time) {
+  // Each shift that it closes is over, and names just the missing lines.
+  claim every shift in (old @ledger.closed.size)..@ledger.closed.size {
+    now > (shift + 1) * @ledger.shift_length
+      and @ledger.closed[shift].missing_lines == missing_lines
+  }
+
+  claim not @is_ready_to_close(missing_lines, now)
+  claim identical(@inboxes, old @inboxes)
+  claim @ledger.entered == old @ledger.entered and @ledger.corrections == old @ledger.corrections
+
+  horizon = @horizon(missing_lines, now)
+  while (@ledger.closed.size + 1) * @ledger.shift_length < horizon {
+    invariant every shift, closed in @ledger.closed {
+      shift < old @ledger.closed.size
+        or ((shift + 1) * @ledger.shift_length < horizon and closed.missing_lines == missing_lines)
+    }
+
+    invariant (old @ledger).is_kept_by(@ledger)
+
+    @ledger.close_next(missing_lines)
+  }
+}
+
+// The time up to which every line is accounted for. It's never after `now`, or else the shifts of
+// the future would all close as soon as every line was missing.
+fn Records.horizon(self, missing_lines: [Size], now: Time) -> Time {
+  claim result <= now
+  claim every line, inbox in @inboxes { missing_lines.has(line) or result <= inbox.watermark.time }
+  claim result == now or any line, inbox in @inboxes {
+    not missing_lines.has(line) and result == inbox.watermark.time
+  }
+
+  var horizon = now
+  for line, inbox in @inboxes {
+    if not missing_lines.has(line) { horizon = min(horizon, inbox.watermark.time) }
+  }
+
+  horizon
+}
