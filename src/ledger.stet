@@ -42,6 +42,9 @@ pub spec fn Ledger.is_kept_by(self, later: Ledger) -> Bool {
     and every shift, closed in @closed { identical(later.closed[shift], closed) }
 }
 
+// When the oldest open shift ends.
+pub spec fn Ledger.next_end(self) -> Int { (@closed.size + 1) * @shift_length }
+
 // What those of `bales` weigh that are of one shift and one material.
 pub spec fn weight(bales: [Bale], shift_length: Span, shift: Int, material: Material) -> Int {
   bales.sum(bale => {

@@ -28,7 +28,7 @@ pub spec fn times_listed(bales: [Bale], line: Int, number: Int) -> Int {
 
 // Whether the oldest open shift is over, and every line is missing or has a watermark past its end.
 pub spec fn Records.is_ready_to_close(self, missing_lines: [Size], now: Time) -> Bool {
-  end = (@ledger.closed.size + 1) * @ledger.shift_length
+  end = @ledger.next_end()
   now > end
     and every line, inbox in @inboxes { missing_lines.has(line) or inbox.watermark.time > end }
 }
