@@ -32,6 +32,11 @@ pub fn Aggregator.receive(edit self, report: Report, now: Time) -> Receipt {
   claim result.line == report.line and result.bale_count == @records.inboxes[report.line].first_gap
   claim @last_heard == (old @last_heard).with_item_at(report.line, now)
   claim @records.adds_only(old @records, report)
+  claim every bale in report.bales { @records.inboxes[report.line].has_arrived(bale.number) }
+  claim every line, inbox in @records.inboxes {
+    inbox.first_gap >= (old @records.inboxes)[line].first_gap
+  }
+
   claim identical(@records.ledger.closed, old @records.ledger.closed)
 
   @last_heard[report.line] = now
@@ -67,7 +72,9 @@ pub fn Aggregator.tick(edit self, now: Time) {
     now <= @last_heard[line] + @silence_limit and inbox.watermark.time <= @records.ledger.next_end()
   }
 
-  claim @last_heard == old @last_heard
+  claim @last_heard == old @last_heard and identical(@records.inboxes, old @records.inboxes)
+  claim @records.ledger.entered == old @records.ledger.entered
+  claim @records.ledger.corrections == old @records.ledger.corrections
 
   @records.close_shifts(@missing_lines(now), now)
 }

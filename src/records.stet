@@ -37,10 +37,16 @@ pub fn Records.new(line_count: Size, shift_length: Span) -> Records {
   Records { ledger: Ledger.new(shift_length), inboxes: List.filled(line_count, Inbox.new()) }
 }
 
-// Every bale and watermark that these records have and `earlier` didn't is from the report.
+// Every bale, correction and watermark that these records have and `earlier` didn't is from the
+// report, and a new correction is for a bale that hadn't arrived.
 pub spec fn Records.adds_only(self, earlier: Records, report: Report) -> Bool {
-  @inboxes.size == earlier.inboxes.size
+  report.line < @inboxes.size == earlier.inboxes.size
     and every bale in @ledger.entered { earlier.ledger.entered.has(bale) or report.bales.has(bale) }
+    and every correction in @ledger.corrections {
+      bale = correction.bale
+      earlier.ledger.corrections.has(correction)
+        or (report.bales.has(bale) and not earlier.inboxes[report.line].has_arrived(bale.number))
+    }
     and every line, inbox in @inboxes {
       every held: Watermark {
         if inbox.holds(held) {
@@ -60,6 +66,12 @@ pub fn Records.add_report(edit self, report: Report) {
 
   for at, bale in report.bales {
     invariant @adds_only(old self, report)
+    invariant every number: Size {
+      if (old @inboxes)[report.line].has_arrived(number) {
+        @inboxes[report.line].has_arrived(number)
+      }
+    }
+
     invariant every done in report.bales[..at] { @inboxes[report.line].has_arrived(done.number) }
     invariant every line, inbox in @inboxes { inbox.first_gap >= (old @inboxes)[line].first_gap }
 

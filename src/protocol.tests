@@ -1,0 +1,66 @@
+import ./line { report_interval }
+
+type LineId = Int where 0 <= it <= 1
+type Weight = Int where 1 <= it <= 1000
+
+// A delivery picks its message by counting back from the newest.
+type Step =
+  | wait(u8)
+  | weigh(LineId, Material, Weight)
+  | tick_line(LineId)
+  | tick_aggregator
+  | deliver_report(age: u8)
+  | deliver_receipt(age: u8)
+  | restart_line(LineId)
+  | restart_aggregator
+
+const shift_length = 100_000
+
+// Has a line report, and delivers that report and its receipt.
+fn Plant.exchange(edit self, id: Size, now: Time) {
+  @tick_line(id, now)
+  @deliver_report(@reports.size - 1, now)
+  @deliver_receipt(@receipts.size - 1)
+}
+
+test "after any steps and then a recovery, the books match the scales" (steps: List<Step>) {
+  var plant = Plant.new(2, shift_length, 40_000), now = 0
+  var scales = Map<(Int, Material), Int>()
+  for step in steps {
+    match step {
+      :wait(seconds) => now += Int(seconds) * 1000
+      :weigh(id, material, kilograms) => {
+        plant.weigh(id, material, kilograms, now)
+        scales.get_or_insert((now / shift_length, material), 0) += kilograms
+      }
+      :tick_line(id) => plant.tick_line(id, now)
+      :tick_aggregator => plant.tick_aggregator(now)
+      :deliver_report(age) => if plant.reports.size > 0 {
+        plant.deliver_report((-1 - Int(age)).floor_mod(plant.reports.size), now)
+      }
+      :deliver_receipt(age) => if plant.receipts.size > 0 {
+        plant.deliver_receipt((-1 - Int(age)).floor_mod(plant.receipts.size))
+      }
+      :restart_line(id) => plant.restart_line(id, now)
+      :restart_aggregator => plant.restart_aggregator(now)
+    }
+  }
+
+  shift_count = now / shift_length + 1
+  now += shift_length
+  for _ in 0..=steps.size {
+    now += report_interval
+    for id in 0..2 { plant.exchange(id, now) }
+  }
+
+  plant.tick_aggregator(now)
+  ledger = plant.aggregator.records.ledger
+  expect plant.lines.all(line => line.journal.unconfirmed.is_empty())
+  for shift in 0..shift_count {
+    for material in Material.all {
+      late = ledger.corrections.filter(it => it.shift == shift and it.bale.material == material)
+      expect ledger.closed[shift].totals.of(material) + late.sum(it => it.bale.kilograms)
+        == (scales.get((shift, material)) else 0)
+    }
+  }
+}
