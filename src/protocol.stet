@@ -3,6 +3,7 @@
 // times, or never. Each step is given its own time, so clocks may disagree or go back.
 import ./aggregator { Aggregator }
 import ./bales { Bale, Kilograms, Material, Span, Time, shift_at }
+import ./ledger { corrected_weight, weight }
 import ./line { Journal, Line }
 import ./messages { Receipt, Report, Watermark }
 import ./records { Records, times_listed }
@@ -12,9 +13,15 @@ pub type Plant {
   aggregator: Aggregator,
   reports: List<Report> = [],
   receipts: List<Receipt> = [],
+  // Every bale that has really been weighed, on any line.
+  scales: ProofOnly<List<Bale>> = proof_only([]),
 }
   claim @lines.size == @aggregator.records.inboxes.size
   claim every id, line in @lines { line.journal.line == id }
+  claim every bale: Bale {
+    is_real = bale.line < @lines.size and @lines[bale.line].journal.has_weighed(bale)
+    @scales.count_of(bale) == if is_real { 1 } else { 0 }
+  }
   // Every message on the network is true.
   claim every report in @reports {
     report.line < @lines.size and @lines[report.line].journal.bears_out(report)
@@ -54,6 +61,7 @@ pub fn Plant.weigh(edit self, id: Size, material: Material, kilograms: Kilograms
   require id < @lines.size
 
   report = @lines[id].weigh(material, kilograms, now)
+  @scales = proof_only(@scales + report.bales)
   @reports.push(report)
 }
 
@@ -87,4 +95,98 @@ pub fn Plant.restart_line(edit self, id: Size, now: Time) {
 
 pub fn Plant.restart_aggregator(edit self, now: Time) {
   @aggregator = Aggregator.start(@aggregator.records, @aggregator.silence_limit, now)
+}
+
+// One round of a network that has recovered: a line's report gets through, and so does its receipt.
+pub fn Plant.exchange(edit self, id: Size, now: Time) {
+  require id < @lines.size and now >= @lines[id].next_report_at
+
+  // Whatever happened before, each round leaves the line with fewer bales to send, until it has
+  // none.
+  claim @lines[id].journal.unconfirmed.size <= max(old @lines[id].journal.unconfirmed.size - 1, 0)
+
+  @tick_line(id, now)
+  @deliver_report(@reports.size - 1, now)
+  @deliver_receipt(@receipts.size - 1)
+}
+
+proof fn copies_share_an_id(bales: [Bale], bale: Bale) {
+  claim bales.count_of(bale) <= times_listed(bales, bale.line, bale.number)
+}
+
+// A real bale whose number has arrived is itself in the ledger, and not some other with that
+// number.
+proof fn arrival_is_entered(plant: Plant, bale: Bale) {
+  spec records = plant.aggregator.records
+
+  require plant.scales.has(bale)
+
+  claim bale.line < plant.lines.size and plant.lines[bale.line].journal.has_weighed(bale)
+  claim if records.inboxes[bale.line].has_arrived(bale.number) { records.ledger.entered.has(bale) }
+
+  prove plant.scales.count_of(bale) > 0
+  prove bale.line < plant.lines.size and plant.lines[bale.line].journal.has_weighed(bale)
+  if records.inboxes[bale.line].has_arrived(bale.number) {
+    prove times_listed(records.ledger.entered, bale.line, bale.number) == 1
+    prove any other in records.ledger.entered {
+      other.line == bale.line and other.number == bale.number
+    }
+  }
+}
+
+// At every moment, no bale is counted twice or made up, and one that isn't counted is still held by
+// its line.
+pub proof fn no_bale_is_doubled_or_lost(plant: Plant, bale: Bale) {
+  claim plant.aggregator.records.ledger.entered.count_of(bale) <= plant.scales.count_of(bale) <= 1
+  claim if plant.scales.has(bale) {
+    plant.aggregator.records.ledger.entered.has(bale)
+      or plant.lines[bale.line].journal.unconfirmed.has(bale)
+  }
+
+  spec entered = plant.aggregator.records.ledger.entered
+  copies_share_an_id(entered, bale)
+  if entered.has(bale) {
+    prove bale.line < plant.lines.size and plant.lines[bale.line].journal.has_weighed(bale)
+    prove times_listed(entered, bale.line, bale.number) <= 1
+  } else if plant.scales.has(bale) {
+    arrival_is_entered(plant, bale)
+    spec journal = plant.lines[bale.line].journal
+    prove bale.number >= journal.confirmed_count
+    prove journal.unconfirmed[bale.number - journal.confirmed_count] == bale
+  }
+}
+
+// Once no line has bales left to send, each total plus its corrections is just what was weighed.
+pub proof fn books_match_the_scales(plant: Plant, shift: Int, material: Material) {
+  require every line in plant.lines { line.journal.unconfirmed.is_empty() }
+
+  spec ledger = plant.aggregator.records.ledger
+  claim ledger.total(shift, material) + corrected_weight(ledger.corrections, shift, material)
+    == weight(plant.scales, ledger.shift_length, shift, material)
+
+  prove every bale: Bale { ledger.entered.count_of(bale) == plant.scales.count_of(bale) } by {
+    no_bale_is_doubled_or_lost(plant, bale)
+  }
+
+  prove is_permutation(ledger.entered, plant.scales)
+}
+
+// A closed total has every bale of every line that it doesn't name as missing: each is in the
+// ledger, and not as a correction.
+pub proof fn closed_total_is_complete(plant: Plant, bale: Bale) {
+  spec ledger = plant.aggregator.records.ledger
+  spec shift = shift_at(bale.weighed_at, ledger.shift_length)
+
+  require plant.scales.has(bale)
+  require shift < ledger.closed.size and not ledger.closed[shift].missing_lines.has(bale.line)
+
+  claim ledger.entered.has(bale)
+  claim every correction in ledger.corrections { correction.bale != bale }
+
+  arrival_is_entered(plant, bale)
+  spec inbox = plant.aggregator.records.inboxes[bale.line]
+  prove bale.weighed_at < (shift + 1) * ledger.shift_length < inbox.watermark.time
+  prove inbox.holds(inbox.watermark)
+  prove plant.lines[bale.line].journal.keeps_promise(inbox.watermark)
+  prove bale.number < inbox.watermark.bale_count
 }

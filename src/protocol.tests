@@ -16,13 +16,6 @@ type Step =
 
 const shift_length = 100_000
 
-// Has a line report, and delivers that report and its receipt.
-fn Plant.exchange(edit self, id: Size, now: Time) {
-  @tick_line(id, now)
-  @deliver_report(@reports.size - 1, now)
-  @deliver_receipt(@receipts.size - 1)
-}
-
 test "after any steps and then a recovery, the books match the scales" (steps: List<Step>) {
   var plant = Plant.new(2, shift_length, 40_000), now = 0
   var scales = Map<(Int, Material), Int>()
