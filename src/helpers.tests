@@ -1,0 +1,22 @@
+import ./network { Faults }
+import ./plan { Plan }
+
+pub const minute = 60_000
+
+// Three lines work three shifts of 20 minutes, and nothing goes wrong.
+pub const calm = Plan {
+  seed: 1,
+  line_count: 3,
+  shift_count: 3,
+  shift_length: 20 * minute,
+  bale_interval: minute,
+  silence_limit: 2 * minute,
+  faults: Faults { loss: 0, repeat: 0, delay: 0, max_delay: 1 },
+}
+
+// The silence limit is short enough for lost messages alone to make lines go missing.
+pub const stormy = Plan {
+  ..calm,
+  silence_limit: 40_000,
+  faults: Faults { loss: 60, repeat: 30, delay: 50, max_delay: 10 * minute },
+}

@@ -1,0 +1,176 @@
+// Runs the nodes on the simulated network: through the shifts, and then through the recovery.
+import random
+import ./agenda { Agenda }
+import ./aggregator { Aggregator }
+import ./bales { Bale, Kilograms, Material, Time }
+import ./ledger { ClosedShift, Correction }
+import ./line { Journal, Line, report_interval }
+import ./messages { Receipt, Report }
+import ./network { Network, Traffic }
+import ./plan { Plan }
+import ./records { Records }
+
+// How often the aggregator looks for missing lines and shifts to close, in milliseconds.
+const check_interval = 10_000
+
+// What someone watching the plant would notice.
+pub type News =
+  | missing(line: Size)
+  | back(line: Size)
+  | closed(shift: Size, ClosedShift)
+  | corrected(Correction)
+
+pub data Outcome {
+  // What was really weighed, as the simulation saw it and not as any node tells it.
+  scales: List<Bale>,
+  closed: List<ClosedShift>,
+  corrections: List<Correction>,
+  history: List<(Time, News)>,
+  traffic: Traffic,
+}
+
+type Event =
+  | press(line: Size)
+  | wake_line(line: Size)
+  | wake_aggregator
+  | report(Report)
+  | receipt(Receipt)
+
+type Simulation {
+  plan: Plan,
+  now: Time = 0,
+  agenda: Agenda<Event>,
+  network: Network,
+  lines: List<Line>,
+  aggregator: Aggregator,
+  bale_rng: random.Rng,
+  bale_counts: List<Size>,
+  scales: List<Bale> = [],
+  missing_lines: List<Size> = [],
+  history: List<(Time, News)> = [],
+}
+
+table typical_kilograms(material: Material) -> Kilograms {
+  :paper     => 600
+  :cardboard => 500
+  :plastic   => 350
+  :aluminum  => 300
+  :steel     => 900
+}
+
+pub fn run(plan: Plan) -> Outcome {
+  var simulation = Simulation.new(plan)
+  while not simulation.is_over() { simulation.step() }
+  ledger = simulation.aggregator.records.ledger
+  Outcome {
+    scales: simulation.scales,
+    closed: ledger.closed,
+    corrections: ledger.corrections,
+    history: simulation.history,
+    traffic: simulation.network.traffic,
+  }
+}
+
+fn Simulation.new(plan: Plan) -> Simulation {
+  records = Records.new(plan.line_count, plan.shift_length)
+  var simulation = Simulation {
+    plan,
+    agenda: Agenda.new(),
+    network: Network.new(plan.faults, plan.recovers_at(), plan.rng(:network)),
+    lines: List.filled_by(plan.line_count, id => Line.start(Journal.new(id), 0)),
+    aggregator: Aggregator.start(records, plan.silence_limit, 0),
+    bale_rng: plan.rng(:bales),
+    bale_counts: List.filled(plan.line_count, 0),
+  }
+
+  simulation.agenda.add(0, :wake_aggregator)
+  for id in 0..simulation.lines.size {
+    simulation.agenda.add(0, :wake_line(id))
+    simulation.schedule_bale(id)
+  }
+
+  simulation
+}
+
+fn Simulation.is_over(self) -> Bool {
+  if @now <= @network.settles_at { return false }
+
+  // Each round of reports now delivers at least one bale. So only faulty rules could take this
+  // long, and the run stops to let the audit say what's wrong.
+  if @now > @network.settles_at + (@scales.size + 3) * report_interval { return true }
+
+  @aggregator.records.ledger.closed.size >= @plan.shift_count
+    and @lines.all(line => line.journal.unconfirmed.is_empty())
+}
+
+fn Simulation.step(edit self) {
+  (time, event) = @agenda.next() else panic("the aggregator's timer is always set")
+  @now = time
+  match event {
+    :press(id) => @press(id)
+    :wake_line(id) => @wake_line(id)
+    :wake_aggregator => @wake_aggregator()
+    :report(report) => @deliver_report(report)
+    :receipt(receipt) => @lines[receipt.line].receive(receipt)
+  }
+}
+
+fn Simulation.schedule_bale(edit self, id: Size) {
+  time = @now + @bale_rng.between(1, 2 * @plan.bale_interval - 1)
+  if time < @plan.work_ends_at() { @agenda.add(time, :press(id)) }
+}
+
+fn Simulation.press(edit self, id: Size) {
+  material = Material.all[@bale_rng.below(Material.all.size)]
+  typical = typical_kilograms(material)
+  kilograms = @bale_rng.between(typical - typical / 5, typical + typical / 5)
+  @schedule_bale(id)
+
+  @scales.push(Bale { line: id, number: @bale_counts[id], material, kilograms, weighed_at: @now })
+  @bale_counts[id] += 1
+  @send(:report(@lines[id].weigh(material, kilograms, @now)))
+}
+
+fn Simulation.wake_line(edit self, id: Size) {
+  edit line = @lines[id]
+  report = line.tick(@now) else return
+  @agenda.add(line.next_report_at, :wake_line(id))
+  @send(:report(report))
+}
+
+fn Simulation.wake_aggregator(edit self) {
+  @agenda.add(@now + check_interval, :wake_aggregator)
+  edit aggregator = @aggregator
+  missing_lines = aggregator.missing_lines(@now)
+  for id in missing_lines {
+    if not @missing_lines.has(id) {
+      @missing_lines.push(id)
+      @history.push((@now, :missing(id)))
+    }
+  }
+
+  first_open = aggregator.records.ledger.closed.size
+  aggregator.tick(@now)
+  closed = aggregator.records.ledger.closed
+  for shift in first_open..closed.size { @history.push((@now, :closed(shift, closed[shift]))) }
+}
+
+fn Simulation.deliver_report(edit self, report: Report) {
+  edit aggregator = @aggregator
+  if @missing_lines.find(report.line) is some(at) {
+    _ = @missing_lines.swap_remove(at)
+    @history.push((@now, :back(report.line)))
+  }
+
+  earlier_count = aggregator.records.ledger.corrections.size
+  receipt = aggregator.receive(report, @now)
+  for correction in aggregator.records.ledger.corrections[earlier_count..] {
+    @history.push((@now, :corrected(correction)))
+  }
+
+  @send(:receipt(receipt))
+}
+
+fn Simulation.send(edit self, message: Event) {
+  for time in @network.send(@now) { @agenda.add(time, message) }
+}
