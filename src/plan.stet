@@ -2,6 +2,7 @@
 import random
 import ./bales { Span, Time }
 import ./network { Faults }
+import ./outages { Outage, Trouble }
 
 pub type Count = u32 where it >= 1
 
@@ -14,15 +15,29 @@ pub data Plan {
   bale_interval: Span,
   silence_limit: Span,
   faults: Faults,
+  outages: List<Outage> = [],
 }
 
 // Each source of chance has its own numbers, so that a change to the faults leaves the bales alone.
-pub type Chance = bales | network
+pub type Chance = bales | network | crashes | cuts
 
 pub fn Plan.rng(self, chance: Chance) -> random.Rng { random.stream(@seed, Int(chance)) }
 
 // When the last shift ends, and the lines stop pressing bales.
 pub fn Plan.work_ends_at(self) -> Time { Int(@shift_count) * @shift_length }
 
-// When the faults stop.
-pub fn Plan.recovers_at(self) -> Time { @work_ends_at() }
+// When the faults stop, which is once the work and every outage are over.
+pub fn Plan.recovers_at(self) -> Time {
+  max(@work_ends_at(), @outages.map(outage => outage.until).max() else 0)
+}
+
+pub fn Plan.add_random_outages(edit self, trouble: Trouble, count: u32, max_length: Span) {
+  var rng = @rng(match trouble {
+    :crash => :crashes
+    :cut => :cuts
+  })
+
+  for _ in 0..count {
+    @outages.push(Outage.at_random(edit rng, trouble, @line_count, @work_ends_at(), max_length))
+  }
+}

@@ -7,6 +7,7 @@ import ./ledger { ClosedShift, Correction }
 import ./line { Journal, Line, report_interval }
 import ./messages { Receipt, Report }
 import ./network { Network, Traffic }
+import ./outages { Node, Outage, Trouble, Troubles }
 import ./plan { Plan }
 import ./records { Records }
 
@@ -15,6 +16,8 @@ const check_interval = 10_000
 
 // What someone watching the plant would notice.
 pub type News =
+  | began(Node, Trouble)
+  | ended(Node, Trouble)
   | missing(line: Size)
   | back(line: Size)
   | closed(shift: Size, ClosedShift)
@@ -29,18 +32,32 @@ pub data Outcome {
   traffic: Traffic,
 }
 
+type Message = report(Report) | receipt(Receipt)
+
+// The sender and the recipient.
+fn Message.route(self) -> (Node, Node) {
+  match self {
+    :report(report) => (:line(report.line), :aggregator)
+    :receipt(receipt) => (:aggregator, :line(receipt.line))
+  }
+}
+
 type Event =
   | press(line: Size)
   | wake_line(line: Size)
   | wake_aggregator
-  | report(Report)
-  | receipt(Receipt)
+  | arrive(Message)
+  | begin(Outage)
+  | end(Outage)
 
+// A crashed node takes no steps, and is then rebuilt from just what it saved. A crash between a
+// step's save and its send isn't simulated apart, since it looks the same as a lost message.
 type Simulation {
   plan: Plan,
   now: Time = 0,
   agenda: Agenda<Event>,
   network: Network,
+  troubles: Troubles,
   lines: List<Line>,
   aggregator: Aggregator,
   bale_rng: random.Rng,
@@ -77,12 +94,15 @@ fn Simulation.new(plan: Plan) -> Simulation {
     plan,
     agenda: Agenda.new(),
     network: Network.new(plan.faults, plan.recovers_at(), plan.rng(:network)),
+    troubles: Troubles.new(),
     lines: List.filled_by(plan.line_count, id => Line.start(Journal.new(id), 0)),
     aggregator: Aggregator.start(records, plan.silence_limit, 0),
     bale_rng: plan.rng(:bales),
     bale_counts: List.filled(plan.line_count, 0),
   }
 
+  for outage in plan.outages { simulation.agenda.add(outage.from, :begin(outage)) }
+  for outage in plan.outages { simulation.agenda.add(outage.until, :end(outage)) }
   simulation.agenda.add(0, :wake_aggregator)
   for id in 0..simulation.lines.size {
     simulation.agenda.add(0, :wake_line(id))
@@ -110,10 +130,13 @@ fn Simulation.step(edit self) {
     :press(id) => @press(id)
     :wake_line(id) => @wake_line(id)
     :wake_aggregator => @wake_aggregator()
-    :report(report) => @deliver_report(report)
-    :receipt(receipt) => @lines[receipt.line].receive(receipt)
+    :arrive(message) => @deliver(message)
+    :begin(outage) => @begin(outage)
+    :end(outage) => @end(outage)
   }
 }
+
+fn Simulation.is_down(self, node: Node) -> Bool { @troubles.has(node, :crash) }
 
 fn Simulation.schedule_bale(edit self, id: Size) {
   time = @now + @bale_rng.between(1, 2 * @plan.bale_interval - 1)
@@ -125,6 +148,7 @@ fn Simulation.press(edit self, id: Size) {
   typical = typical_kilograms(material)
   kilograms = @bale_rng.between(typical - typical / 5, typical + typical / 5)
   @schedule_bale(id)
+  if @is_down(:line(id)) { return }
 
   @scales.push(Bale { line: id, number: @bale_counts[id], material, kilograms, weighed_at: @now })
   @bale_counts[id] += 1
@@ -132,6 +156,7 @@ fn Simulation.press(edit self, id: Size) {
 }
 
 fn Simulation.wake_line(edit self, id: Size) {
+  if @is_down(:line(id)) { return }
   edit line = @lines[id]
   report = line.tick(@now) else return
   @agenda.add(line.next_report_at, :wake_line(id))
@@ -140,6 +165,7 @@ fn Simulation.wake_line(edit self, id: Size) {
 
 fn Simulation.wake_aggregator(edit self) {
   @agenda.add(@now + check_interval, :wake_aggregator)
+  if @is_down(:aggregator) { return }
   edit aggregator = @aggregator
   missing_lines = aggregator.missing_lines(@now)
   for id in missing_lines {
@@ -153,6 +179,15 @@ fn Simulation.wake_aggregator(edit self) {
   aggregator.tick(@now)
   closed = aggregator.records.ledger.closed
   for shift in first_open..closed.size { @history.push((@now, :closed(shift, closed[shift]))) }
+}
+
+fn Simulation.deliver(edit self, message: Message) {
+  (_, recipient) = message.route()
+  if @is_down(recipient) or @troubles.has(recipient, :cut) { return }
+  match message {
+    :report(report) => @deliver_report(report)
+    :receipt(receipt) => @lines[receipt.line].receive(receipt)
+  }
 }
 
 fn Simulation.deliver_report(edit self, report: Report) {
@@ -171,6 +206,31 @@ fn Simulation.deliver_report(edit self, report: Report) {
   @send(:receipt(receipt))
 }
 
-fn Simulation.send(edit self, message: Event) {
-  for time in @network.send(@now) { @agenda.add(time, message) }
+fn Simulation.send(edit self, message: Message) {
+  (sender, _) = message.route()
+  if @troubles.has(sender, :cut) { return }
+  for time in @network.send(@now) { @agenda.add(time, :arrive(message)) }
+}
+
+fn Simulation.begin(edit self, outage: Outage) {
+  if @troubles.begin(outage) { @history.push((@now, :began(outage.node, outage.trouble))) }
+}
+
+fn Simulation.end(edit self, outage: Outage) {
+  if not @troubles.end(outage) { return }
+  @history.push((@now, :ended(outage.node, outage.trouble)))
+  if outage.trouble is :crash { @restart(outage.node) }
+}
+
+fn Simulation.restart(edit self, node: Node) {
+  match node {
+    :line(id) => {
+      @lines[id] = Line.start(copy @lines[id].journal, @now)
+      @wake_line(id)
+    }
+    :aggregator => {
+      @aggregator = Aggregator.start(copy @aggregator.records, @plan.silence_limit, @now)
+      @missing_lines.clear()
+    }
+  }
 }

@@ -1,5 +1,6 @@
+import ./audit
 import ./helpers { calm, minute, stormy }
-import ./network { Faults }
+import ./network { Faults, Percent }
 
 fn Outcome.weighed(self) -> Int { @scales.sum(bale => bale.kilograms) }
 
@@ -37,4 +38,101 @@ test "the seed decides the run, and the network's faults don't change the bales"
   expect run(stormy) == run(stormy)
   expect run(stormy).scales == run(calm).scales
   expect run(Plan { ..calm, seed: 2 }).scales != run(calm).scales
+}
+
+fn outage(node: Node, trouble: Trouble, from_minute: Int, until_minute: Int) -> Outage {
+  Outage { node, trouble, from: from_minute * minute, until: until_minute * minute }
+}
+
+fn audited_run(take outages: List<Outage>) -> Outcome {
+  plan = Plan { ..calm, outages }
+  outcome = run(plan)
+  expect audit.findings(plan, outcome) == []
+  outcome
+}
+
+fn Outcome.missing_lines(self) -> List<List<Size>> { @closed.map(closed => closed.missing_lines) }
+
+test "a line that's cut off is named, and what it weighed meanwhile comes in as corrections" {
+  outcome = audited_run([outage(:line(1), :cut, 10, 45)])
+  expect outcome.missing_lines() == [[1], [1], []]
+  stragglers = outcome.scales.filter(bale => {
+    bale.line == 1 and 10 * minute <= bale.weighed_at < 40 * minute
+  })
+
+  expect stragglers.size > 20
+  expect outcome.corrections.map(it => it.bale).sorted_by(bale => bale.number) == stragglers
+}
+
+test "a cut that's shorter than the silence limit only holds the shift up" {
+  outcome =
+    audited_run([Outage { node: :line(1), trouble: :cut, from: 1_190_000, until: 1_250_000 }])
+  expect outcome.missing_lines() == [[], [], []]
+  expect outcome.history.any(((time, news)) => news is :closed(0, _) and time > 1_250_000)
+}
+
+test "a crashed line weighs nothing, and still has its unsent bales when it restarts" {
+  outcome = audited_run([outage(:line(0), :cut, 5, 15), outage(:line(0), :crash, 12, 30)])
+  expect outcome.missing_lines() == [[0], [], []]
+  expect outcome.corrections.size > 0
+  expect not outcome.scales.any(bale => bale.line == 0 and 12 <= bale.weighed_at / minute < 30)
+}
+
+test "a crashed aggregator catches up, and blames no line" {
+  outcome = audited_run([outage(:aggregator, :crash, 10, 50)])
+  expect outcome.missing_lines() == [[], [], []]
+  expect outcome.history.all(((time, news)) => news is not :closed(_, _) or time > 50 * minute)
+}
+
+test "an aggregator that's cut off takes every line for missing" {
+  expect audited_run([outage(:aggregator, :cut, 10, 30)]).missing_lines() == [[0, 1, 2], [], []]
+}
+
+test "outages that overlap or touch are one outage" {
+  outcome = audited_run([
+    outage(:line(2), :crash, 8, 9),
+    outage(:line(2), :crash, 1, 8),
+    outage(:line(2), :crash, 2, 3),
+  ])
+  expect outcome.history.filter(((_, news)) => news is :began(_, _) | :ended(_, _))
+    == [(minute, :began(:line(2), :crash)), (9 * minute, :ended(:line(2), :crash))]
+}
+
+test "an outage may outlast the work" {
+  outcome = audited_run([outage(:line(0), :cut, 0, 90)])
+  expect outcome.corrections.size == outcome.scales.count(bale => bale.line == 0)
+}
+
+type Few = u32 where it <= 6
+type Seconds = Int where 1 <= it <= 1800
+
+data Weather {
+  loss: Percent,
+  repeat: Percent,
+  delay: Percent,
+  max_delay: Seconds,
+  crashes: Few,
+  cuts: Few,
+  max_outage: Seconds,
+}
+
+test "the books are right whatever goes wrong" (
+  seed: Int,
+  weather: Weather,
+  shift_length: Seconds,
+  silence_limit: Seconds,
+) {
+  set_time_limit(120s)
+  Weather { loss, repeat, delay, max_delay, crashes, cuts, max_outage } = weather
+  var plan = Plan {
+    ..calm,
+    seed,
+    shift_length: shift_length * 1000,
+    silence_limit: silence_limit * 1000,
+    faults: Faults { loss, repeat, delay, max_delay: max_delay * 1000 },
+  }
+
+  plan.add_random_outages(:crash, crashes, max_outage * 1000)
+  plan.add_random_outages(:cut, cuts, max_outage * 1000)
+  expect audit.findings(plan, run(plan)) == []
 }
