@@ -1,0 +1,120 @@
+// A run, in words. People count lines, shifts and bales from 1, so each number goes up by one here.
+import unicode
+import ./audit { Finding }
+import ./bales { Bale, Material, Time, shift_at }
+import ./ledger { ClosedShift }
+import ./outages { Node, Trouble }
+import ./plan { Plan }
+import ./simulation { News, Outcome }
+
+// One line for each piece of news, in order of time.
+pub fn timeline(plan: Plan, outcome: Outcome) -> Text {
+  var text = ""
+  for (time, news) in outcome.history {
+    // The aggregator goes on closing empty shifts while the network recovers.
+    if news is :closed(shift, _) and shift >= plan.shift_count { continue }
+    text.add("{clock(time)}  {headline(news)}\n")
+  }
+
+  text
+}
+
+// A table for each shift that was worked.
+pub fn books(plan: Plan, outcome: Outcome) -> Text {
+  weighed = outcome.scales.group_by(bale => shift_at(bale.weighed_at, plan.shift_length))
+  corrections = outcome.corrections.group_by(correction => correction.shift)
+  var text = ""
+  for shift, closed in outcome.closed.first_items(plan.shift_count) {
+    start = shift * plan.shift_length
+    text.add("Shift {shift + 1}, {clock(start)} to {clock(start + plan.shift_length)}, ")
+    text.add("{attendance(closed)}\n")
+    stragglers = (corrections.get(shift) else []).map(correction => correction.bale)
+    text.add("{shift_table(closed, stragglers, weighed.get(shift) else [])}\n")
+  }
+
+  text
+}
+
+pub fn summary(outcome: Outcome, findings: [Finding]) -> Text {
+  traffic = outcome.traffic
+  var text = "Bales: {outcome.scales.size.with_commas()} weighed, "
+  text.add("{outcome.corrections.size.with_commas()} of them counted as corrections.\n")
+  text.add("Messages: {traffic.sent.with_commas()} sent, {traffic.lost.with_commas()} lost, ")
+  text.add("{traffic.repeated.with_commas()} repeated, {traffic.delayed.with_commas()} delayed.\n")
+  if findings.is_empty() { text.add("Audit passed: the books match the scales.\n") }
+  for finding in findings { text.add("Audit FAILED: {complaint(finding)}.\n") }
+  text
+}
+
+fn shift_table(closed: ClosedShift, stragglers: [Bale], weighed: [Bale]) -> Text {
+  var rows: List<List<Text>> = [["  kg", "total", "corrections", "weighed"]]
+  for material in Material.all {
+    rows.push([
+      "  {material.name}",
+      closed.totals.of(material).with_commas(),
+      kilograms_of(material, stragglers).with_commas(),
+      kilograms_of(material, weighed).with_commas(),
+    ])
+  }
+
+  unicode.format_table(rows, [:left, :right, :right, :right])
+}
+
+fn kilograms_of(material: Material, bales: [Bale]) -> Int {
+  bales.sum(bale => if bale.material == material { bale.kilograms } else { 0 })
+}
+
+fn headline(news: News) -> Text {
+  match news {
+    :began(node, trouble) => "{node_name(node)} {onset(trouble)}"
+    :ended(node, trouble) => "{node_name(node)} {recovery(trouble)}"
+    :missing(line) => "line {line + 1} is declared missing"
+    :back(line) => "line {line + 1} is heard from again"
+    :closed(shift, closed) => "shift {shift + 1} is {attendance(closed)}"
+    :corrected(correction) =>
+      "shift {correction.shift + 1} is corrected: {describe(correction.bale)}"
+  }
+}
+
+table onset(trouble: Trouble) -> Str {
+  :crash => "crashes"
+  :cut   => "is cut off"
+}
+
+table recovery(trouble: Trouble) -> Str {
+  :crash => "restarts"
+  :cut   => "is reconnected"
+}
+
+fn complaint(finding: Finding) -> Text {
+  match finding {
+    :never_closed(shift) => "shift {shift + 1} never closed"
+    :changed(shift) => "shift {shift + 1} changed after it closed"
+    :miscounted(shift, material) => "shift {shift + 1} has the wrong weight of {material.name}"
+    :bad_correction(shift, bale) => "shift {shift + 1} has a bad correction: {describe(bale)}"
+  }
+}
+
+fn attendance(closed: ClosedShift) -> Text {
+  if closed.missing_lines.is_empty() { return "closed with no line missing" }
+  noun = if closed.missing_lines.size == 1 { "line" } else { "lines" }
+  "closed with {noun} {closed.missing_lines.map(line => "{line + 1}").join(", ")} missing"
+}
+
+fn describe(bale: Bale) -> Text {
+  "{bale.kilograms} kg of {bale.material.name}, "
+    + "line {bale.line + 1}'s bale {bale.number + 1}, weighed at {clock(bale.weighed_at)}"
+}
+
+fn node_name(node: Node) -> Text {
+  match node {
+    :aggregator => "the aggregator"
+    :line(line) => "line {line + 1}"
+  }
+}
+
+// Hours, minutes and seconds since the first shift began.
+fn clock(time: Time) -> Text {
+  seconds = time / 1000
+  "{(seconds / 3600).zero_pad(2)}:{(seconds / 60 % 60).zero_pad(2)}:{(seconds % 60).zero_pad(2)}"
+}

@@ -1,0 +1,63 @@
+import ./helpers { calm, minute }
+import ./ledger { Ledger }
+import ./network { Traffic }
+
+const one_shift = Plan { ..calm, shift_count: 1 }
+const prompt = Bale { line: 0, number: 0, material: :steel, kilograms: 1050, weighed_at: 5000 }
+const late = Bale { line: 1, number: 0, material: :steel, kilograms: 800, weighed_at: 61_999 }
+
+fn outcome() -> Outcome {
+  var ledger = Ledger.new(20 * minute)
+  ledger.enter(prompt)
+  ledger.close_next([1, 2])
+  ledger.close_next([])
+  ledger.enter(late)
+  Outcome {
+    scales: [prompt, late],
+    closed: ledger.closed,
+    corrections: ledger.corrections,
+    history: [
+      (minute, :began(:line(1), :cut)),
+      (3 * minute, :missing(1)),
+      (21 * minute, :closed(0, ledger.closed[0])),
+      (41 * minute, :closed(1, ledger.closed[1])),
+      (50 * minute, :ended(:aggregator, :crash)),
+      (6000 * minute, :back(1)),
+      (6000 * minute, :corrected(ledger.corrections[0])),
+    ],
+    traffic: Traffic { sent: 4000, lost: 3, repeated: 2, delayed: 1 },
+  }
+}
+
+test "the books keep a total and its corrections apart, and leave out unworked shifts" {
+  expect books(one_shift, outcome()).lines() == [
+    "Shift 1, 00:00:00 to 00:20:00, closed with lines 2, 3 missing",
+    "  kg         total  corrections  weighed",
+    "  paper          0            0        0",
+    "  cardboard      0            0        0",
+    "  plastic        0            0        0",
+    "  aluminum       0            0        0",
+    "  steel      1,050          800    1,850",
+    "",
+  ]
+}
+
+test "the timeline" {
+  expect timeline(one_shift, outcome()).lines() == [
+    "00:01:00  line 2 is cut off",
+    "00:03:00  line 2 is declared missing",
+    "00:21:00  shift 1 is closed with lines 2, 3 missing",
+    "00:50:00  the aggregator restarts",
+    "100:00:00  line 2 is heard from again",
+    "100:00:00  shift 1 is corrected: 800 kg of steel, line 2's bale 1, weighed at 00:01:01",
+  ]
+}
+
+test "the summary gives each finding, and then doesn't say that the audit passed" {
+  expect summary(outcome(), [:never_closed(1), :miscounted(0, :paper)]).lines() == [
+    "Bales: 2 weighed, 1 of them counted as corrections.",
+    "Messages: 4,000 sent, 3 lost, 2 repeated, 1 delayed.",
+    "Audit FAILED: shift 2 never closed.",
+    "Audit FAILED: shift 1 has the wrong weight of paper.",
+  ]
+}
