@@ -1,0 +1,107 @@
+// The command line, and the plan that it asks for.
+import cli
+import time
+import ./network { Faults, Percent }
+import ./outages { Node, Outage, Trouble }
+import ./plan { Count, Plan }
+
+// The range of a Duration, in milliseconds. A few such times can be added up without overflow.
+const max_time = (1 << 60) / 1000
+
+type Length = Duration where it >= 1s, "must be at least 1s"
+
+// Simulates a recycling plant's sorting lines and their aggregator on a faulty network, and prints
+// each shift's totals and corrections.
+pub data Options {
+  seed: Int = 1,                // decides the bales and the faults
+  lines: Count = 4,             // how many sorting lines there are
+  shifts: Count = 3,            // how many shifts they work
+  shift_length: Length = 8h,    // how long each shift lasts
+  bale_interval: Length = 15m,  // the average time between a line's bales
+  silence_limit: Length = 5m,   // a line that's silent for longer is declared missing
+  loss: Percent = 20,           // the percentage of messages that are lost
+  repeat: Percent = 10,         // the percentage that arrive twice
+  delay: Percent = 10,          // the percentage that are delayed
+  max_delay: Length = 10m,      // the longest delay
+  random_crashes: u32 = 4,      // how many crashes strike at random
+  random_cuts: u32 = 8,         // how many times a node is cut off at random
+  max_outage: Length = 3h,      // the longest random crash or cut
+  crash: List<Window>,          // also crash a node, as in 2:7h-9h or aggregator:7h-9h
+  cut: List<Window>,            // also cut a node off from the network, in the same form
+  timeline: Bool,               // first print each outage, closing and correction as it happened
+}
+  where shifts <= max_time / shift_length.ms(), "the shifts last too long for the clock",
+    has_lines(lines, crash), "--crash names a line that the plant doesn't have",
+    has_lines(lines, cut), "--cut names a line that the plant doesn't have"
+
+pub Options is cli.Cli {
+  crash as "--crash NODE:FROM-UNTIL", cut as "--cut NODE:FROM-UNTIL"
+}
+
+pub fn Options.plan(self) -> Plan {
+  var plan = Plan {
+    seed: @seed,
+    line_count: @lines,
+    shift_count: @shifts,
+    shift_length: @shift_length.ms(),
+    bale_interval: @bale_interval.ms(),
+    silence_limit: @silence_limit.ms(),
+    faults: Faults { loss: @loss, repeat: @repeat, delay: @delay, max_delay: @max_delay.ms() },
+    outages: @crash.map(window => window.outage(:crash)) + @cut.map(window => window.outage(:cut)),
+  }
+
+  plan.add_random_outages(:crash, @random_crashes, @max_outage.ms())
+  plan.add_random_outages(:cut, @random_cuts, @max_outage.ms())
+  plan
+}
+
+// A node and a stretch of time, written as NODE:FROM-UNTIL.
+pub data Window { node: Node, from: Duration, until: Duration } where is_in_order(from, until)
+
+pub Window is Shown {
+  fn text(self) -> Text {
+    name = if @node is :line(id) { "{id + 1}" } else { "aggregator" }
+    "{name}:{time.format_duration(@from)}-{time.format_duration(@until)}"
+  }
+}
+
+pub Window is FromText {
+  misfit = "must be a node, a start and a later end, as in 2:7h-9h or aggregator:0s-5m"
+
+  fn read(text: Str) -> Window? {
+    (name, some(times)) = text.cut(':') else return none
+    (start, some(end)) = times.cut('-') else return none
+    from = try time.parse_duration(start)
+    until = try time.parse_duration(end)
+    if not is_in_order(from, until) { return none }
+    Window { node: try parse_node(name), from, until }
+  }
+}
+
+fn Window.outage(self, trouble: Trouble) -> Outage {
+  Outage { node: @node, trouble, from: @from.ms(), until: @until.ms() }
+}
+
+// The simulation's clock counts whole milliseconds.
+fn is_in_order(from: Duration, until: Duration) -> Bool { from >= 0s and from.ms() < until.ms() }
+
+fn parse_node(name: Str) -> Node? {
+  if name == "aggregator" { return :aggregator }
+  number = try name.to_int()
+  if number < 1 { return none }
+  :line(try Size.of(number - 1))
+}
+
+fn has_lines(line_count: Count, windows: [Window]) -> Bool {
+  not windows.any(window => window.node is :line(id) and id >= line_count)
+}
+
+expect Window.read("2:7h-9h30m") == Window { node: :line(1), from: 7h, until: 570m }
+expect Window.read("aggregator:0s-5m") == Window { node: :aggregator, from: 0s, until: 5m }
+
+expect Window.read(each("", "2", "2:7h", "0:1h-2h", "x:1h-2h", "1:2h-2h", "1:1us-2us", "1:-1h-2h"))
+  is none
+
+test "a window reads back from its text" (window: Window) {
+  expect Window.read("{window}") == window
+}
