@@ -16,7 +16,7 @@ pub type Journal {
   // since a bale stamped before a watermark that was already sent would break that promise.
   pub readonly clock: Time = 0,
   pub readonly confirmed_count: Size = 0,
-  pub readonly unconfirmed: List<Bale> = [],
+  pub readonly unconfirmed: Deque<Bale> = Deque(),
   pub readonly weighed: ProofOnly<List<Bale>> = proof_only([]),
 }
   // A line holds on to every bale until it has a receipt for it.
@@ -85,7 +85,7 @@ pub fn Line.weigh(edit self, material: Material, kilograms: Kilograms, now: Time
     weighed_at: @journal.clock,
   }
 
-  @journal.unconfirmed.push(bale)
+  @journal.unconfirmed.push_back(bale)
   @journal.weighed = proof_only(@journal.weighed + [bale])
   @journal.report([bale])
 }
@@ -96,7 +96,7 @@ pub fn Line.tick(edit self, now: Time) -> Report? {
   claim if result is some(report) {
     @journal.bears_out(report)
       and report.watermark.time >= now
-      and report.bales == @journal.unconfirmed.first_items(batch_size)
+      and report.bales == @journal.unconfirmed.items().first_items(batch_size)
   }
 
   claim @journal.weighed == old @journal.weighed
@@ -105,7 +105,8 @@ pub fn Line.tick(edit self, now: Time) -> Report? {
   if now < @next_report_at { return none }
   @next_report_at = now + report_interval
   @journal.clock = max(@journal.clock, now)
-  @journal.report(@journal.unconfirmed.first_items(batch_size))
+  backlog = @journal.unconfirmed
+  @journal.report(List.filled_by(min(backlog.size, batch_size), at => backlog[at]))
 }
 
 // Forgets the bales that a receipt covers. An old or repeated receipt changes nothing.
@@ -114,7 +115,8 @@ pub fn Line.receive(edit self, receipt: Receipt) {
   claim @journal.confirmed_count == max(old @journal.confirmed_count, receipt.bale_count)
   claim @journal.weighed == old @journal.weighed
 
-  if receipt.bale_count <= @journal.confirmed_count { return }
-  @journal.unconfirmed.remove_range(0, receipt.bale_count - @journal.confirmed_count)
-  @journal.confirmed_count = receipt.bale_count
+  while @journal.confirmed_count < receipt.bale_count {
+    @journal.unconfirmed.pop_front()
+    @journal.confirmed_count += 1
+  }
 }

@@ -20,7 +20,9 @@ audited --loss 100
 audited --loss 0 --repeat 100 --delay 100 --max-delay 48h
 audited --shifts 500 --shift-length 1s --bale-interval 1s --silence-limit 1s
 audited --bale-interval 30000y --silence-limit 30000y
-audited --lines 1 --bale-interval 1s --cut 1:0s-30h
+
+# A backlog of 850,000 bales.
+audited --lines 1 --shifts 30 --bale-interval 1s --cut 1:0s-300h
 
 # Fifty lines for a week.
 audited --lines 50 --shifts 21 --random-crashes 200 --random-cuts 200
