@@ -83,7 +83,17 @@ pub fn Plant.deliver_report(edit self, index: Size, now: Time) {
 pub fn Plant.deliver_receipt(edit self, index: Size) {
   require index < @receipts.size
 
+  // A line panics on a receipt for bales that it hasn't weighed, but it's never sent one. The
+  // exception is for a count of bales that overflows.
+  claim never panics except [Journal.bale_count]
+
   receipt = @receipts[index]
+  spec records = @aggregator.records
+  prove if receipt.bale_count > 0 {
+    times_listed(records.ledger.entered, receipt.line, receipt.bale_count - 1) == 1
+  }
+
+  prove receipt.bale_count <= @lines[receipt.line].journal.weighed.size
   @lines[receipt.line].receive(receipt)
 }
 
