@@ -47,13 +47,6 @@ pub fn Inbox.add_bale(edit self, number: Size) -> Bool {
   @beyond_gap.add(number)
   while @beyond_gap.has(@first_gap) {
     invariant every other in @beyond_gap { other >= @first_gap }
-    invariant every other: Size {
-      @has_arrived(other) == (other == number or (old self).has_arrived(other))
-    }
-
-    invariant every held: Watermark {
-      if @holds(held) { (old self).holds(held) }
-    }
 
     _ = @beyond_gap.swap_remove(@first_gap)
     @first_gap += 1

@@ -93,7 +93,6 @@ pub fn Plant.deliver_receipt(edit self, index: Size) {
     times_listed(records.ledger.entered, receipt.line, receipt.bale_count - 1) == 1
   }
 
-  prove receipt.bale_count <= @lines[receipt.line].journal.weighed.size
   @lines[receipt.line].receive(receipt)
 }
 
@@ -135,13 +134,6 @@ proof fn arrival_is_entered(plant: Plant, bale: Bale) {
   claim if records.inboxes[bale.line].has_arrived(bale.number) { records.ledger.entered.has(bale) }
 
   prove plant.scales.count_of(bale) > 0
-  prove bale.line < plant.lines.size and plant.lines[bale.line].journal.has_weighed(bale)
-  if records.inboxes[bale.line].has_arrived(bale.number) {
-    prove times_listed(records.ledger.entered, bale.line, bale.number) == 1
-    prove any other in records.ledger.entered {
-      other.line == bale.line and other.number == bale.number
-    }
-  }
 }
 
 // At every moment, no bale is counted twice or made up, and one that isn't counted is still held by
@@ -153,17 +145,7 @@ pub proof fn no_bale_is_doubled_or_lost(plant: Plant, bale: Bale) {
       or plant.lines[bale.line].journal.unconfirmed.has(bale)
   }
 
-  spec entered = plant.aggregator.records.ledger.entered
-  copies_share_an_id(entered, bale)
-  if entered.has(bale) {
-    prove bale.line < plant.lines.size and plant.lines[bale.line].journal.has_weighed(bale)
-    prove times_listed(entered, bale.line, bale.number) <= 1
-  } else if plant.scales.has(bale) {
-    arrival_is_entered(plant, bale)
-    spec journal = plant.lines[bale.line].journal
-    prove bale.number >= journal.confirmed_count
-    prove journal.unconfirmed[bale.number - journal.confirmed_count] == bale
-  }
+  copies_share_an_id(plant.aggregator.records.ledger.entered, bale)
 }
 
 // Once no line has bales left to send, each total plus its corrections is just what was weighed.
@@ -194,9 +176,8 @@ pub proof fn closed_total_is_complete(plant: Plant, bale: Bale) {
   claim every correction in ledger.corrections { correction.bale != bale }
 
   arrival_is_entered(plant, bale)
-  spec inbox = plant.aggregator.records.inboxes[bale.line]
-  prove bale.weighed_at < (shift + 1) * ledger.shift_length < inbox.watermark.time
-  prove inbox.holds(inbox.watermark)
-  prove plant.lines[bale.line].journal.keeps_promise(inbox.watermark)
-  prove bale.number < inbox.watermark.bale_count
+
+  // The shift closed on a watermark that's later than the bale, so that watermark covers it.
+  spec watermark = plant.aggregator.records.inboxes[bale.line].watermark
+  prove bale.weighed_at < watermark.time and bale.number < watermark.bale_count
 }

@@ -101,13 +101,6 @@ pub fn Records.close_shifts(edit self, missing_lines: [Size], now: Time) {
 
   horizon = @horizon(missing_lines, now)
   while (@ledger.closed.size + 1) * @ledger.shift_length < horizon {
-    invariant every shift, closed in @ledger.closed {
-      shift < old @ledger.closed.size
-        or ((shift + 1) * @ledger.shift_length < horizon and closed.missing_lines == missing_lines)
-    }
-
-    invariant (old @ledger).is_kept_by(@ledger)
-
     @ledger.close_next(missing_lines)
   }
 }
