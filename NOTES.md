@@ -16,3 +16,20 @@
    A watermark counts only once the bales that it covers have arrived.
 6. A closed total can be trusted: it has every bale of every line that it doesn't name as missing.
 7. A line is missing only if it has been silent too long, and a dead line can't hold a shift open.
+
+## Other rules
+- A bale weighed at the instant of a changeover is in the new shift, and a watermark at exactly
+  that instant isn't past the old shift's end.
+- Any report that arrives ends a line's silence, even an old or repeated one. Open shifts then wait
+  for that line again, however long its bales take.
+- When the aggregator restarts, it times every line's silence afresh. When it's only cut off, it
+  can't tell, so it declares every line missing.
+- A line's timestamps never go back. If its clock does, it uses the latest time that it has used.
+  In the simulation, all nodes have the same clock.
+- A crashed line weighs no bales. One that's cut off goes on weighing.
+- Outages of one kind on one node count as one if they overlap or touch.
+- The network recovers when the last shift and the last outage are both over. Messages that it had
+  already delayed still arrive late. The empty shifts that close meanwhile aren't printed.
+- The counts of messages are of those that reached the network. "Lost" is the random loss alone,
+  without those that came to a node that was down or cut off.
+- The options that give a length of time take 1 second or more, and the clock counts milliseconds.
