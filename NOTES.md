@@ -22,10 +22,14 @@
   that instant isn't past the old shift's end.
 - Any report that arrives ends a line's silence, even an old or repeated one. Open shifts then wait
   for that line again, however long its bales take.
-- When the aggregator restarts, it times every line's silence afresh. When it's only cut off, it
-  can't tell, so it declares every line missing.
+- Silence is the time that the aggregator has been up without hearing from a line, and it adds up
+  over restarts. A crash loses only the time since the aggregator's last report or check, which is
+  10 seconds at most. A missing line stays missing until it's heard from, even if it came back
+  while the aggregator was down.
+- An aggregator that's cut off can't tell, so it declares every line missing.
 - A line's timestamps never go back. If its clock does, it uses the latest time that it has used.
-  In the simulation, all nodes have the same clock.
+  If the aggregator's clock goes back, silences go on growing from where they were. In the
+  simulation, all nodes have the same clock.
 - A crashed line weighs no bales. One that's cut off goes on weighing.
 - Outages of one kind on one node count as one if they overlap or touch.
 - The network recovers when the last shift and the last outage are both over. Messages that it had

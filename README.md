@@ -37,11 +37,13 @@ A year of 50 lines takes about 25 seconds and 180 MB.
 - **Retries.** A line sends each bale as it's weighed. Every 30 seconds it sends a new watermark,
   with its oldest 32 bales that have no receipt. The aggregator answers each report with a receipt
   for the bales up to the first gap, and drops repeats by their numbers.
-- **Silence.** A line is missing once nothing has come from it for over 5 minutes
-  (`--silence-limit`). Every 10 seconds the aggregator closes the shifts that are ready.
+- **Silence.** A line is missing once the aggregator has been up for over 5 minutes in all
+  (`--silence-limit`) without hearing from it. Every 10 seconds the aggregator closes the shifts
+  that are ready.
 - **Crashes.** A line saves its bale count, its latest time and the bales that have no receipt. The
-  aggregator saves its books, and which bales and watermarks have arrived. Each saves before it
-  sends, and loses its timers in a crash. A save is taken to be all or nothing, and never lost.
+  aggregator saves its books, which bales and watermarks have arrived, and each line's silence. Each
+  saves before it sends, and loses its timers in a crash. A save is taken to be all or nothing, and
+  never lost.
 
 In src/, the nodes are line.stet and aggregator.stet, with its records, inbox and ledger.
 protocol.stet puts them together for the proofs, and simulation.stet does so for the command.

@@ -7,30 +7,33 @@ import ./records { Records }
 pub type Aggregator {
   pub readonly records: Records,
   pub readonly silence_limit: Span,
-  // When each line's latest report arrived, or when the aggregator started if none has since.
-  pub readonly last_heard: List<Time>,
+  // The time of its latest step. The records' uptime is counted up to here.
+  pub readonly clock: Time,
 }
-  claim @last_heard.size == @records.inboxes.size
   // Closed totals never change.
   claim every method {
-    (old @records.ledger).is_kept_by(@records.ledger) and @last_heard.size == old @last_heard.size
+    (old @records.ledger).is_kept_by(@records.ledger)
+      and @records.inboxes.size == old @records.inboxes.size
+      and @silence_limit == old @silence_limit
   }
 
-// Starts the aggregator, for the first time or after a crash. Every line's silence is timed from
-// now, since the aggregator couldn't have heard anything while it was down.
+// Starts the aggregator, for the first time or after a crash. Each line's silence goes on from
+// where it was, since the aggregator couldn't have heard anything while it was down.
 pub fn Aggregator.start(take records: Records, silence_limit: Span, now: Time) -> Aggregator {
   claim identical(result.records, old records)
-  claim result.silence_limit == silence_limit and every heard in result.last_heard { heard == now }
+  claim result.silence_limit == silence_limit and result.clock == now
 
-  last_heard = List.filled(records.inboxes.size, now)
-  Aggregator { records, silence_limit, last_heard }
+  Aggregator { records, silence_limit, clock: now }
 }
 
 // Takes in a report, and returns its receipt. A repeat gets one too, in case the first was lost.
 pub fn Aggregator.receive(edit self, report: Report, now: Time) -> Receipt {
-  require report.line < @last_heard.size
+  require report.line < @records.inboxes.size
   claim result.line == report.line and result.bale_count == @records.inboxes[report.line].first_gap
-  claim @last_heard == (old @last_heard).with_item_at(report.line, now)
+  claim @clock == now and every line in 0..@records.inboxes.size {
+    @records.silence(line) == if line == report.line { 0 } else { (old self).silence_at(line, now) }
+  }
+
   claim @records.adds_only(old @records, report)
   claim every bale in report.bales { @records.inboxes[report.line].has_arrived(bale.number) }
   claim every line, inbox in @records.inboxes {
@@ -39,20 +42,30 @@ pub fn Aggregator.receive(edit self, report: Report, now: Time) -> Receipt {
 
   claim identical(@records.ledger.closed, old @records.ledger.closed)
 
-  @last_heard[report.line] = now
+  @advance_clock(now)
   @records.add_report(report)
   Receipt { line: report.line, bale_count: @records.inboxes[report.line].first_gap }
 }
 
-// The lines that have been silent for longer than the limit.
-pub fn Aggregator.missing_lines(self, now: Time) -> List<Size> {
+// How long a line will have been silent by `now`, if the aggregator stays up and doesn't hear it.
+pub spec fn Aggregator.silence_at(self, line: Int, now: Time) -> Int {
+  @records.silence(line) + if now > @clock { now - @clock } else { 0 }
+}
+
+fn Aggregator.advance_clock(edit self, now: Time) {
+  @records.add_uptime(max(now - @clock, 0))
+  @clock = now
+}
+
+// The lines that have been silent for longer than the limit, as of the latest step.
+pub fn Aggregator.missing_lines(self) -> List<Size> {
   claim every line: Size {
-    result.has(line) == (line < @last_heard.size and now > @last_heard[line] + @silence_limit)
+    result.has(line) == (line < @records.inboxes.size and @records.silence(line) > @silence_limit)
   }
 
   var missing = List<Size>()
-  for line, heard in @last_heard {
-    if now - heard > @silence_limit { missing.push(line) }
+  for line, heard in @records.last_heard {
+    if @records.uptime - heard > @silence_limit { missing.push(line) }
   }
 
   missing
@@ -60,21 +73,27 @@ pub fn Aggregator.missing_lines(self, now: Time) -> List<Size> {
 
 // Closes the shifts that are ready.
 pub fn Aggregator.tick(edit self, now: Time) {
+  claim @clock == now and every line in 0..@records.inboxes.size {
+    @records.silence(line) == (old self).silence_at(line, now)
+  }
+
   // A shift closes only when it's over, and it names just the lines that were silent too long.
   claim every shift in (old @records.ledger.closed.size)..@records.ledger.closed.size {
-    now > (shift + 1) * @records.ledger.shift_length and every line, heard in @last_heard {
-      @records.ledger.closed[shift].missing_lines.has(line) == (now > heard + @silence_limit)
+    now > (shift + 1) * @records.ledger.shift_length and every line: Size {
+      @records.ledger.closed[shift].missing_lines.has(line)
+        == (line < @records.inboxes.size and @records.silence(line) > @silence_limit)
     }
   }
 
   // A shift that's over is only left open for a line that's in touch, and hasn't accounted for it.
   claim now <= @records.ledger.next_end() or any line, inbox in @records.inboxes {
-    now <= @last_heard[line] + @silence_limit and inbox.watermark.time <= @records.ledger.next_end()
+    @records.silence(line) <= @silence_limit and inbox.watermark.time <= @records.ledger.next_end()
   }
 
-  claim @last_heard == old @last_heard and identical(@records.inboxes, old @records.inboxes)
+  claim identical(@records.inboxes, old @records.inboxes)
   claim @records.ledger.entered == old @records.ledger.entered
   claim @records.ledger.corrections == old @records.ledger.corrections
 
-  @records.close_shifts(@missing_lines(now), now)
+  @advance_clock(now)
+  @records.close_shifts(@missing_lines(), now)
 }

@@ -39,7 +39,8 @@ test "a line is missing only once its silence is over the limit" {
 
 test "a line that comes back is waited for again, until its bales are in" {
   var aggregator = new_aggregator()
-  expect aggregator.missing_lines(90) == [0, 1]
+  aggregator.tick(90)
+  expect aggregator.missing_lines() == [0, 1]
   aggregator.hear(0, 105)
   aggregator.hear(1, 105, bale_count: 1)
   expect aggregator.closed_at(110).is_empty()
@@ -58,6 +59,37 @@ test "no line is blamed for the time that the aggregator was down" {
   var aggregator = Aggregator.start(new_aggregator().records, 20, 150)
   expect aggregator.closed_at(170).is_empty()
   expect aggregator.closed_at(171) == [[0, 1]]
+}
+
+fn Aggregator.restart(edit self, now: Time) { self = Aggregator.start(@records, 20, now) }
+
+test "a missing line stays missing through a restart" {
+  var aggregator = new_aggregator()
+  aggregator.tick(21)
+  aggregator.restart(105)
+  aggregator.hear(0, 105)
+  expect aggregator.closed_at(105) == [[1]]
+}
+
+test "silence adds up over restarts that come more often than the limit" {
+  var aggregator = new_aggregator()
+  for start in [110, 130, 150, 170] {
+    aggregator.restart(start)
+    aggregator.hear(0, start + 2)
+    expect aggregator.closed_at(start + 5).is_empty()
+  }
+
+  expect aggregator.closed_at(176) == [[1]]
+}
+
+test "a clock that's set back doesn't prolong the wait for a dead line" {
+  var aggregator = new_aggregator()
+  aggregator.restart(1_000_000)
+  aggregator.hear(1, 1_000_000, bale_count: 1)
+  aggregator.hear(0, 110)
+  expect aggregator.closed_at(130).is_empty()
+  aggregator.hear(0, 131)
+  expect aggregator.closed_at(131) == [[1]]
 }
 
 test "a bale whose receipt was lost in a crash isn't counted again" {

@@ -56,6 +56,22 @@ test "a shift that ends while the aggregator is down closes once it's back" with
   })
 }
 
+test "a dead line can't hold a shift open while the aggregator keeps restarting" with scenarios {
+  var options = "{no_random_outages} --loss 0 --repeat 0 --delay 0 --crash 1:1h-15h --timeline"
+  for minute in 470..=718 by 4 { options.add(" --crash aggregator:{minute}m-{minute}m5s") }
+  with_tool(() => {
+    result = run_command(options)
+    expect result.exit_code == 0
+    expect result.stdout.lines().filter(line => not line.contains("aggregator")).first_items(5) == [
+      "01:00:00  line 1 crashes",
+      "01:04:40  line 1 is declared missing",
+      "08:00:40  shift 1 is closed with line 1 missing",
+      "15:00:00  line 1 restarts",
+      "15:00:00  line 1 is heard from again",
+    ]
+  })
+}
+
 test "options that make no sense are refused" with scenarios {
   with_tool(() => {
     expect run_command("--lines 0") == refusal("--lines must be at least 1")

@@ -1,11 +1,20 @@
-// All that the aggregator keeps through a crash: the ledger, and an inbox for each line. They're
-// saved together, so a bale is never in one and not the other.
+// All that the aggregator keeps through a crash: the ledger, an inbox for each line, and how long
+// each line has been silent. They're saved together, so a bale is never in one and not another.
 import ./bales { Bale, Span, Time }
 import ./inbox { Inbox }
 import ./ledger { Ledger }
 import ./messages { Report, Watermark }
 
-pub type Records { pub readonly ledger: Ledger, pub readonly inboxes: List<Inbox> }
+pub type Records {
+  pub readonly ledger: Ledger,
+  pub readonly inboxes: List<Inbox>,
+  // How long the aggregator has been up, over all its restarts. Silence is timed by this, so that a
+  // crash neither wipes it out nor adds to it.
+  pub readonly uptime: Time = 0,
+  // The uptime when each line's latest report arrived.
+  pub readonly last_heard: List<Time>,
+}
+  claim @last_heard.size == @inboxes.size and every heard in @last_heard { heard <= @uptime }
   // A bale is in the ledger once if it has arrived, and otherwise not at all.
   claim every line, inbox in @inboxes {
     every number: Size {
@@ -34,8 +43,20 @@ pub spec fn Records.is_ready_to_close(self, missing_lines: [Size], now: Time) ->
 }
 
 pub fn Records.new(line_count: Size, shift_length: Span) -> Records {
-  Records { ledger: Ledger.new(shift_length), inboxes: List.filled(line_count, Inbox.new()) }
+  claim result.inboxes.size == line_count
+  claim every line in 0..line_count { result.silence(line) == 0 }
+
+  Records {
+    ledger: Ledger.new(shift_length),
+    inboxes: List.filled(line_count, Inbox.new()),
+    last_heard: List.filled(line_count, 0),
+  }
 }
+
+// How long the aggregator has listened without hearing from a line.
+pub spec fn Records.silence(self, line: Int) -> Int { @uptime - @last_heard[line] }
+
+pub fn Records.add_uptime(edit self, elapsed: Time) { @uptime += elapsed }
 
 // Every bale, correction and watermark that these records have and `earlier` didn't is from the
 // report, and a new correction is for a bale that hadn't arrived.
@@ -63,6 +84,8 @@ pub fn Records.add_report(edit self, report: Report) {
   claim @adds_only(old self, report)
   claim every line, inbox in @inboxes { inbox.first_gap >= (old @inboxes)[line].first_gap }
   claim identical(@ledger.closed, old @ledger.closed)
+  claim @uptime == old @uptime
+  claim @last_heard == (old @last_heard).with_item_at(report.line, @uptime)
 
   for at, bale in report.bales {
     invariant @adds_only(old self, report)
@@ -79,6 +102,7 @@ pub fn Records.add_report(edit self, report: Report) {
   }
 
   @inboxes[report.line].add_watermark(report.watermark)
+  @last_heard[report.line] = @uptime
 }
 
 fn Records.add_bale(edit self, bale: Bale) {
@@ -97,6 +121,7 @@ pub fn Records.close_shifts(edit self, missing_lines: [Size], now: Time) {
 
   claim not @is_ready_to_close(missing_lines, now)
   claim identical(@inboxes, old @inboxes)
+  claim @uptime == old @uptime and @last_heard == old @last_heard
   claim @ledger.entered == old @ledger.entered and @ledger.corrections == old @ledger.corrections
 
   horizon = @horizon(missing_lines, now)

@@ -63,6 +63,7 @@ type Simulation {
   bale_rng: random.Rng,
   bale_counts: List<Size>,
   scales: List<Bale> = [],
+  // The lines that the history shows as missing.
   missing_lines: List<Size> = [],
   history: List<(Time, News)> = [],
 }
@@ -167,16 +168,15 @@ fn Simulation.wake_aggregator(edit self) {
   @agenda.add(@now + check_interval, :wake_aggregator)
   if @is_down(:aggregator) { return }
   edit aggregator = @aggregator
-  missing_lines = aggregator.missing_lines(@now)
-  for id in missing_lines {
+  first_open = aggregator.records.ledger.closed.size
+  aggregator.tick(@now)
+  for id in aggregator.missing_lines() {
     if not @missing_lines.has(id) {
       @missing_lines.push(id)
       @history.push((@now, :missing(id)))
     }
   }
 
-  first_open = aggregator.records.ledger.closed.size
-  aggregator.tick(@now)
   closed = aggregator.records.ledger.closed
   for shift in first_open..closed.size { @history.push((@now, :closed(shift, closed[shift]))) }
 }
@@ -230,7 +230,6 @@ fn Simulation.restart(edit self, node: Node) {
     }
     :aggregator => {
       @aggregator = Aggregator.start(copy @aggregator.records, @plan.silence_limit, @now)
-      @missing_lines.clear()
     }
   }
 }

@@ -84,6 +84,22 @@ test "a crashed aggregator catches up, and blames no line" {
   expect outcome.history.all(((time, news)) => news is not :closed(_, _) or time > 50 * minute)
 }
 
+fn Outcome.closing_times(self) -> List<Time> {
+  @history.filter(((_, news)) => news is :closed(_, _)).map(((time, _)) => time)
+}
+
+test "a line that dies between the aggregator's restarts is still declared missing" {
+  var outages: List<Outage> = [outage(:line(0), :crash, 19, 50)]
+  for from in 10..50 by 2 { outages.push(outage(:aggregator, :crash, from, from + 1)) }
+  outcome = audited_run(outages)
+  expect outcome.missing_lines() == [[0], [0], []]
+
+  // The aggregator is up in the odd minutes, and each crash costs it the 10 seconds since its last
+  // check. It last heard the line just after 17:30, so by 23:00 it has counted nearly 20 + 50 + 50
+  // seconds, and the next check is over the limit.
+  expect outcome.closing_times()[0] == 23 * minute + 10_000
+}
+
 test "an aggregator that's cut off takes every line for missing" {
   expect audited_run([outage(:aggregator, :cut, 10, 30)]).missing_lines() == [[0, 1, 2], [], []]
 }
