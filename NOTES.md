@@ -23,9 +23,9 @@
 - Any report that arrives ends a line's silence, even an old or repeated one. Open shifts then wait
   for that line again, however long its bales take.
 - Silence is the time that the aggregator has been up without hearing from a line, and it adds up
-  over restarts. A crash loses only the time since the aggregator's last report or check, which is
-  10 seconds at most. A missing line stays missing until it's heard from, even if it came back
-  while the aggregator was down.
+  over restarts. A crash loses only the time since the aggregator's last report or check. That's 10
+  seconds at most, and no more than about half of the time that it had been up. A missing line
+  stays missing until it's heard from, even if it came back while the aggregator was down.
 - An aggregator that's cut off can't tell, so it declares every line missing.
 - A line's timestamps never go back. If its clock does, it uses the latest time that it has used.
   If the aggregator's clock goes back, silences go on growing from where they were. In the

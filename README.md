@@ -39,7 +39,7 @@ A year of 50 lines takes about 25 seconds and 180 MB.
   for the bales up to the first gap, and drops repeats by their numbers.
 - **Silence.** A line is missing once the aggregator has been up for over 5 minutes in all
   (`--silence-limit`) without hearing from it. Every 10 seconds the aggregator closes the shifts
-  that are ready.
+  that are ready. It does so more often just after a start, in case it doesn't stay up for long.
 - **Crashes.** A line saves its bale count, its latest time and the bales that have no receipt. The
   aggregator saves its books, which bales and watermarks have arrived, and each line's silence. Each
   saves before it sends, and loses its timers in a crash. A save is taken to be all or nothing, and

@@ -4,11 +4,17 @@ import ./bales { Span, Time }
 import ./messages { Receipt, Report }
 import ./records { Records }
 
+// How often the aggregator looks for missing lines and shifts to close, in milliseconds.
+const check_interval = 10_000
+
 pub type Aggregator {
   pub readonly records: Records,
   pub readonly silence_limit: Span,
   // The time of its latest step. The records' uptime is counted up to here.
   pub readonly clock: Time,
+  pub readonly started_at: Time,
+  // When its timer should next call `tick`.
+  pub readonly next_check_at: Time,
 }
   // Closed totals never change.
   claim every method {
@@ -22,8 +28,9 @@ pub type Aggregator {
 pub fn Aggregator.start(take records: Records, silence_limit: Span, now: Time) -> Aggregator {
   claim identical(result.records, old records)
   claim result.silence_limit == silence_limit and result.clock == now
+  claim result.started_at == now and result.next_check_at == now
 
-  Aggregator { records, silence_limit, clock: now }
+  Aggregator { records, silence_limit, clock: now, started_at: now, next_check_at: now }
 }
 
 // Takes in a report, and returns its receipt. A repeat gets one too, in case the first was lost.
@@ -90,10 +97,21 @@ pub fn Aggregator.tick(edit self, now: Time) {
     @records.silence(line) <= @silence_limit and inbox.watermark.time <= @records.ledger.next_end()
   }
 
+  // A crash loses the uptime since the latest check. That's never over 10 seconds, nor over a
+  // millisecond more than has been counted since the start.
+  claim now < @next_check_at <= now + min(10_000, max(now - @started_at, 1))
+
   claim identical(@records.inboxes, old @records.inboxes)
   claim @records.ledger.entered == old @records.ledger.entered
   claim @records.ledger.corrections == old @records.ledger.corrections
 
   @advance_clock(now)
   @records.close_shifts(@missing_lines(), now)
+  @next_check_at = check_after(now, @started_at)
+}
+
+// Checks come quickly after a start, and the gaps double until they reach the interval. Otherwise
+// an aggregator that never stayed up for a whole interval might count no silence at all.
+fn check_after(now: Time, started_at: Time) -> Time {
+  min(now + max(now - started_at, 1), (now + 1).round_up(check_interval))
 }

@@ -82,6 +82,18 @@ test "silence adds up over restarts that come more often than the limit" {
   expect aggregator.closed_at(176) == [[1]]
 }
 
+test "checks come quickly after a start, and then every 10 seconds" {
+  var aggregator = new_aggregator(), times = List<Time>()
+  aggregator.restart(9990)
+  for _ in 0..18 {
+    times.push(aggregator.next_check_at)
+    aggregator.tick(aggregator.next_check_at)
+  }
+
+  expect times.first_items(7) == [9990, 9991, 9992, 9994, 9998, 10_000, 10_010]
+  expect times.last_items(4) == [15_110, 20_000, 30_000, 40_000]
+}
+
 test "a clock that's set back doesn't prolong the wait for a dead line" {
   var aggregator = new_aggregator()
   aggregator.restart(1_000_000)

@@ -51,7 +51,7 @@ test "a shift that ends while the aggregator is down closes once it's back" with
     expect output.lines().first_items(3) == [
       "07:00:00  the aggregator crashes",
       "09:00:00  the aggregator restarts",
-      "09:00:10  shift 1 is closed with no line missing",
+      "09:00:00  shift 1 is closed with no line missing",
     ]
   })
 }

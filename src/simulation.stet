@@ -11,9 +11,6 @@ import ./outages { Node, Outage, Trouble, Troubles }
 import ./plan { Plan }
 import ./records { Records }
 
-// How often the aggregator looks for missing lines and shifts to close, in milliseconds.
-const check_interval = 10_000
-
 // What someone watching the plant would notice.
 pub type News =
   | began(Node, Trouble)
@@ -125,7 +122,7 @@ fn Simulation.is_over(self) -> Bool {
 }
 
 fn Simulation.step(edit self) {
-  (time, event) = @agenda.next() else panic("the aggregator's timer is always set")
+  (time, event) = @agenda.next() else panic("the aggregator always has a check or a restart due")
   @now = time
   match event {
     :press(id) => @press(id)
@@ -165,11 +162,12 @@ fn Simulation.wake_line(edit self, id: Size) {
 }
 
 fn Simulation.wake_aggregator(edit self) {
-  @agenda.add(@now + check_interval, :wake_aggregator)
-  if @is_down(:aggregator) { return }
+  // A timer that was set before a crash may go off early.
+  if @is_down(:aggregator) or @now < @aggregator.next_check_at { return }
   edit aggregator = @aggregator
   first_open = aggregator.records.ledger.closed.size
   aggregator.tick(@now)
+  @agenda.add(aggregator.next_check_at, :wake_aggregator)
   for id in aggregator.missing_lines() {
     if not @missing_lines.has(id) {
       @missing_lines.push(id)
@@ -230,6 +228,7 @@ fn Simulation.restart(edit self, node: Node) {
     }
     :aggregator => {
       @aggregator = Aggregator.start(copy @aggregator.records, @plan.silence_limit, @now)
+      @wake_aggregator()
     }
   }
 }

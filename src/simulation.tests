@@ -91,13 +91,24 @@ fn Outcome.closing_times(self) -> List<Time> {
 test "a line that dies between the aggregator's restarts is still declared missing" {
   var outages: List<Outage> = [outage(:line(0), :crash, 19, 50)]
   for from in 10..50 by 2 { outages.push(outage(:aggregator, :crash, from, from + 1)) }
-  outcome = audited_run(outages)
-  expect outcome.missing_lines() == [[0], [0], []]
+  expect audited_run(outages).missing_lines() == [[0], [0], []]
 
-  // The aggregator is up in the odd minutes, and each crash costs it the 10 seconds since its last
-  // check. It last heard the line just after 17:30, so by 23:00 it has counted nearly 20 + 50 + 50
-  // seconds, and the next check is over the limit.
-  expect outcome.closing_times()[0] == 23 * minute + 10_000
+  // The aggregator is up in the odd minutes. With no bales to take in, each crash costs it the 10
+  // seconds since its last check. It last heard the line just after 17:30, so by 23:00 it has
+  // counted nearly 20 + 50 + 50 seconds, and a quick check after that restart is over the limit.
+  idle = run(Plan { ..calm, bale_interval: 1_000_000 * minute, outages })
+  expect idle.scales.is_empty() and 23 * minute < idle.closing_times()[0] <= 23 * minute + 64
+}
+
+test "a shift closes even if the only line is dead, and the aggregator is never up for long" {
+  var outages: List<Outage> = [outage(:line(0), :crash, 19, 50)]
+  for from in (10 * minute)..(50 * minute) by 10_000 {
+    outages.push(Outage { node: :aggregator, trouble: :crash, from, until: from + 1000 })
+  }
+
+  outcome = run(Plan { ..calm, line_count: 1, outages })
+  expect outcome.missing_lines() == [[0], [0], []]
+  expect outcome.closing_times()[0] < 22 * minute
 }
 
 test "an aggregator that's cut off takes every line for missing" {
