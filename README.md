@@ -66,4 +66,4 @@ rule out a panic, such as from a total that overflows.
 That a watermark counts as soon as its bales are in is only tested, and so is the timing that makes
 a run end with every shift closed and every bale sent. So are the simulator, the options and the
 printout. The audit checks each run as it ends: that the shifts closed, that none changed after it
-was announced, and that the weights match.
+was announced, that the weights match, and that each closing kept the closing rule.

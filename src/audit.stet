@@ -1,22 +1,38 @@
-// Checks a finished run's books against the scales. It shares no logic with the nodes.
-import ./bales { Bale, Material }
+// Checks a finished run's books against the scales, and its closings against what the network
+// delivered. It shares no logic with the nodes.
+import ./bales { Bale, Material, Time }
 import ./plan { Plan }
 import ./simulation { Outcome }
 
+// The most of its uptime that the aggregator may forget in a crash, in milliseconds.
+const max_forgotten = 10_000
+
 pub type Finding =
   | never_closed(shift: Int)
-  // The closed total isn't the one that was announced, or was announced more than once.
+  // The closed total isn't the one that was announced, or it wasn't announced just once.
   | changed(shift: Int)
   // The total plus the corrections isn't what was weighed.
   | miscounted(shift: Int, Material)
   // The bale is made up or corrected twice, or the shift isn't its own or didn't name its line.
   | bad_correction(shift: Int, Bale)
+  // The shift wasn't over when it closed.
+  | closed_early(shift: Int)
+  // The line is named as missing, but hadn't been silent too long.
+  | wrongly_named(shift: Int, line: Size)
+  // The line had been silent too long, but isn't named.
+  | not_named(shift: Int, line: Size)
+  // The line isn't named, and no watermark past the shift's end had come from it.
+  | not_waited_for(shift: Int, line: Size)
 
 // Returns all that's wrong with the books.
 pub fn findings(plan: Plan, outcome: Outcome) -> List<Finding> {
   var found = List<Finding>()
   for shift in outcome.closed.size..Int(plan.shift_count) { found.push(:never_closed(shift)) }
-  found + changes(outcome) + miscounts(plan, outcome) + bad_corrections(plan, outcome)
+  found
+    + changes(outcome)
+    + miscounts(plan, outcome)
+    + bad_corrections(plan, outcome)
+    + bad_closings(plan, outcome)
 }
 
 fn changes(outcome: Outcome) -> List<Finding> {
@@ -25,6 +41,10 @@ fn changes(outcome: Outcome) -> List<Finding> {
     :closed(shift, closed) = news else continue
     if announced.has(shift) or outcome.closed.get(shift) != closed { found.push(:changed(shift)) }
     announced.add(shift)
+  }
+
+  for shift in 0..outcome.closed.size {
+    if not announced.has(shift) or shift >= outcome.closings.size { found.push(:changed(shift)) }
   }
 
   found
@@ -65,4 +85,62 @@ fn bad_corrections(plan: Plan, outcome: Outcome) -> List<Finding> {
   }
 
   found
+}
+
+fn bad_closings(plan: Plan, outcome: Outcome) -> List<Finding> {
+  var found = List<Finding>()
+  crashes = aggregator_crashes(outcome)
+  for shift, closing in outcome.closings {
+    closed = outcome.closed.get(shift) else break
+    end = (shift + 1) * plan.shift_length
+    if closing.time <= end { found.push(:closed_early(shift)) }
+
+    var unseen = Set.of(closed.missing_lines)
+    for line, contact in closing.contacts {
+      silence = silence_between(contact.heard_at, closing.time, crashes)
+      if unseen.swap_remove(line) {
+        if silence.real <= plan.silence_limit { found.push(:wrongly_named(shift, line)) }
+      } else if silence.least_counted > plan.silence_limit {
+        found.push(:not_named(shift, line))
+      } else if contact.watermark_time <= end {
+        found.push(:not_waited_for(shift, line))
+      }
+    }
+
+    // The plant has no such lines.
+    for line in unseen { found.push(:wrongly_named(shift, line)) }
+  }
+
+  found
+}
+
+data Crash { from: Time, until: Time }
+
+// They're in order of time, and don't overlap.
+fn aggregator_crashes(outcome: Outcome) -> List<Crash> {
+  var crashes = List<Crash>(), from: Time = 0
+  for (time, news) in outcome.history {
+    if news is :began(:aggregator, :crash) { from = time }
+    if news is :ended(:aggregator, :crash) { crashes.push(Crash { from, until: time }) }
+  }
+
+  crashes
+}
+
+// How long the aggregator was up, and how much of that it has to have remembered. The two are the
+// same unless it crashed.
+data Silence { real: Int, least_counted: Int }
+
+// The aggregator took a step at both times, so neither is inside a crash.
+fn silence_between(start: Time, end: Time, crashes: [Crash]) -> Silence {
+  var real = 0, forgotten = 0, up_since = start
+  for crash in crashes[crashes.partition_point(crash => crash.until <= start)..] {
+    if crash.until > end { break }
+    real += crash.from - up_since
+    forgotten += min(crash.from - up_since, max_forgotten)
+    up_since = crash.until
+  }
+
+  real += end - up_since
+  Silence { real, least_counted: real - forgotten }
 }

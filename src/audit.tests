@@ -1,6 +1,7 @@
 // Each test spoils a good run in one way, to show that the audit would notice.
-import ./helpers { calm }
+import ./helpers { calm, minute }
 import ./network { Faults }
+import ./outages { Outage }
 
 // Every bale of the first two shifts is a correction, and none of the third's is.
 const blackout = Plan { ..calm, faults: Faults { ..calm.faults, loss: 100 } }
@@ -21,7 +22,15 @@ test "a shift that didn't close" {
 }
 
 test "a closed total that was edited" {
-  expect findings_after((edit outcome) => outcome.closed[2].missing_lines.push(0)) == [:changed(2)]
+  expect findings_after((edit outcome) => outcome.closed[2].missing_lines.push(0))
+    == [:changed(2), :wrongly_named(2, 0)]
+}
+
+test "a shift that closed unseen" {
+  expect findings_after((edit outcome) => outcome.closings.truncate(2)) == [:changed(2)]
+  expect findings_after((edit outcome) => {
+    outcome.history.retain(((_, news)) => news is not :closed(1, _))
+  }) == [:changed(1)]
 }
 
 test "a bale that was lost" {
@@ -42,4 +51,56 @@ test "a correction to the wrong shift" {
 test "a correction from a line that the total didn't name" {
   expect findings_after((edit outcome) => outcome.closed[0].missing_lines.clear())
     is [:changed(0), :bad_correction(0, _), ..]
+}
+
+test "a shift that closed before it was over" {
+  expect findings_after((edit outcome) => outcome.closings[0].time = 20 * minute + 1) == []
+  expect findings_after((edit outcome) => outcome.closings[0].time = 20 * minute)
+    == [:closed_early(0)]
+}
+
+test "a shift that closed without a watermark past its end" {
+  time = each(60 * minute, 60 * minute + 1)
+  expect findings_after((edit outcome) => outcome.closings[2].contacts[1].watermark_time = time)
+    == if time == 60 * minute { [:not_waited_for(2, 1)] } else { [] }
+}
+
+test "a total that names a line that the plant doesn't have" {
+  expect findings_after((edit outcome) => outcome.closed[2].missing_lines.push(3))
+    == [:changed(2), :wrongly_named(2, 3)]
+}
+
+// The findings if line 1 had last been heard that long before the shift closed.
+fn findings_if_silent(plan: Plan, shift: Size, length: Time) -> List<Finding> {
+  var outcome = simulation.run(plan)
+  edit closing = outcome.closings[shift]
+  closing.contacts[1].heard_at = closing.time - length
+  findings(plan, outcome)
+}
+
+test "a line is to be named just if its silence is over the limit" {
+  expect findings_if_silent(blackout, 0, 2 * minute) == [:wrongly_named(0, 1)]
+  expect findings_if_silent(blackout, 0, 2 * minute + 1) == []
+  expect findings_if_silent(blackout, 2, 2 * minute) == []
+  expect findings_if_silent(blackout, 2, 2 * minute + 1) == [:not_named(2, 1)]
+}
+
+test "the time that the aggregator was down isn't silence, and a crash may lose 10 seconds more" {
+  outages = [10, 19, 30].map(from => {
+    Outage { node: :aggregator, trouble: :crash, from: from * minute, until: (from + 1) * minute }
+  })
+
+  naming = Plan { ..blackout, outages }
+  expect findings_if_silent(naming, 0, 3 * minute) == [:wrongly_named(0, 1)]
+  expect findings_if_silent(naming, 0, 3 * minute + 1) == []
+
+  not_naming = Plan { ..calm, outages }
+  expect findings_if_silent(not_naming, 0, 3 * minute + 10_000) == []
+  expect findings_if_silent(not_naming, 0, 3 * minute + 10_001) == [:not_named(0, 1)]
+}
+
+test "a crash can't lose more uptime than there was" {
+  crashes = [Crash { from: 3000, until: 5000 }, Crash { from: 9000, until: 20_000 }]
+  expect silence_between(1000, 27_000, crashes) == Silence { real: 13_000, least_counted: 7000 }
+  expect silence_between(5000, 20_000, crashes) == Silence { real: 4000, least_counted: 0 }
 }

@@ -92,6 +92,12 @@ fn complaint(finding: Finding) -> Text {
     :changed(shift) => "shift {shift + 1} changed after it closed"
     :miscounted(shift, material) => "shift {shift + 1} has the wrong weight of {material.name}"
     :bad_correction(shift, bale) => "shift {shift + 1} has a bad correction: {describe(bale)}"
+    :closed_early(shift) => "shift {shift + 1} closed before it was over"
+    :wrongly_named(shift, line) =>
+      "shift {shift + 1} names line {line + 1}, which hadn't been silent too long"
+    :not_named(shift, line) =>
+      "shift {shift + 1} doesn't name line {line + 1}, which had been silent too long"
+    :not_waited_for(shift, line) => "shift {shift + 1} closed without line {line + 1}'s watermark"
   }
 }
 

@@ -14,6 +14,7 @@ fn outcome() -> Outcome {
   ledger.enter(late)
   Outcome {
     scales: [prompt, late],
+    closings: [],
     closed: ledger.closed,
     corrections: ledger.corrections,
     history: [
@@ -60,4 +61,14 @@ test "the summary gives each finding, and then doesn't say that the audit passed
     "Audit FAILED: shift 2 never closed.",
     "Audit FAILED: shift 1 has the wrong weight of paper.",
   ]
+}
+
+test complaint {
+  :changed(0)              => "shift 1 changed after it closed"
+  :bad_correction(1, late) =>
+    "shift 2 has a bad correction: 800 kg of steel, line 2's bale 1, weighed at 00:01:01"
+  :closed_early(0)         => "shift 1 closed before it was over"
+  :wrongly_named(0, 2)     => "shift 1 names line 3, which hadn't been silent too long"
+  :not_named(0, 2)         => "shift 1 doesn't name line 3, which had been silent too long"
+  :not_waited_for(0, 2)    => "shift 1 closed without line 3's watermark"
 }

@@ -20,9 +20,17 @@ pub type News =
   | closed(shift: Size, ClosedShift)
   | corrected(Correction)
 
+// When the network last delivered a report from a line, and the furthest watermark that it has
+// delivered. Both are 0 until there's a report.
+pub data Contact { heard_at: Time = 0, watermark_time: Time = 0 }
+
+// When a shift closed, and how things stood with each line.
+pub data Closing { time: Time, contacts: List<Contact> }
+
 pub data Outcome {
-  // What was really weighed, as the simulation saw it and not as any node tells it.
+  // What was really weighed and delivered, as the simulation saw it and not as any node tells it.
   scales: List<Bale>,
+  closings: List<Closing>,
   closed: List<ClosedShift>,
   corrections: List<Correction>,
   history: List<(Time, News)>,
@@ -60,6 +68,8 @@ type Simulation {
   bale_rng: random.Rng,
   bale_counts: List<Size>,
   scales: List<Bale> = [],
+  contacts: List<Contact>,
+  closings: List<Closing> = [],
   // The lines that the history shows as missing.
   missing_lines: List<Size> = [],
   history: List<(Time, News)> = [],
@@ -79,6 +89,7 @@ pub fn run(plan: Plan) -> Outcome {
   ledger = simulation.aggregator.records.ledger
   Outcome {
     scales: simulation.scales,
+    closings: simulation.closings,
     closed: ledger.closed,
     corrections: ledger.corrections,
     history: simulation.history,
@@ -97,6 +108,7 @@ fn Simulation.new(plan: Plan) -> Simulation {
     aggregator: Aggregator.start(records, plan.silence_limit, 0),
     bale_rng: plan.rng(:bales),
     bale_counts: List.filled(plan.line_count, 0),
+    contacts: List.filled(plan.line_count, Contact {}),
   }
 
   for outage in plan.outages { simulation.agenda.add(outage.from, :begin(outage)) }
@@ -176,7 +188,10 @@ fn Simulation.wake_aggregator(edit self) {
   }
 
   closed = aggregator.records.ledger.closed
-  for shift in first_open..closed.size { @history.push((@now, :closed(shift, closed[shift]))) }
+  for shift in first_open..closed.size {
+    @history.push((@now, :closed(shift, closed[shift])))
+    @closings.push(Closing { time: @now, contacts: @contacts })
+  }
 }
 
 fn Simulation.deliver(edit self, message: Message) {
@@ -189,6 +204,10 @@ fn Simulation.deliver(edit self, message: Message) {
 }
 
 fn Simulation.deliver_report(edit self, report: Report) {
+  edit contact = @contacts[report.line]
+  contact.heard_at = @now
+  contact.watermark_time = max(contact.watermark_time, report.watermark.time)
+
   edit aggregator = @aggregator
   if @missing_lines.find(report.line) is some(at) {
     _ = @missing_lines.swap_remove(at)
