@@ -1,5 +1,7 @@
 // These tests run the real main on a simulated machine.
+import system { FakeStdout }
 import server/scenarios { CommandResult, run_command }
+import ./helpers { calm }
 
 fn with_tool(scene: fn()) { scenarios.run(main, autostart: false, scene) }
 
@@ -85,4 +87,14 @@ test "options that make no sense are refused" with scenarios {
     expect run_command("--shifts 4000000000 --shift-length 1000h")
       == refusal("the shifts last too long for the clock")
   })
+}
+
+// No options make the audit fail, so this spoils a run between the simulation and the audit.
+test "a run that fails its audit says so, and exits with 1"
+    with Stdout, Console = FakeStdout.new() {
+  var outcome = simulation.run(calm)
+  expect audit_and_print(calm, outcome, has_timeline: false) == 0
+  outcome.closings[0].time = calm.shift_length
+  expect audit_and_print(calm, outcome, has_timeline: false) == 1
+  expect Stdout.out.ends_with("delayed.\nAudit FAILED: shift 1 closed before it was over.\n")
 }

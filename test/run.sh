@@ -12,6 +12,14 @@ audited --timeline
 "$PROGRAM" --timeline | cmp - out
 grep -q 'is corrected' out
 
+# Output that can't be written is exit code 3.
+if [ -w /dev/full ]; then
+  code=0
+  "$PROGRAM" > /dev/full 2> err || code=$?
+  [ "$code" -eq 3 ] || { echo "exited with $code on a full disk"; exit 1; }
+  grep -q 'the output is incomplete' err
+fi
+
 for seed in $(seq 1 100); do
   audited --seed "$seed" --loss 50 --random-crashes 20 --random-cuts 20
 done
