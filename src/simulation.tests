@@ -48,6 +48,7 @@ fn audited_run(take outages: List<Outage>) -> Outcome {
   plan = Plan { ..calm, outages }
   outcome = run(plan)
   expect audit.findings(plan, outcome) == []
+  outcome.expect_true_timeline()
   outcome
 }
 
@@ -111,6 +112,12 @@ test "a shift closes even if the only line is dead, and the aggregator is never 
   expect outcome.closing_times()[0] < 22 * minute
 }
 
+test "a line that's missing through the aggregator's restart is announced once, and so is its return" {
+  outcome = audited_run([outage(:line(1), :cut, 1, 15), outage(:aggregator, :crash, 5, 6)])
+  expect outcome.history.map(((_, news)) => news).filter(news => news is :missing(_) | :back(_))
+    == [:missing(1), :back(1)]
+}
+
 test "an aggregator that's cut off takes every line for missing" {
   expect audited_run([outage(:aggregator, :cut, 10, 30)]).missing_lines() == [[0, 1, 2], [], []]
 }
@@ -128,6 +135,80 @@ test "outages that overlap or touch are one outage" {
 test "an outage may outlast the work" {
   outcome = audited_run([outage(:line(0), :cut, 0, 90)])
   expect outcome.corrections.size == outcome.scales.count(bale => bale.line == 0)
+}
+
+// Line 0 has weighed a bale, and nothing else has happened or is due.
+fn one_bale_weighed() -> Simulation {
+  var simulation = Simulation.new(calm)
+  simulation.press(0)
+  simulation.agenda = Agenda.new()
+  simulation
+}
+
+test "a message reaches its recipient unless that node is down or cut off" {
+  node = each(Node.aggregator, Node.line(0), Node.line(1))
+  var simulation = one_bale_weighed()
+  report = simulation.lines[0].tick(0) else panic("a report is due")
+  simulation.begin(outage(node, each(Trouble.all), 0, 1))
+
+  simulation.deliver(:report(report))
+  expect simulation.aggregator.records.inboxes[0].has_arrived(0) == (node != :aggregator)
+  simulation.deliver(:receipt(Receipt { line: 0, bale_count: 1 }))
+  expect simulation.lines[0].journal.unconfirmed.is_empty() == (node != :line(0))
+}
+
+test "a message leaves its sender unless that node is cut off" {
+  node = each(Node.aggregator, Node.line(0), Node.line(1))
+  var simulation = one_bale_weighed()
+  report = simulation.lines[0].tick(0) else panic("a report is due")
+  simulation.begin(outage(node, :cut, 0, 1))
+
+  simulation.send(:report(report))
+  expect (simulation.agenda.next() is none) == (node == :line(0))
+  simulation.send(:receipt(Receipt { line: 0, bale_count: 1 }))
+  expect (simulation.agenda.next() is none) == (node == :aggregator)
+}
+
+test "both copies of a repeated report arrive, and each gets a receipt" {
+  idle = Plan { ..calm, bale_interval: 1_000_000 * minute }
+  repeating = Plan { ..idle, faults: Faults { ..calm.faults, repeat: 100 } }
+
+  // Each of three lines reports 120 times during the work, and twice more after the recovery.
+  expect run(idle).traffic.sent == 3 * (120 * 2 + 2 * 2)
+  expect run(repeating).traffic.sent == 3 * (120 * 3 + 2 * 2)
+}
+
+test "a restart leaves each node with one timer" {
+  outages = [Node.aggregator, Node.line(0)].map(node => {
+    Outage { node, trouble: :crash, from: 1000, until: 2000 }
+  })
+
+  var simulation = Simulation.new(Plan { ..calm, outages })
+  while simulation.now < minute { simulation.step() }
+  var events = List<Event>()
+  while simulation.agenda.next() is some((_, event)) { events.push(event) }
+  expect events.count(event => event is :wake_aggregator) == 1
+  expect events.count(event => event is :wake_line(0)) == 1
+}
+
+// The timeline declares a line missing just once for each silence, agrees with each closed shift on
+// who is missing, and has every correction.
+fn Outcome.expect_true_timeline(self) {
+  var missing = Set<Size>(), corrections = List<Correction>()
+  for (_, news) in @history {
+    match news {
+      :missing(line) => {
+        expect not missing.has(line)
+        missing.add(line)
+      }
+      :back(line) => expect missing.swap_remove(line)
+      :closed(_, closed) => expect closed.missing_lines == missing.keys().sorted()
+      :corrected(correction) => corrections.push(correction)
+      :began(_, _) | :ended(_, _) => {}
+    }
+  }
+
+  expect corrections == @corrections
 }
 
 type Few = u32 where it <= 6
@@ -161,5 +242,27 @@ test "the books are right whatever goes wrong" (
 
   plan.add_random_outages(:crash, crashes, max_outage * 1000)
   plan.add_random_outages(:cut, cuts, max_outage * 1000)
-  expect audit.findings(plan, run(plan)) == []
+  outcome = run(plan)
+  expect audit.findings(plan, outcome) == []
+  outcome.expect_true_timeline()
+}
+
+type Stint = Int where 1 <= it <= 150
+
+test "a dead line is missing within twice the limit of uptime, however that's broken up" (
+  seconds_up: Stint,
+  seconds_down: Stint,
+) {
+  (up, down) = (seconds_up * 1000, seconds_down * 1000)
+  stint_count = (2 * calm.silence_limit).ceil_div(up) + 1
+  end = stint_count * (up + down)
+  var outages: List<Outage> = [Outage { node: :line(0), trouble: :crash, from: 0, until: end }]
+  for from in up..end by up + down {
+    outages.push(Outage { node: :aggregator, trouble: :crash, from, until: from + down })
+  }
+
+  plan = Plan { ..calm, line_count: 1, shift_count: 1, shift_length: minute, outages }
+  outcome = run(plan)
+  expect audit.findings(plan, outcome) == []
+  expect outcome.closed[0].missing_lines == [0] and outcome.closing_times()[0] < end
 }
