@@ -43,10 +43,8 @@ pub fn Aggregator.receive(edit self, report: Report, now: Time) -> Receipt {
 
   claim @records.adds_only(old @records, report)
   claim every bale in report.bales { @records.inboxes[report.line].has_arrived(bale.number) }
-  claim every line, inbox in @records.inboxes {
-    inbox.first_gap >= (old @records.inboxes)[line].first_gap
-  }
-
+  claim @records.inboxes[report.line].remembers(report.watermark)
+  claim every line, inbox in @records.inboxes { (old @records.inboxes)[line].is_kept_by(inbox) }
   claim identical(@records.ledger.closed, old @records.ledger.closed)
 
   @advance_clock(now)

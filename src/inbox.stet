@@ -17,9 +17,7 @@ pub type Inbox {
   claim @watermark.bale_count <= @first_gap
   claim every number in @beyond_gap { number > @first_gap }
   claim every count, _ in @waiting { count > @first_gap }
-  claim every method {
-    @watermark.time >= old @watermark.time and @first_gap >= old @first_gap
-  }
+  claim every method { (old self).is_kept_by(self) }
 
 pub fn Inbox.new() -> Inbox { Inbox {} }
 
@@ -30,6 +28,21 @@ pub fn Inbox.has_arrived(self, number: Size) -> Bool {
 // Whether this watermark is the one that counts, or is waiting to.
 pub spec fn Inbox.holds(self, watermark: Watermark) -> Bool {
   watermark == @watermark or @waiting.get(watermark.bale_count) == watermark.time
+}
+
+// Whether a watermark at least as late as this one counts, or is waiting for the same bales.
+pub spec fn Inbox.remembers(self, watermark: Watermark) -> Bool {
+  @watermark.time >= watermark.time
+    or (@waiting.get(watermark.bale_count) is some(time) and time >= watermark.time)
+}
+
+// No progress is undone: no bale or watermark is forgotten.
+pub spec fn Inbox.is_kept_by(self, later: Inbox) -> Bool {
+  later.watermark.time >= @watermark.time
+    and later.first_gap >= @first_gap
+    and every watermark: Watermark {
+      if @remembers(watermark) { later.remembers(watermark) }
+    }
 }
 
 // Notes that a bale has arrived. Returns false if it had already.
@@ -47,6 +60,7 @@ pub fn Inbox.add_bale(edit self, number: Size) -> Bool {
   @beyond_gap.add(number)
   while @beyond_gap.has(@first_gap) {
     invariant every other in @beyond_gap { other >= @first_gap }
+    invariant (old self).is_kept_by(self)
 
     _ = @beyond_gap.swap_remove(@first_gap)
     @first_gap += 1
@@ -59,6 +73,7 @@ pub fn Inbox.add_bale(edit self, number: Size) -> Bool {
 }
 
 pub fn Inbox.add_watermark(edit self, watermark: Watermark) {
+  claim @remembers(watermark)
   claim if watermark.bale_count <= @first_gap { @watermark.time >= watermark.time }
   claim every held: Watermark {
     if @holds(held) { held == watermark or (old self).holds(held) }
@@ -72,4 +87,13 @@ pub fn Inbox.add_watermark(edit self, watermark: Watermark) {
   } else if watermark.time > @watermark.time {
     @watermark = watermark
   }
+}
+
+pub proof fn remembered_watermark_counts(inbox: Inbox, watermark: Watermark) {
+  require inbox.remembers(watermark)
+  require every number in 0..watermark.bale_count { inbox.has_arrived(number) }
+
+  claim inbox.watermark.time >= watermark.time
+
+  prove not inbox.has_arrived(inbox.first_gap)
 }

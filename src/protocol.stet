@@ -3,6 +3,7 @@
 // times, or never. Each step is given its own time, so clocks may disagree or go back.
 import ./aggregator { Aggregator }
 import ./bales { Bale, Kilograms, Material, Span, Time, shift_at }
+import ./inbox { remembered_watermark_counts }
 import ./ledger { corrected_weight, weight }
 import ./line { Journal, Line }
 import ./messages { Receipt, Report, Watermark }
@@ -15,6 +16,8 @@ pub type Plant {
   receipts: List<Receipt> = [],
   // Every bale that has really been weighed, on any line.
   scales: ProofOnly<List<Bale>> = proof_only([]),
+  // Every report that has reached the aggregator.
+  delivered: ProofOnly<List<Report>> = proof_only([]),
 }
   claim @lines.size == @aggregator.records.inboxes.size
   claim every id, line in @lines { line.journal.line == id }
@@ -40,6 +43,11 @@ pub type Plant {
     journal.confirmed_count <= inbox.first_gap and every held: Watermark {
       if inbox.holds(held) { journal.keeps_promise(held) }
     }
+  }
+  // No watermark that has arrived is forgotten, even in a crash.
+  claim every report in @delivered {
+    report.line < @lines.size
+      and @aggregator.records.inboxes[report.line].remembers(report.watermark)
   }
   // A shift is only ever corrected by a line that it named as missing.
   claim every correction in @aggregator.records.ledger.corrections {
@@ -77,6 +85,7 @@ pub fn Plant.deliver_report(edit self, index: Size, now: Time) {
   require index < @reports.size
 
   receipt = @aggregator.receive(@reports[index], now)
+  @delivered = proof_only(@delivered + [@reports[index]])
   @receipts.push(receipt)
 }
 
@@ -180,4 +189,19 @@ pub proof fn closed_total_is_complete(plant: Plant, bale: Bale) {
   // The shift closed on a watermark that's later than the bale, so that watermark covers it.
   spec watermark = plant.aggregator.records.inboxes[bale.line].watermark
   prove bale.weighed_at < watermark.time and bale.number < watermark.bale_count
+}
+
+// At every moment, a watermark that has arrived counts if the bales that it covers are in the
+// ledger, whichever came first.
+pub proof fn watermark_counts_once_its_bales_are_in(plant: Plant, report: Report) {
+  spec records = plant.aggregator.records
+
+  require plant.delivered.has(report)
+  require every number in 0..report.watermark.bale_count {
+    times_listed(records.ledger.entered, report.line, number) > 0
+  }
+
+  claim records.inboxes[report.line].watermark.time >= report.watermark.time
+
+  remembered_watermark_counts(records.inboxes[report.line], report.watermark)
 }

@@ -82,7 +82,8 @@ pub fn Records.add_report(edit self, report: Report) {
   require report.line < @inboxes.size
   claim every bale in report.bales { @inboxes[report.line].has_arrived(bale.number) }
   claim @adds_only(old self, report)
-  claim every line, inbox in @inboxes { inbox.first_gap >= (old @inboxes)[line].first_gap }
+  claim @inboxes[report.line].remembers(report.watermark)
+  claim every line, inbox in @inboxes { (old @inboxes)[line].is_kept_by(inbox) }
   claim identical(@ledger.closed, old @ledger.closed)
   claim @uptime == old @uptime
   claim @last_heard == (old @last_heard).with_item_at(report.line, @uptime)
@@ -96,7 +97,7 @@ pub fn Records.add_report(edit self, report: Report) {
     }
 
     invariant every done in report.bales[..at] { @inboxes[report.line].has_arrived(done.number) }
-    invariant every line, inbox in @inboxes { inbox.first_gap >= (old @inboxes)[line].first_gap }
+    invariant every line, inbox in @inboxes { (old @inboxes)[line].is_kept_by(inbox) }
 
     @add_bale(bale)
   }
