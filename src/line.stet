@@ -96,6 +96,8 @@ pub fn Line.tick(edit self, now: Time) -> Report? {
   claim if result is some(report) {
     @journal.bears_out(report)
       and report.watermark.time >= now
+      and report.watermark.bale_count == @journal.confirmed_count + @journal.unconfirmed.size
+      and @next_report_at == now + report_interval
       and report.bales == @journal.unconfirmed.items().first_items(batch_size)
   }
 
@@ -113,7 +115,7 @@ pub fn Line.tick(edit self, now: Time) -> Report? {
 pub fn Line.receive(edit self, receipt: Receipt) {
   require receipt.line == @journal.line and receipt.bale_count <= @journal.bale_count()
   claim @journal.confirmed_count == max(old @journal.confirmed_count, receipt.bale_count)
-  claim @journal.weighed == old @journal.weighed
+  claim @journal.weighed == old @journal.weighed and @next_report_at == old @next_report_at
 
   while @journal.confirmed_count < receipt.bale_count {
     @journal.unconfirmed.pop_front()

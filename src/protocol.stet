@@ -5,7 +5,7 @@ import ./aggregator { Aggregator }
 import ./bales { Bale, Kilograms, Material, Span, Time, shift_at }
 import ./inbox { remembered_watermark_counts }
 import ./ledger { corrected_weight, weight }
-import ./line { Journal, Line }
+import ./line { Journal, Line, report_interval }
 import ./messages { Receipt, Report, Watermark }
 import ./records { Records, times_listed }
 
@@ -123,9 +123,84 @@ pub fn Plant.exchange(edit self, id: Size, now: Time) {
   // none.
   claim @lines[id].journal.unconfirmed.size <= max(old @lines[id].journal.unconfirmed.size - 1, 0)
 
+  // If it then has none, the watermark that it has just sent counts.
+  claim if @lines[id].journal.unconfirmed.is_empty() {
+    @aggregator.records.inboxes[id].watermark.time >= now
+  }
+
+  claim @lines[id].next_report_at == now + report_interval
+  claim @lines.size == old @lines.size and @scales == old @scales
+  claim every other, line in @lines { other == id or identical(line, (old @lines)[other]) }
+  claim every other, inbox in @aggregator.records.inboxes {
+    inbox.watermark.time >= (old @aggregator.records.inboxes)[other].watermark.time
+  }
+
   @tick_line(id, now)
   @deliver_report(@reports.size - 1, now)
   @deliver_receipt(@receipts.size - 1)
+}
+
+// A round for every line, and then the aggregator's check.
+fn Plant.exchange_all(edit self, now: Time) {
+  require every line in @lines { now >= line.next_report_at }
+
+  claim @lines.size == old @lines.size and @scales == old @scales
+  claim every id, line in @lines {
+    line.next_report_at == now + report_interval
+      and line.journal.unconfirmed.size <= max((old @lines)[id].journal.unconfirmed.size - 1, 0)
+  }
+
+  claim if every line in @lines { line.journal.unconfirmed.is_empty() } {
+    @aggregator.records.ledger.next_end() >= now
+  }
+
+  for id in 0..@lines.size {
+    invariant @lines.size == old @lines.size and @scales == old @scales
+    invariant every other in id..@lines.size { identical(@lines[other], (old @lines)[other]) }
+    invariant every done in 0..id {
+      backlog = @lines[done].journal.unconfirmed.size
+      @lines[done].next_report_at == now + report_interval
+        and backlog <= max((old @lines)[done].journal.unconfirmed.size - 1, 0)
+        and (backlog > 0 or @aggregator.records.inboxes[done].watermark.time >= now)
+    }
+
+    @exchange(id, now)
+  }
+
+  @tick_aggregator(now)
+}
+
+// The network recovers at `start`, whatever happened before, and every node then stays up. It takes
+// no more rounds than the longest backlog has bales, and at least one.
+pub fn Plant.recover(edit self, start: Time, round_count: Size) {
+  require round_count >= 1
+  require every line in @lines {
+    start >= line.next_report_at and line.journal.unconfirmed.size <= round_count
+  }
+
+  claim terminates
+
+  // Every shift that was over has closed.
+  claim every shift: Size {
+    ledger = @aggregator.records.ledger
+    if (shift + 1) * ledger.shift_length < start { shift < ledger.closed.size }
+  }
+
+  // No line has bales left to send, so `books_match_the_scales` applies.
+  claim every line in @lines { line.journal.unconfirmed.is_empty() }
+  claim @scales == old @scales
+
+  for round in 0..round_count {
+    invariant @scales == old @scales
+    invariant every line in @lines {
+      start + round * report_interval >= line.next_report_at
+        and line.journal.unconfirmed.size <= round_count - round
+    }
+
+    invariant round < round_count or @aggregator.records.ledger.next_end() >= start
+
+    @exchange_all(start + round * report_interval)
+  }
 }
 
 proof fn copies_share_an_id(bales: [Bale], bale: Bale) {

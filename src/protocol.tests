@@ -1,5 +1,3 @@
-import ./line { report_interval }
-
 type LineId = Int where 0 <= it <= 1
 type Weight = Int where 1 <= it <= 1000
 
@@ -40,13 +38,7 @@ test "after any steps and then a recovery, the books match the scales" (steps: L
   }
 
   shift_count = now / shift_length + 1
-  now += shift_length
-  for _ in 0..=steps.size {
-    now += report_interval
-    for id in 0..2 { plant.exchange(id, now) }
-  }
-
-  plant.tick_aggregator(now)
+  plant.recover(now + shift_length + report_interval, steps.size + 1)
   ledger = plant.aggregator.records.ledger
   expect plant.lines.all(line => line.journal.unconfirmed.is_empty())
   for shift in 0..shift_count {
