@@ -26,6 +26,11 @@ test "a closed total that was edited" {
     == [:changed(2), :wrongly_named(2, 0)]
 }
 
+test "a shift that was announced twice" {
+  expect findings_after((edit outcome) => outcome.history.push((0, :closed(1, outcome.closed[1]))))
+    == [:changed(1)]
+}
+
 test "a shift that closed unseen" {
   expect findings_after((edit outcome) => outcome.closings.truncate(2)) == [:changed(2)]
   expect findings_after((edit outcome) => {

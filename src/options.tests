@@ -34,6 +34,9 @@ test "each option reaches its own part of the plan" {
     ],
   }
 
+  // Crashes and cuts are drawn apart.
+  expect random[0].trouble != random[200].trouble and random[0].from != random[200].from
+
   // Random outages strike every node, begin during the work, and last up to the longest outage.
   trouble = each(Trouble.all)
   outages = random.filter(outage => outage.trouble == trouble)

@@ -1,5 +1,6 @@
 import ./audit
 import ./helpers { calm, minute, stormy }
+import ./messages { Watermark }
 import ./network { Faults, Percent }
 
 fn Outcome.weighed(self) -> Int { @scales.sum(bale => bale.kilograms) }
@@ -178,17 +179,56 @@ test "both copies of a repeated report arrive, and each gets a receipt" {
   expect run(repeating).traffic.sent == 3 * (120 * 3 + 2 * 2)
 }
 
-test "a restart leaves each node with one timer" {
+test "a restart leaves each node with one timer, which runs from the restart" {
+  from = each(1000, 21_000)
   outages = [Node.aggregator, Node.line(0)].map(node => {
-    Outage { node, trouble: :crash, from: 1000, until: 2000 }
+    Outage { node, trouble: :crash, from, until: from + 1000 }
   })
 
   var simulation = Simulation.new(Plan { ..calm, outages })
   while simulation.now < minute { simulation.step() }
+  expect simulation.lines[0].next_report_at == from + 1000 + 2 * report_interval
+
   var events = List<Event>()
   while simulation.agenda.next() is some((_, event)) { events.push(event) }
   expect events.count(event => event is :wake_aggregator) == 1
   expect events.count(event => event is :wake_line(0)) == 1
+}
+
+test "a late report counts as contact, but doesn't set the watermark back" {
+  var simulation = one_bale_weighed()
+  simulation.now = 900
+  for time in [500, 300] {
+    watermark = Watermark { time, bale_count: 1 }
+    simulation.deliver(:report(Report { line: 0, bales: [], watermark }))
+  }
+
+  expect simulation.contacts[0] == Contact { heard_at: 900, watermark_time: 500 }
+}
+
+test "a run lasts until every delayed message has arrived" {
+  outcome =
+    run(Plan { ..calm, faults: Faults { ..calm.faults, delay: 10, max_delay: 180 * minute } })
+  expect outcome.closing_times().last() is some(time) and time > 200 * minute
+}
+
+test "a run lasts until a backlog of many batches is in" {
+  plan = Plan {
+    ..calm,
+    line_count: 1,
+    bale_interval: 5000,
+    outages: [outage(:line(0), :cut, 0, 60)],
+  }
+
+  outcome = run(plan)
+  expect outcome.scales.size > 600 and audit.findings(plan, outcome) == []
+}
+
+test "a run ends even if some bales can never get through" {
+  var simulation = Simulation.new(calm)
+  simulation.begin(outage(:line(0), :cut, 0, 1))  // Its end isn't on the agenda.
+  while not simulation.is_over() and simulation.now < 600 * minute { simulation.step() }
+  expect simulation.is_over() and not simulation.lines[0].journal.unconfirmed.is_empty()
 }
 
 // The timeline declares a line missing just once for each silence, agrees with each closed shift on
