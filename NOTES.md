@@ -6,6 +6,9 @@
   spec says that totals "name any missing lines", so it's named, though none of its bales is absent.
 - **May a shift close early if every line is missing?** The spec's rule would allow that, even for
   shifts that haven't begun. Here a shift also has to be over, by the aggregator's clock.
+- **Does the time that the aggregator is down count as a line's silence?** The spec doesn't say.
+  Here it doesn't, or a long crash would make every line missing. So a line that dies just before a
+  long crash is still waited for after it, for the rest of the limit.
 
 ## What must always hold
 1. No bale is counted twice, and none is made up.
@@ -15,7 +18,8 @@
 5. A shift closes only when it's over, and every line is missing or has a watermark past its end.
    A watermark counts only once the bales that it covers have arrived.
 6. A closed total can be trusted: it has every bale of every line that it doesn't name as missing.
-7. A line is missing only if it has been silent too long, and a dead line can't hold a shift open.
+7. A line is missing only if it has been silent too long, and a dead line can't hold a shift open,
+   however often the aggregator restarts.
 
 ## Other rules
 - A bale weighed at the instant of a changeover is in the new shift, and a watermark at exactly

@@ -2,7 +2,7 @@
 
 Simulates a recycling plant. Sorting lines weigh bales, and an aggregator totals the weights by
 material and shift, over a network that loses, delays and repeats messages while nodes crash and
-restart. After the last shift the network recovers, and the books are audited against the scales.
+restart. After the last shift the network recovers, and the books are audited.
 
     stet build
     tmp/main                 # four lines, three shifts and random faults
@@ -29,7 +29,7 @@ The same options always give the same run. This one cuts line 2 off over a chang
     Audit passed: the books match the scales.
 
 It exits with 1 if the audit fails, 2 for a bad option, and 3 if the output couldn't be written.
-A year of 50 lines takes about 25 seconds and 180 MB.
+A year of 50 lines takes about 20 seconds and 180 MB.
 
 ## The nodes' rules
 - **Watermarks.** A line numbers its bales. A watermark is a time and a count, and says that every
@@ -46,7 +46,7 @@ A year of 50 lines takes about 25 seconds and 180 MB.
   never lost.
 
 In src/, the nodes are line.stet and aggregator.stet, with its records, inbox and ledger.
-protocol.stet puts them together for the proofs, and simulation.stet does so for the command.
+protocol.stet and silence.stet run them for the proofs, and simulation.stet does so for the command.
 
 ## What's proved
 These hold of the nodes' own code, for any number of lines, and any order of weighings, crashes,
@@ -54,16 +54,37 @@ and lost, late or repeated messages. They assume that no message is forged or co
 rule out a panic, such as from a total that overflows.
 - No bale is counted twice or made up. One that isn't counted yet is still held by its line.
 - Once no line has bales left to send, each total plus its corrections is exactly what was weighed
-  of that material in that shift. Each timed report that gets through, along with its receipt,
-  leaves its line with fewer to send.
+  of that material in that shift.
 - Closed totals, their lists of missing lines, and corrections never change.
 - A shift closes only when it's over, and each line is named as missing or has a watermark past its
-  end, all of whose bales have arrived. A missing line never holds a shift open.
+  end, all of whose bales have arrived. Each check closes every shift that's ready.
+- A watermark that has arrived counts as soon as its bales are in, whichever came first.
 - A closed shift names just those lines that had been silent for longer than the limit. Its total
   has every bale of every other line, so only a line that it names can correct it.
+- A dead line can't hold a shift open, however often the aggregator restarts: once its uptime
+  without a report adds up to over the limit, no check waits for that line. No line is named sooner.
+  Uptime here stops at the last report or check before each crash. The next check is always set for
+  within 10 seconds, and, after the first millisecond, before the time since the start has more
+  than doubled.
+- Whatever came before, once the network recovers every bale gets in, and every shift that was over
+  closes. That takes one round of reports and receipts, or at most one for each bale of the longest
+  backlog. The proof is of rounds in which every line gets through, nothing crashes and no more
+  bales are weighed.
+
+Of the command, it's proved that it never exits with 0 after an audit that found something.
+
+## What's checked on each run
+The audit compares the books with what the simulator saw being weighed and delivered:
+- Every shift closed, and none changed after it was announced.
+- The weights match, and each correction is of a real bale, to its own shift, from a line that the
+  shift named.
+- Each shift was over when it closed. The lines that it names had been silent too long. The others
+  hadn't, allowing for up to 10 seconds lost in each of the aggregator's crashes, and a watermark
+  past its end had come from each.
+
+It doesn't check how soon a shift closed.
 
 ## What's only tested
-That a watermark counts as soon as its bales are in is only tested, and so is the timing that makes
-a run end with every shift closed and every bale sent. So are the simulator, the options and the
-printout. The audit checks each run as it ends: that the shifts closed, that none changed after it
-was announced, that the weights match, and that each closing kept the closing rule.
+The proofs stop at the nodes. So it's only tested that the simulator saves and restarts them as they
+assume, fires their timers on time, and runs until the network has recovered. So are its faults and
+its timeline, the audit itself, the options and the printout.
