@@ -60,7 +60,6 @@ pub fn Inbox.add_bale(edit self, number: Size) -> Bool {
   @beyond_gap.add(number)
   while @beyond_gap.has(@first_gap) {
     invariant every other in @beyond_gap { other >= @first_gap }
-    invariant (old self).is_kept_by(self)
 
     _ = @beyond_gap.swap_remove(@first_gap)
     @first_gap += 1

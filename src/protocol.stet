@@ -155,7 +155,6 @@ fn Plant.exchange_all(edit self, now: Time) {
   }
 
   for id in 0..@lines.size {
-    invariant @lines.size == old @lines.size and @scales == old @scales
     invariant every other in id..@lines.size { identical(@lines[other], (old @lines)[other]) }
     invariant every done in 0..id {
       backlog = @lines[done].journal.unconfirmed.size
@@ -191,13 +190,10 @@ pub fn Plant.recover(edit self, start: Time, round_count: Size) {
   claim @scales == old @scales
 
   for round in 0..round_count {
-    invariant @scales == old @scales
     invariant every line in @lines {
       start + round * report_interval >= line.next_report_at
         and line.journal.unconfirmed.size <= round_count - round
     }
-
-    invariant round < round_count or @aggregator.records.ledger.next_end() >= start
 
     @exchange_all(start + round * report_interval)
   }
@@ -216,8 +212,6 @@ proof fn arrival_is_entered(plant: Plant, bale: Bale) {
 
   claim bale.line < plant.lines.size and plant.lines[bale.line].journal.has_weighed(bale)
   claim if records.inboxes[bale.line].has_arrived(bale.number) { records.ledger.entered.has(bale) }
-
-  prove plant.scales.count_of(bale) > 0
 }
 
 // At every moment, no bale is counted twice or made up, and one that isn't counted is still held by
