@@ -113,7 +113,7 @@ test "a shift closes even if the only line is dead, and the aggregator is never 
   expect outcome.closing_times()[0] < 22 * minute
 }
 
-test "a line that's missing through the aggregator's restart is announced once, and so is its return" {
+test "a line that's missing through a restart is announced once, and so is its return" {
   outcome = audited_run([outage(:line(1), :cut, 1, 15), outage(:aggregator, :crash, 5, 6)])
   expect outcome.history.map(((_, news)) => news).filter(news => news is :missing(_) | :back(_))
     == [:missing(1), :back(1)]
