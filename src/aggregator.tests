@@ -104,6 +104,26 @@ test "a clock that's set back doesn't prolong the wait for a dead line" {
   expect aggregator.closed_at(131) == [[1]]
 }
 
+test "a clock that's set back doesn't put off the next check" {
+  var aggregator = new_aggregator()
+  aggregator.tick(3_600_000)
+  aggregator.hear(0, 110)
+  expect aggregator.next_check_at <= 110 + 10_000
+}
+
+test "a clock that's set back to before the start doesn't bring a check every millisecond" {
+  var aggregator = new_aggregator(), check_count = 0
+  aggregator.restart(3_600_000)
+  aggregator.tick(0)
+  while aggregator.next_check_at <= 60_000 {
+    aggregator.tick(aggregator.next_check_at)
+    check_count += 1
+  }
+
+  // The gaps double from 1 to 8,192, and then there's a check every 10 seconds.
+  expect check_count == 14 + 6
+}
+
 test "a bale whose receipt was lost in a crash isn't counted again" {
   var aggregator = new_aggregator()
   _ = aggregator.receive(bale_report(0), 10)

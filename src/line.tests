@@ -54,3 +54,11 @@ test "a clock that goes back can't break a promise, even across a restart" {
   line = Line.start(line.journal, 400)
   expect line.weigh(:paper, 500, 400).bales[0].weighed_at == 1000
 }
+
+test "a line whose clock is set back an hour goes on reporting, and sending its bales again" {
+  var line = line_with_bales(1)
+  _ = line.tick(7_200_000)
+  expect line.tick(3_630_000)?.bales.size == 1
+  expect line.tick(3_659_999) is none
+  expect line.tick(3_660_000)?.watermark == Watermark { time: 7_200_000, bale_count: 1 }
+}
