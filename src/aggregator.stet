@@ -16,6 +16,8 @@ pub type Aggregator {
   // When its timer should next call `tick`.
   pub readonly next_check_at: Time,
 }
+  // Whatever its clock has done, the next check is within 10 seconds, and the start isn't to come.
+  claim @started_at <= @clock and @next_check_at <= @clock + 10_000
   // Closed totals never change.
   claim every method {
     (old @records.ledger).is_kept_by(@records.ledger)

@@ -92,6 +92,8 @@ pub fn Line.weigh(edit self, material: Material, kilograms: Kilograms, now: Time
 
 // If a report is due, returns it: a fresh watermark, and the oldest bales that have no receipt.
 pub fn Line.tick(edit self, now: Time) -> Report? {
+  // Whatever its clock has done, a line is never more than one interval from its next report.
+  claim now < @next_report_at <= now + report_interval
   claim (result is none) == (now < old @next_report_at)
   claim if result is some(report) {
     @journal.bears_out(report)

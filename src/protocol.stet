@@ -169,13 +169,12 @@ fn Plant.exchange_all(edit self, now: Time) {
   @tick_aggregator(now)
 }
 
-// The network recovers at `start`, whatever happened before, and every node then stays up. It takes
-// no more rounds than the longest backlog has bales, and at least one.
+// The network recovers at `start`, whatever happened before and whatever the clocks have read, and
+// every node then stays up. The rounds begin one interval later. It takes no more of them than the
+// longest backlog has bales, and at least one.
 pub fn Plant.recover(edit self, start: Time, round_count: Size) {
   require round_count >= 1
-  require every line in @lines {
-    start >= line.next_report_at and line.journal.unconfirmed.size <= round_count
-  }
+  require every line in @lines { line.journal.unconfirmed.size <= round_count }
 
   claim terminates
 
@@ -189,13 +188,20 @@ pub fn Plant.recover(edit self, start: Time, round_count: Size) {
   claim every line in @lines { line.journal.unconfirmed.is_empty() }
   claim @scales == old @scales
 
+  for id in 0..@lines.size {
+    invariant every line in @lines { line.journal.unconfirmed.size <= round_count }
+    invariant every done in 0..id { @lines[done].next_report_at <= start + report_interval }
+
+    @tick_line(id, start)
+  }
+
   for round in 0..round_count {
     invariant every line in @lines {
-      start + round * report_interval >= line.next_report_at
+      start + (round + 1) * report_interval >= line.next_report_at
         and line.journal.unconfirmed.size <= round_count - round
     }
 
-    @exchange_all(start + round * report_interval)
+    @exchange_all(start + (round + 1) * report_interval)
   }
 }
 
