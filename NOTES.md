@@ -31,9 +31,9 @@
   seconds at most, and no more than about half of the time that it had been up. A missing line
   stays missing until it's heard from, even if it came back while the aggregator was down.
 - An aggregator that's cut off can't tell, so it declares every line missing.
-- A line's timestamps never go back. If its clock does, it uses the latest time that it has used.
-  If the aggregator's clock goes back, silences go on growing from where they were. In the
-  simulation, all nodes have the same clock.
+- A line's timestamps never go back. If its clock does, it goes on reporting, with the latest time
+  that it has used. If the aggregator's clock goes back, it goes on checking, and silences go on
+  growing from where they were. In the simulation, all nodes have the same clock.
 - A crashed line weighs no bales. One that's cut off goes on weighing.
 - Outages of one kind on one node count as one if they overlap or touch.
 - The network recovers when the last shift and the last outage are both over. Messages that it had

@@ -49,7 +49,7 @@ pub fn Aggregator.receive(edit self, report: Report, now: Time) -> Receipt {
   claim every line, inbox in @records.inboxes { (old @records.inboxes)[line].is_kept_by(inbox) }
   claim identical(@records.ledger.closed, old @records.ledger.closed)
 
-  @advance_clock(now)
+  @set_clock(now)
   @records.add_report(report)
   Receipt { line: report.line, bale_count: @records.inboxes[report.line].first_gap }
 }
@@ -59,8 +59,15 @@ pub spec fn Aggregator.silence_at(self, line: Int, now: Time) -> Int {
   @records.silence(line) + if now > @clock { now - @clock } else { 0 }
 }
 
-fn Aggregator.advance_clock(edit self, now: Time) {
-  @records.add_uptime(max(now - @clock, 0))
+// If the clock has been set back, the times that were taken from it are brought back too.
+fn Aggregator.set_clock(edit self, now: Time) {
+  if now >= @clock {
+    @records.add_uptime(now - @clock)
+  } else {
+    @started_at = min(@started_at, now)
+    @next_check_at = min(@next_check_at, now)
+  }
+
   @clock = now
 }
 
@@ -105,7 +112,7 @@ pub fn Aggregator.tick(edit self, now: Time) {
   claim @records.ledger.entered == old @records.ledger.entered
   claim @records.ledger.corrections == old @records.ledger.corrections
 
-  @advance_clock(now)
+  @set_clock(now)
   @records.close_shifts(@missing_lines(), now)
   @next_check_at = check_after(now, @started_at)
 }

@@ -94,7 +94,7 @@ pub fn Line.weigh(edit self, material: Material, kilograms: Kilograms, now: Time
 pub fn Line.tick(edit self, now: Time) -> Report? {
   // Whatever its clock has done, a line is never more than one interval from its next report.
   claim now < @next_report_at <= now + report_interval
-  claim (result is none) == (now < old @next_report_at)
+  claim (result is none) == (now < old @next_report_at <= now + report_interval)
   claim if result is some(report) {
     @journal.bears_out(report)
       and report.watermark.time >= now
@@ -106,7 +106,8 @@ pub fn Line.tick(edit self, now: Time) -> Report? {
   claim @journal.weighed == old @journal.weighed
   claim @journal.confirmed_count == old @journal.confirmed_count
 
-  if now < @next_report_at { return none }
+  // A report that's further off than the interval is due too, since the clock has been set back.
+  if 0 < @next_report_at - now <= report_interval { return none }
   @next_report_at = now + report_interval
   @journal.clock = max(@journal.clock, now)
   backlog = @journal.unconfirmed
