@@ -7,6 +7,9 @@ audited() {
   tail -n 1 out | grep -q '^Audit passed'
 }
 
+# For runs that take a second or two, but minutes if the work grows faster than the run does.
+quickly() { (ulimit -t 20; audited "$@"); }
+
 # A seed gives the same run every time, and the default one has something to correct.
 audited --timeline
 "$PROGRAM" --timeline | cmp - out
@@ -31,6 +34,12 @@ audited --bale-interval 30000y --silence-limit 30000y
 
 # A backlog of 850,000 bales.
 audited --lines 1 --shifts 30 --bale-interval 1s --cut 1:0s-300h
+
+# Many restarts, of a line with a long backlog, and of an aggregator with many corrections.
+quickly --lines 1 --shifts 30 --bale-interval 1s --cut 1:0s-240h \
+  --random-crashes 60000 --max-outage 2s
+quickly --lines 1 --shifts 60 --bale-interval 1s --cut 1:0s-100h --loss 0 \
+  --random-crashes 60000 --max-outage 2s
 
 # Fifty lines for a week.
 audited --lines 50 --shifts 21 --random-crashes 200 --random-cuts 200
