@@ -61,8 +61,6 @@ test "no line is blamed for the time that the aggregator was down" {
   expect aggregator.closed_at(171) == [[0, 1]]
 }
 
-fn Aggregator.restart(edit self, now: Time) { self = Aggregator.start(@records, 20, now) }
-
 test "a missing line stays missing through a restart" {
   var aggregator = new_aggregator()
   aggregator.tick(21)

@@ -64,6 +64,14 @@ pub fn Line.start(take journal: Journal, now: Time) -> Line {
   Line { journal, next_report_at: now }
 }
 
+// A crash and a new start, which keep nothing but the journal.
+pub fn Line.restart(edit self, now: Time) {
+  // It takes no longer for a long backlog, since nothing is copied.
+  claim never allocates
+
+  self = Line.start(copy @journal, now)
+}
+
 // Records a new bale, and returns the report that sends it for the first time.
 pub fn Line.weigh(edit self, material: Material, kilograms: Kilograms, now: Time) -> Report {
   claim @journal.bears_out(result)

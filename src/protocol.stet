@@ -108,12 +108,10 @@ pub fn Plant.deliver_receipt(edit self, index: Size) {
 pub fn Plant.restart_line(edit self, id: Size, now: Time) {
   require id < @lines.size
 
-  @lines[id] = Line.start(copy @lines[id].journal, now)
+  @lines[id].restart(now)
 }
 
-pub fn Plant.restart_aggregator(edit self, now: Time) {
-  @aggregator = Aggregator.start(@aggregator.records, @aggregator.silence_limit, now)
-}
+pub fn Plant.restart_aggregator(edit self, now: Time) { @aggregator.restart(now) }
 
 // One round of a network that has recovered: a line's report gets through, and so does its receipt.
 pub fn Plant.exchange(edit self, id: Size, now: Time) {

@@ -58,7 +58,7 @@ pub fn run_without(line: Size, start: Aggregator, steps: [Step]) -> Aggregator {
     match step.action {
       :receive(report) => _ = aggregator.receive(report, now)
       :tick => aggregator.tick(now)
-      :restart => aggregator = Aggregator.start(aggregator.records, aggregator.silence_limit, now)
+      :restart => aggregator.restart(now)
     }
   }
 

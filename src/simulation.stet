@@ -242,11 +242,11 @@ fn Simulation.end(edit self, outage: Outage) {
 fn Simulation.restart(edit self, node: Node) {
   match node {
     :line(id) => {
-      @lines[id] = Line.start(copy @lines[id].journal, @now)
+      @lines[id].restart(@now)
       @wake_line(id)
     }
     :aggregator => {
-      @aggregator = Aggregator.start(copy @aggregator.records, @plan.silence_limit, @now)
+      @aggregator.restart(@now)
       @wake_aggregator()
     }
   }
