@@ -37,10 +37,14 @@ pub fn Aggregator.start(take records: Records, silence_limit: Span, now: Time) -
 
 // A crash and a new start, which keep nothing but the records and the silence limit.
 pub fn Aggregator.restart(edit self, now: Time) {
+  claim identical(self, Aggregator.start(old @records, old @silence_limit, now))
+
   // It takes no longer for a year's books, since nothing is copied.
   claim never allocates
 
-  self = Aggregator.start(copy @records, @silence_limit, now)
+  @clock = now
+  @started_at = now
+  @next_check_at = now
 }
 
 // Takes in a report, and returns its receipt. A repeat gets one too, in case the first was lost.

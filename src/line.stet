@@ -66,10 +66,12 @@ pub fn Line.start(take journal: Journal, now: Time) -> Line {
 
 // A crash and a new start, which keep nothing but the journal.
 pub fn Line.restart(edit self, now: Time) {
+  claim identical(self, Line.start(old @journal, now))
+
   // It takes no longer for a long backlog, since nothing is copied.
   claim never allocates
 
-  self = Line.start(copy @journal, now)
+  @next_report_at = now
 }
 
 // Records a new bale, and returns the report that sends it for the first time.

@@ -55,7 +55,7 @@ type Event =
   | begin(Outage)
   | end(Outage)
 
-// A crashed node takes no steps, and is then rebuilt from just what it saved. A crash between a
+// A crashed node takes no steps, and then restarts with just what it saved. A crash between a
 // step's save and its send isn't simulated apart, since it looks the same as a lost message.
 type Simulation {
   plan: Plan,
