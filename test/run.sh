@@ -41,5 +41,10 @@ quickly --lines 1 --shifts 30 --bale-interval 1s --cut 1:0s-240h \
 quickly --lines 1 --shifts 60 --bale-interval 1s --cut 1:0s-100h --loss 0 \
   --random-crashes 60000 --max-outage 2s
 
+# Very many lines: all of them missing, and then only the last one behind with its bales.
+many="--lines 150000 --shifts 1 --loss 0 --repeat 0 --delay 0 --random-crashes 0 --random-cuts 0"
+quickly $many --shift-length 4m --bale-interval 1m --silence-limit 30s --cut aggregator:0s-5m
+quickly $many --shift-length 1m --bale-interval 20s --silence-limit 30s --cut 150000:0s-2m
+
 # Fifty lines for a week.
 audited --lines 50 --shifts 21 --random-crashes 200 --random-cuts 200
