@@ -75,12 +75,13 @@ fn miscounts(plan: Plan, outcome: Outcome) -> List<Finding> {
 
 fn bad_corrections(plan: Plan, outcome: Outcome) -> List<Finding> {
   var found = List<Finding>(), unused = Set.of(outcome.scales)
+  named_lines = outcome.closed.map(closed => Set.of(closed.missing_lines))
   for correction in outcome.corrections {
     (shift, bale) = (correction.shift, correction.bale)
     is_right = unused.swap_remove(bale)
       and shift == bale.weighed_at / plan.shift_length
-      and outcome.closed.get(shift) is some(closed)
-      and closed.missing_lines.has(bale.line)
+      and named_lines.get(shift) is some(named)
+      and named.has(bale.line)
     if not is_right { found.push(:bad_correction(shift, bale)) }
   }
 

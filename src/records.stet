@@ -140,9 +140,10 @@ fn Records.horizon(self, missing_lines: [Size], now: Time) -> Time {
     not missing_lines.has(line) and result == inbox.watermark.time
   }
 
+  missing = Set.of(missing_lines)
   var horizon = now
   for line, inbox in @inboxes {
-    if not missing_lines.has(line) { horizon = min(horizon, inbox.watermark.time) }
+    if not missing.has(line) { horizon = min(horizon, inbox.watermark.time) }
   }
 
   horizon

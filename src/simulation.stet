@@ -70,8 +70,10 @@ type Simulation {
   scales: List<Bale> = [],
   contacts: List<Contact>,
   closings: List<Closing> = [],
+  // The lines that hold bales with no receipt.
+  backlogged_lines: Set<Size> = Set(),
   // The lines that the history shows as missing.
-  missing_lines: List<Size> = [],
+  missing_lines: Set<Size> = Set(),
   history: List<(Time, News)> = [],
 }
 
@@ -129,8 +131,7 @@ fn Simulation.is_over(self) -> Bool {
   // long, and the run stops to let the audit say what's wrong.
   if @now > @network.settles_at + (@scales.size + 3) * report_interval { return true }
 
-  @aggregator.records.ledger.closed.size >= @plan.shift_count
-    and @lines.all(line => line.journal.unconfirmed.is_empty())
+  @aggregator.records.ledger.closed.size >= @plan.shift_count and @backlogged_lines.is_empty()
 }
 
 fn Simulation.step(edit self) {
@@ -162,6 +163,7 @@ fn Simulation.press(edit self, id: Size) {
 
   @scales.push(Bale { line: id, number: @bale_counts[id], material, kilograms, weighed_at: @now })
   @bale_counts[id] += 1
+  @backlogged_lines.add(id)
   @send(:report(@lines[id].weigh(material, kilograms, @now)))
 }
 
@@ -182,7 +184,7 @@ fn Simulation.wake_aggregator(edit self) {
   @agenda.add(aggregator.next_check_at, :wake_aggregator)
   for id in aggregator.missing_lines() {
     if not @missing_lines.has(id) {
-      @missing_lines.push(id)
+      @missing_lines.add(id)
       @history.push((@now, :missing(id)))
     }
   }
@@ -199,7 +201,7 @@ fn Simulation.deliver(edit self, message: Message) {
   if @is_down(recipient) or @troubles.has(recipient, :cut) { return }
   match message {
     :report(report) => @deliver_report(report)
-    :receipt(receipt) => @lines[receipt.line].receive(receipt)
+    :receipt(receipt) => @deliver_receipt(receipt)
   }
 }
 
@@ -209,10 +211,7 @@ fn Simulation.deliver_report(edit self, report: Report) {
   contact.watermark_time = max(contact.watermark_time, report.watermark.time)
 
   edit aggregator = @aggregator
-  if @missing_lines.find(report.line) is some(at) {
-    _ = @missing_lines.swap_remove(at)
-    @history.push((@now, :back(report.line)))
-  }
+  if @missing_lines.swap_remove(report.line) { @history.push((@now, :back(report.line))) }
 
   earlier_count = aggregator.records.ledger.corrections.size
   receipt = aggregator.receive(report, @now)
@@ -221,6 +220,12 @@ fn Simulation.deliver_report(edit self, report: Report) {
   }
 
   @send(:receipt(receipt))
+}
+
+fn Simulation.deliver_receipt(edit self, receipt: Receipt) {
+  edit line = @lines[receipt.line]
+  line.receive(receipt)
+  if line.journal.unconfirmed.is_empty() { _ = @backlogged_lines.swap_remove(receipt.line) }
 }
 
 fn Simulation.send(edit self, message: Message) {

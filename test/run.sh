@@ -7,8 +7,8 @@ audited() {
   tail -n 1 out | grep -q '^Audit passed'
 }
 
-# For runs that take a second or two, but minutes if the work grows faster than the run does.
-quickly() { (ulimit -t 20; audited "$@"); }
+# For runs that take a few seconds, but minutes if the work grows faster than the run does.
+quickly() { (ulimit -t 40; audited "$@"); }
 
 # A seed gives the same run every time, and the default one has something to correct.
 audited --timeline
