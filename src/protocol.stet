@@ -16,11 +16,16 @@ pub type Plant {
   receipts: List<Receipt> = [],
   // Every bale that has really been weighed, on any line.
   scales: ProofOnly<List<Bale>> = proof_only([]),
+  // The latest time that each line's machine has shown at a weighing or a tick.
+  latest_times: ProofOnly<List<Int>>,
   // Every report that has reached the aggregator.
   delivered: ProofOnly<List<Report>> = proof_only([]),
 }
   claim @lines.size == @aggregator.records.inboxes.size
   claim every id, line in @lines { line.journal.line == id }
+  // No line runs ahead of its machine's clock.
+  claim @latest_times.size == @lines.size
+    and every id, line in @lines { line.journal.clock <= @latest_times[id] }
   claim every bale: Bale {
     is_real = bale.line < @lines.size and @lines[bale.line].journal.has_weighed(bale)
     @scales.count_of(bale) == if is_real { 1 } else { 0 }
@@ -59,15 +64,29 @@ pub type Plant {
   }
 
 pub fn Plant.new(line_count: Size, shift_length: Span, silence_limit: Span) -> Plant {
+  claim result.lines.size == line_count and result.aggregator.silence_limit == silence_limit
+  claim result.aggregator.records.ledger.shift_length == shift_length
+  claim result.aggregator.records.ledger.closed.is_empty()
+
   Plant {
     lines: List.filled_by(line_count, id => Line.start(Journal.new(id), 0)),
     aggregator: Aggregator.start(Records.new(line_count, shift_length), silence_limit, 0),
+    latest_times: proof_only(List.filled(line_count, 0)),
   }
 }
 
 pub fn Plant.weigh(edit self, id: Size, material: Material, kilograms: Kilograms, now: Time) {
   require id < @lines.size
 
+  // A bale has its true time, and so its true shift, unless its line's clock has been set back.
+  claim @scales.size == old @scales.size + 1
+  claim @scales.last() is some(bale)
+    and bale.line == id
+    and bale.material == material
+    and bale.kilograms == kilograms
+    and now <= bale.weighed_at <= max(now, (old @latest_times)[id])
+
+  @note_time(id, now)
   report = @lines[id].weigh(material, kilograms, now)
   @scales = proof_only(@scales + report.bales)
   @reports.push(report)
@@ -76,7 +95,14 @@ pub fn Plant.weigh(edit self, id: Size, material: Material, kilograms: Kilograms
 pub fn Plant.tick_line(edit self, id: Size, now: Time) {
   require id < @lines.size
 
+  @note_time(id, now)
   if @lines[id].tick(now) is some(report) { @reports.push(report) }
+}
+
+fn Plant.note_time(edit self, id: Size, now: Time) {
+  require id < @lines.size
+
+  @latest_times = proof_only(@latest_times.with_item_at(id, max(@latest_times[id], now)))
 }
 
 pub fn Plant.tick_aggregator(edit self, now: Time) { @aggregator.tick(now) }
