@@ -61,6 +61,9 @@ pub fn Aggregator.receive(edit self, report: Report, now: Time) -> Receipt {
   claim every line, inbox in @records.inboxes { (old @records.inboxes)[line].is_kept_by(inbox) }
   claim identical(@records.ledger.closed, old @records.ledger.closed)
 
+  // A stream of reports never puts off a check.
+  claim @next_check_at <= old @next_check_at and @started_at == min(old @started_at, now)
+
   @set_clock(now)
   @records.add_report(report)
   Receipt { line: report.line, bale_count: @records.inboxes[report.line].first_gap }
@@ -119,6 +122,7 @@ pub fn Aggregator.tick(edit self, now: Time) {
   // A crash loses the uptime since the latest check. That's never over 10 seconds, nor over a
   // millisecond more than has been counted since the start.
   claim now < @next_check_at <= now + min(10_000, max(now - @started_at, 1))
+  claim @started_at == min(old @started_at, now)
 
   claim identical(@records.inboxes, old @records.inboxes)
   claim @records.ledger.entered == old @records.ledger.entered

@@ -61,6 +61,8 @@ pub type Line { pub readonly journal: Journal, pub readonly next_report_at: Time
 
 // Starts a line, for the first time or after a crash. Its first report is due at once.
 pub fn Line.start(take journal: Journal, now: Time) -> Line {
+  claim identical(result.journal, old journal) and result.next_report_at == now
+
   Line { journal, next_report_at: now }
 }
 
@@ -86,6 +88,9 @@ pub fn Line.weigh(edit self, material: Material, kilograms: Kilograms, now: Time
 
   claim @journal.confirmed_count == old @journal.confirmed_count
 
+  // A busy line never puts off its retries.
+  claim @next_report_at == old @next_report_at
+
   @journal.clock = max(@journal.clock, now)
   bale = Bale {
     line: @journal.line,
@@ -105,6 +110,7 @@ pub fn Line.tick(edit self, now: Time) -> Report? {
   // Whatever its clock has done, a line is never more than one interval from its next report.
   claim now < @next_report_at <= now + report_interval
   claim (result is none) == (now < old @next_report_at <= now + report_interval)
+  claim if result is none { @next_report_at == old @next_report_at }
   claim if result is some(report) {
     @journal.bears_out(report)
       and report.watermark.time >= now
