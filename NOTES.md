@@ -9,6 +9,23 @@
 - **Does the time that the aggregator is down count as a line's silence?** The spec doesn't say.
   Here it doesn't, or a long crash would make every line missing. So a line that dies just before a
   long crash is still waited for after it, for the rest of the limit.
+- **Should a restarted aggregator listen before it closes shifts?** Here it doesn't, so it can name
+  a line that came back while it was down. On a perfect network, `--lines 1 --cut 1:6h-7h30m --crash
+  aggregator:7h-17h` closes shift 2 empty, with the line missing, though the line was well for all
+  of it. Waiting one round would avoid that, but frequent crashes could then hold a shift open.
+- **Should an old, delayed report end a line's silence?** Here it does, so a dead line can hold a
+  shift open for as long as its old reports keep arriving. The alternative is to count only a report
+  with a newer watermark, which would name a live line whose clock had been set back.
+- **Should a silence limit under 30 seconds be refused?** Lines only report that often. Here it's
+  allowed, and with `--silence-limit 20s` on a perfect network, every shift names every line.
+- **How soon must a shift close?** The spec sets no limit, and the audit checks none. A line sends
+  at most 32 bales again every 30 seconds, so a very fast one falls behind on a lossy network. With
+  `--bale-interval 1s --loss 50` and no outages, shift 1 closes nearly 9 hours late. Larger batches,
+  or the next batch at each receipt, would cure that at the cost of more traffic.
+- **Should the nodes guard against a wrong clock?** Here each trusts its own. If a line's jumps
+  ahead and is put right, its bales go to that later shift until the time catches up. If it's slow,
+  shifts wait for it. If the aggregator's jumps ahead, lines go missing and shifts close early, for
+  good. The command can't show any of this, since its nodes share one clock.
 
 ## What must always hold
 1. No bale is counted twice, and none is made up.

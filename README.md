@@ -29,7 +29,8 @@ The same options always give the same run. This one cuts line 2 off over a chang
     Audit passed: the books match the scales.
 
 It exits with 1 if the audit fails, 2 for a bad option, and 3 if the output couldn't be written.
-A year of 50 lines takes about 20 seconds and 180 MB.
+A year of 50 lines takes about 20 seconds and 180 MB. A run goes on until its last outage and delay
+are over, so one that lasts for centuries takes minutes, however few the shifts.
 
 ## The nodes' rules
 - **Watermarks.** A line numbers its bales. A watermark is a time and a count, and says that every
@@ -50,9 +51,11 @@ protocol.stet and silence.stet run them for the proofs, and simulation.stet does
 
 ## What's proved
 These hold of the nodes' own code, for any number of lines, and any order of weighings, crashes,
-and lost, late or repeated messages. They assume that no message is forged or corrupted, and don't
-rule out a panic, such as from a total that overflows.
+and lost, late or repeated messages. They assume that no message is forged or corrupted and no save
+is lost, and don't rule out a panic, such as from a total that overflows.
 - No bale is counted twice or made up. One that isn't counted yet is still held by its line.
+- A bale is stamped with the time on its line's clock or, if that has been set back, no later than
+  the clock has ever shown. Its shift goes by that stamp.
 - Once no line has bales left to send, each total plus its corrections is exactly what was weighed
   of that material in that shift.
 - Closed totals, their lists of missing lines, and corrections never change.
@@ -63,13 +66,16 @@ rule out a panic, such as from a total that overflows.
   has every bale of every other line, so only a line that it names can correct it.
 - A dead line can't hold a shift open, however often the aggregator restarts: once its uptime
   without a report adds up to over the limit, no check waits for that line. No line is named sooner.
-  Uptime here stops at the last report or check before each crash. The next check is always set for
-  within 10 seconds, and, after the first millisecond, before the time since the start has more
-  than doubled.
+  Uptime here stops at the last report or check before each crash.
+- The next check is always set for within 10 seconds, even if the clock is set back, and no report
+  puts it off. Just after a start, it's set for before the time since the start has more than
+  doubled, or for the next millisecond.
+- A line whose timer goes off either reports, or has its next report due within 30 seconds, even if
+  its clock was set back. No weighing or receipt puts that off.
 - Whatever came before, once the network recovers every bale gets in, and every shift that was over
   closes. That takes one round of reports and receipts, or at most one for each bale of the longest
-  backlog. The proof is of rounds in which every line gets through, nothing crashes and no more
-  bales are weighed.
+  backlog. The proof is of rounds in which every line gets through, the clocks agree, nothing
+  crashes and no more bales are weighed.
 
 Of the command, it's proved that it never exits with 0 after an audit that found something.
 
@@ -85,6 +91,6 @@ The audit compares the books with what the simulator saw being weighed and deliv
 It doesn't check how soon a shift closed.
 
 ## What's only tested
-The proofs stop at the nodes. So it's only tested that the simulator saves and restarts them as they
+The proofs stop at the nodes. So it's only tested that the simulator stops and restarts them as they
 assume, fires their timers on time, and runs until the network has recovered. So are its faults and
 its timeline, the audit itself, the options and the printout.
