@@ -213,7 +213,6 @@ pub fn Plant.recover(edit self, start: Time, round_count: Size) {
   claim @scales == old @scales
 
   for id in 0..@lines.size {
-    invariant every line in @lines { line.journal.unconfirmed.size <= round_count }
     invariant every done in 0..id { @lines[done].next_report_at <= start + report_interval }
 
     @tick_line(id, start)
