@@ -1,31 +1,7 @@
 # Notes
 
 ## Open questions
-- **Is a line named as missing if it had already accounted for the shift?** A line can get its
-  watermark past a shift's end and then fall silent, while the shift waits for another line. The
-  spec says that totals "name any missing lines", so it's named, though none of its bales is absent.
-- **May a shift close early if every line is missing?** The spec's rule would allow that, even for
-  shifts that haven't begun. Here a shift also has to be over, by the aggregator's clock.
-- **Does the time that the aggregator is down count as a line's silence?** The spec doesn't say.
-  Here it doesn't, or a long crash would make every line missing. So a line that dies just before a
-  long crash is still waited for after it, for the rest of the limit.
-- **Should a restarted aggregator listen before it closes shifts?** Here it doesn't, so it can name
-  a line that came back while it was down. On a perfect network, `--lines 1 --cut 1:6h-7h30m --crash
-  aggregator:7h-17h` closes shift 2 empty, with the line missing, though the line was well for all
-  of it. Waiting one round would avoid that, but frequent crashes could then hold a shift open.
-- **Should an old, delayed report end a line's silence?** Here it does, so a dead line can hold a
-  shift open for as long as its old reports keep arriving. The alternative is to count only a report
-  with a newer watermark, which would name a live line whose clock had been set back.
-- **Should a silence limit under 30 seconds be refused?** Lines only report that often. Here it's
-  allowed, and with `--silence-limit 20s` on a perfect network, every shift names every line.
-- **How soon must a shift close?** The spec sets no limit, and the audit checks none. A line sends
-  at most 32 bales again every 30 seconds, so a very fast one falls behind on a lossy network. With
-  `--bale-interval 1s --loss 50` and no outages, shift 1 closes nearly 9 hours late. Larger batches,
-  or the next batch at each receipt, would cure that at the cost of more traffic.
-- **Should the nodes guard against a wrong clock?** Here each trusts its own. If a line's jumps
-  ahead and is put right, its bales go to that later shift until the time catches up. If it's slow,
-  shifts wait for it. If the aggregator's jumps ahead, lines go missing and shifts close early, for
-  good. The command can't show any of this, since its nodes share one clock.
+None.
 
 ## What must always hold
 1. No bale is counted twice, and none is made up.
@@ -37,17 +13,55 @@
 6. A closed total can be trusted: it has every bale of every line that it doesn't name as missing.
 7. A line is missing only if it has been silent too long, and a dead line can't hold a shift open,
    however often the aggregator restarts.
+8. Once a shift is final, its total plus its corrections is exactly what was weighed in it, and no
+   correction to it ever follows, whatever crashes.
+9. Once the network recovers, every shift becomes final, and stays so.
+10. Asking for the books at a time changes nothing in the run, and shows nothing that the aggregator
+    hadn't received by then.
 
 ## Other rules
+### Closing a shift
+- A shift names every line that's missing when it closes, even one that had already got its
+  watermark past the shift's end.
+- A shift has to be over by the aggregator's clock before it closes, even if every line is missing.
+- A restarted aggregator closes the shifts that are ready at once, without listening first.
+- There's no limit on how soon a shift must close, and the audit checks none.
 - A bale weighed at the instant of a changeover is in the new shift, and a watermark at exactly
   that instant isn't past the old shift's end.
+
+### Silence
 - Any report that arrives ends a line's silence, even an old or repeated one. Open shifts then wait
   for that line again, however long its bales take.
 - Silence is the time that the aggregator has been up without hearing from a line, and it adds up
   over restarts. A crash loses only the time since the aggregator's last report or check. That's 10
   seconds at most, and no more than about half of the time that it had been up. A missing line
   stays missing until it's heard from, even if it came back while the aggregator was down.
+- The time that the aggregator is down isn't silence. So a line that dies just before a long crash
+  is still waited for after it, for the rest of the limit.
+- A silence limit may be shorter than the 30 seconds between a line's reports.
 - An aggregator that's cut off can't tell, so it declares every line missing.
+
+### Final shifts
+- A closed shift waits for each line that has no counting watermark past its end, and for no other,
+  whether or not it names that line. Hearing from the line isn't enough.
+- A shift becomes final the moment that it's closed and waits for no line: at its closing, or when a
+  report arrives. No silence makes it final, and a crash neither undoes nor repeats it.
+- The timeline says so once for each shift worked, after all of that check's closings or that
+  report's corrections, oldest shift first. Its weights cover all materials.
+- The run goes on until every shift worked is final. The audit fails if one never became final, or
+  did so twice, or before it closed, or before all of its bales had arrived.
+
+### The books at a given time
+- `--as-of TIME` shows what the aggregator had last saved, after all that happened up to and at that
+  instant. After the run's end, that's the finished books. TIME is written as in `--cut`, is 0s or
+  more, and is rounded down to the millisecond.
+- It shows each shift worked that starts at or before TIME. An open shift's total is what has
+  arrived so far. There's no `weighed` column, and there are no Bales and Messages lines.
+- The timeline stops at TIME. The whole run still takes place, and its audit gives the last lines
+  and the exit code.
+
+### Clocks and the simulation
+- Each node trusts its own clock, and doesn't guard against a wrong one.
 - A line's timestamps never go back. If its clock does, it goes on reporting, with the latest time
   that it has used. If the aggregator's clock goes back, it goes on checking, and silences go on
   growing from where they were. In the simulation, all nodes have the same clock.
