@@ -49,6 +49,24 @@ are over, so one that lasts for centuries takes minutes, however few the shifts.
 In src/, the nodes are line.stet and aggregator.stet, with its records, inbox and ledger.
 protocol.stet and silence.stet run them for the proofs, and simulation.stet does so for the command.
 
+## Limits that you could meet
+- **A named line may have lost nothing.** A shift names every line that's missing when it closes,
+  even one whose bales were all in.
+- **A restarted aggregator can name a line that's well,** since it closes shifts before it listens.
+  On a perfect network, `--lines 1 --cut 1:6h-7h30m --crash aggregator:7h-17h` closes shift 2 empty,
+  with the line missing. Its bales all come as corrections.
+- **A silence limit under 30 seconds names healthy lines,** since they only report that often. With
+  `--silence-limit 20s` on a perfect network, every shift names every line.
+- **A dead line can delay a closing by more than the silence limit.** The aggregator's downtime
+  isn't silence, and each of the line's old, delayed reports starts its silence again.
+- **There's no limit on how late a shift closes.** A line sends at most 32 bales again every 30
+  seconds, so a very fast one falls behind on a lossy network. With `--bale-interval 1s --loss 50`
+  and no outages, shift 1 closes nearly 9 hours late.
+- **Each node trusts its own clock.** If a line's jumps ahead and is put right, its bales go to that
+  later shift until the time catches up. If it's slow, shifts wait for it. If the aggregator's jumps
+  ahead, lines go missing and shifts close early, for good. Otherwise no shift closes before it's
+  over, even if every line is missing. The command can't show this, since its nodes share one clock.
+
 ## What's proved
 These hold of the nodes' own code, for any number of lines, and any order of weighings, crashes,
 and lost, late or repeated messages. They assume that no message is forged or corrupted and no save
