@@ -1,5 +1,5 @@
 // The rules of the aggregator's node. Each method is one step: whoever runs the node saves its
-// `records` after the step, and only then sends the receipt or announces the closed shifts.
+// `records` after the step, and only then sends the receipt or announces closed or final shifts.
 import ./bales { Span, Time }
 import ./messages { Receipt, Report }
 import ./records { Records }
@@ -18,9 +18,10 @@ pub type Aggregator {
 }
   // Whatever its clock has done, the next check is within 10 seconds, and the start isn't to come.
   claim @started_at <= @clock and @next_check_at <= @clock + 10_000
-  // Closed totals never change.
+  // Closed totals never change, and a final shift stays so.
   claim every method {
     (old @records.ledger).is_kept_by(@records.ledger)
+      and (old @records.final_times).is_prefix_of(@records.final_times)
       and @records.inboxes.size == old @records.inboxes.size
       and @silence_limit == old @silence_limit
   }
@@ -60,12 +61,14 @@ pub fn Aggregator.receive(edit self, report: Report, now: Time) -> Receipt {
   claim @records.inboxes[report.line].remembers(report.watermark)
   claim every line, inbox in @records.inboxes { (old @records.inboxes)[line].is_kept_by(inbox) }
   claim identical(@records.ledger.closed, old @records.ledger.closed)
+  claim @records.is_finalized_at(now, since: old @records)
 
   // A stream of reports never puts off a check.
   claim @next_check_at <= old @next_check_at and @started_at == min(old @started_at, now)
 
   @set_clock(now)
   @records.add_report(report)
+  @records.finalize_shifts(now)
   Receipt { line: report.line, bale_count: @records.inboxes[report.line].first_gap }
 }
 
@@ -100,7 +103,7 @@ pub fn Aggregator.missing_lines(self) -> List<Size> {
   missing
 }
 
-// Closes the shifts that are ready.
+// Closes the shifts that are ready, and makes them final if they wait for no line.
 pub fn Aggregator.tick(edit self, now: Time) {
   claim @clock == now and every line in 0..@records.inboxes.size {
     @records.silence(line) == (old self).silence_at(line, now)
@@ -127,9 +130,11 @@ pub fn Aggregator.tick(edit self, now: Time) {
   claim identical(@records.inboxes, old @records.inboxes)
   claim @records.ledger.entered == old @records.ledger.entered
   claim @records.ledger.corrections == old @records.ledger.corrections
+  claim @records.is_finalized_at(now, since: old @records)
 
   @set_clock(now)
   @records.close_shifts(@missing_lines(), now)
+  @records.finalize_shifts(now)
   @next_check_at = check_after(now, @started_at)
 }
 

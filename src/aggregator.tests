@@ -129,3 +129,56 @@ test "a bale whose receipt was lost in a crash isn't counted again" {
   expect aggregator.receive(bale_report(0), 50) == Receipt { line: 1, bale_count: 1 }
   expect aggregator.records.ledger.total(0, :paper) == 500
 }
+
+test "a shift that waits for no line is final as it closes, even if it names one" {
+  var aggregator = new_aggregator()
+  aggregator.hear(0, 105)
+  aggregator.hear(1, 130)
+  expect aggregator.records.final_times.is_empty()
+  expect aggregator.closed_at(131) == [[0]] and aggregator.records.final_times == [131]
+}
+
+// Shifts 0 and 1 have closed, with both lines missing.
+fn after_a_blackout() -> Aggregator {
+  var aggregator = new_aggregator()
+  aggregator.tick(201)
+  aggregator
+}
+
+test "no silence makes a shift final" {
+  var aggregator = after_a_blackout()
+  aggregator.hear(0, 205)
+  aggregator.tick(1_000_000)
+  expect aggregator.records.final_times.is_empty()
+}
+
+test "a shift waits for a line that's back, until the bales that its watermark covers are in" {
+  var aggregator = after_a_blackout()
+  aggregator.hear(0, 205)
+  aggregator.hear(1, 205, bale_count: 1)
+  expect aggregator.records.final_times.is_empty()
+  _ = aggregator.receive(bale_report(0), 207)
+  expect aggregator.records.final_times == [207, 207]
+}
+
+test "a watermark at a shift's very end makes only the shifts before it final" {
+  var aggregator = after_a_blackout()
+  line = each(0, 1)
+  aggregator.hear(1 - line, 205)
+  at_end = Report { line, bales: [], watermark: Watermark { time: 200, bale_count: 0 } }
+  _ = aggregator.receive(at_end, 206)
+  expect aggregator.records.final_times == [206]
+  aggregator.hear(line, 208)
+  expect aggregator.records.final_times == [206, 208]
+}
+
+test "a crash neither undoes a final shift nor repeats it" {
+  var aggregator = after_a_blackout()
+  aggregator.hear(0, 205)
+  aggregator.restart(206)
+  aggregator.hear(1, 207)
+  aggregator.restart(220)
+  aggregator.tick(220)
+  aggregator.hear(1, 221)
+  expect aggregator.records.final_times == [207, 207]
+}

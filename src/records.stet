@@ -1,5 +1,6 @@
-// All that the aggregator keeps through a crash: the ledger, an inbox for each line, and how long
-// each line has been silent. They're saved together, so a bale is never in one and not another.
+// All that the aggregator keeps through a crash: the ledger, an inbox for each line, how long each
+// line has been silent, and which shifts are final. They're saved together, so a bale is never in
+// one and not another.
 import ./bales { Bale, Span, Time }
 import ./inbox { Inbox }
 import ./ledger { Ledger }
@@ -13,6 +14,11 @@ pub type Records {
   pub readonly uptime: Time = 0,
   // The uptime when each line's latest report arrived.
   pub readonly last_heard: List<Time>,
+  // When each shift became final. They do so in order, so a shift's number is its index here.
+  pub readonly final_times: List<Time> = [],
+  // The next shift to be final waits for no line before this one. It's kept so that a report
+  // doesn't cost a look at every line.
+  first_awaited: Size = 0,
 }
   claim @last_heard.size == @inboxes.size and every heard in @last_heard { heard <= @uptime }
   // A bale is in the ledger once if it has arrived, and otherwise not at all.
@@ -27,8 +33,18 @@ pub type Records {
       closed.missing_lines.has(line) or inbox.watermark.time > (shift + 1) * @ledger.shift_length
     }
   }
+  // A final shift is closed, and every line has a watermark past its end.
+  claim @final_times.size <= @ledger.closed.size
+  claim every shift in 0..@final_times.size {
+    every inbox in @inboxes { inbox.watermark.time > (shift + 1) * @ledger.shift_length }
+  }
+  claim @first_awaited <= @inboxes.size and every line in 0..@first_awaited {
+    @inboxes[line].watermark.time > (@final_times.size + 1) * @ledger.shift_length
+  }
   claim every method {
-    (old @ledger).is_kept_by(@ledger) and @inboxes.size == old @inboxes.size
+    (old @ledger).is_kept_by(@ledger)
+      and @inboxes.size == old @inboxes.size
+      and (old @final_times).is_prefix_of(@final_times)
   }
 
 pub spec fn times_listed(bales: [Bale], line: Int, number: Int) -> Int {
@@ -40,6 +56,19 @@ pub spec fn Records.is_ready_to_close(self, missing_lines: [Size], now: Time) ->
   end = @ledger.next_end()
   now > end
     and every line, inbox in @inboxes { missing_lines.has(line) or inbox.watermark.time > end }
+}
+
+// Whether the oldest shift that isn't final is closed, and waits for no line.
+pub spec fn Records.is_ready_to_finalize(self) -> Bool {
+  @final_times.size < @ledger.closed.size and every inbox in @inboxes {
+    inbox.watermark.time > (@final_times.size + 1) * @ledger.shift_length
+  }
+}
+
+// Every shift that can be final is, and those that weren't in the earlier records became so `now`.
+pub spec fn Records.is_finalized_at(self, now: Time, since: Records) -> Bool {
+  not @is_ready_to_finalize()
+    and every shift in since.final_times.size..@final_times.size { @final_times[shift] == now }
 }
 
 pub fn Records.new(line_count: Size, shift_length: Span) -> Records {
@@ -85,7 +114,7 @@ pub fn Records.add_report(edit self, report: Report) {
   claim @inboxes[report.line].remembers(report.watermark)
   claim every line, inbox in @inboxes { (old @inboxes)[line].is_kept_by(inbox) }
   claim identical(@ledger.closed, old @ledger.closed)
-  claim @uptime == old @uptime
+  claim @uptime == old @uptime and @final_times == old @final_times
   claim @last_heard == (old @last_heard).with_item_at(report.line, @uptime)
 
   for at, bale in report.bales {
@@ -123,6 +152,7 @@ pub fn Records.close_shifts(edit self, missing_lines: [Size], now: Time) {
   claim not @is_ready_to_close(missing_lines, now)
   claim identical(@inboxes, old @inboxes)
   claim @uptime == old @uptime and @last_heard == old @last_heard
+  claim @final_times == old @final_times
   claim @ledger.entered == old @ledger.entered and @ledger.corrections == old @ledger.corrections
 
   horizon = @horizon(missing_lines, now)
@@ -147,4 +177,27 @@ fn Records.horizon(self, missing_lines: [Size], now: Time) -> Time {
   }
 
   horizon
+}
+
+// Makes every shift final that's closed and waits for no line, oldest first.
+pub fn Records.finalize_shifts(edit self, now: Time) {
+  claim @is_finalized_at(now, since: old self)
+  claim identical(@ledger, old @ledger) and identical(@inboxes, old @inboxes)
+  claim @uptime == old @uptime and @last_heard == old @last_heard
+
+  while @final_times.size < @ledger.closed.size {
+    if @first_awaited == @inboxes.size {
+      @final_times.push(now)
+      @first_awaited = 0
+    } else if @waits_for(@final_times.size, @first_awaited) {
+      return
+    } else {
+      @first_awaited += 1
+    }
+  }
+}
+
+// Whether a shift, once it's closed, waits for a line. It doesn't matter if it names that line.
+fn Records.waits_for(self, shift: Size, line: Size) -> Bool {
+  @inboxes[line].watermark.time <= (shift + 1) * @ledger.shift_length
 }
