@@ -11,11 +11,19 @@ fn refusal(message: Str) -> CommandResult {
   CommandResult { exit_code: 2, stderr: "baletally: {message} (see --help)\n" }
 }
 
+const no_faults = "--loss 0 --repeat 0 --delay 0 --random-crashes 0 --random-cuts 0"
+
+fn expect_output(options: Str, output: Str) {
+  with_tool(() => {
+    expect run_command(options) == CommandResult { exit_code: 0, stdout: "{output}\n" }
+  })
+}
+
 test "a line that's cut off over a changeover is named, and corrects its shift" with scenarios {
   with_tool(() => {
     result = run_command("{no_random_outages} --cut 2:7h30m-9h --timeline")
     expect result.exit_code == 0 and result.stderr == ""
-    expect result.stdout.lines().first_items(16) == [
+    expect result.stdout.lines().first_items(18) == [
       "07:30:00  line 2 is cut off",
       "07:34:10  line 2 is declared missing",
       "08:01:10  shift 1 is closed with line 2 missing",
@@ -24,9 +32,11 @@ test "a line that's cut off over a changeover is named, and corrects its shift" 
       "09:00:00  shift 1 is corrected: 274 kg of aluminum, line 2's bale 33, weighed at 07:33:32",
       "09:00:00  shift 1 is corrected: 348 kg of aluminum, line 2's bale 34, weighed at 07:41:48",
       "09:00:00  shift 1 is corrected: 329 kg of aluminum, line 2's bale 35, weighed at 07:44:14",
+      "09:00:00  shift 1 is final: 37,432 kg, including 951 kg of corrections",
       "16:00:40  shift 2 is closed with no line missing",
+      "16:00:40  shift 2 is final: 36,883 kg, including 0 kg of corrections",
       "",
-      "Shift 1, 00:00:00 to 08:00:00, closed with line 2 missing",
+      "Shift 1, 00:00:00 to 08:00:00, closed with line 2 missing, final at 09:00:00",
       "  kg          total  corrections  weighed",
       "  paper       6,050            0    6,050",
       "  cardboard   9,020            0    9,020",
@@ -40,7 +50,9 @@ test "a line that's cut off over a changeover is named, and corrects its shift" 
 test "with a longer silence limit, the shift waits for that line instead" with scenarios {
   with_tool(() => {
     output = run_command("{no_random_outages} --cut 2:7h30m-9h --silence-limit 2h").stdout
-    expect output.starts_with("Shift 1, 00:00:00 to 08:00:00, closed with no line missing\n")
+    expect output.starts_with(
+      "Shift 1, 00:00:00 to 08:00:00, closed with no line missing, final at 09:00:10\n"
+    )
     expect output.contains("  aluminum    3,657            0    3,657\n")
   })
 }
@@ -72,6 +84,60 @@ test "a dead line can't hold a shift open while the aggregator keeps restarting"
       "15:00:00  line 1 is heard from again",
     ]
   })
+}
+
+test "the timeline and the books say when each shift is final" with scenarios {
+  options = "{no_faults} --lines 2 --shifts 2 --cut 2:7h30m-9h --timeline"
+  expect_output(options, """
+    07:30:00  line 2 is cut off
+    07:34:40  line 2 is declared missing
+    08:00:40  shift 1 is closed with line 2 missing
+    09:00:00  line 2 is reconnected
+    09:00:00  line 2 is heard from again
+    09:00:00  shift 1 is corrected: 274 kg of aluminum, line 2's bale 33, weighed at 07:33:32
+    09:00:00  shift 1 is corrected: 348 kg of aluminum, line 2's bale 34, weighed at 07:41:48
+    09:00:00  shift 1 is corrected: 329 kg of aluminum, line 2's bale 35, weighed at 07:44:14
+    09:00:00  shift 1 is final: 37,432 kg, including 951 kg of corrections
+    16:00:40  shift 2 is closed with no line missing
+    16:00:40  shift 2 is final: 36,883 kg, including 0 kg of corrections
+
+    Shift 1, 00:00:00 to 08:00:00, closed with line 2 missing, final at 09:00:00
+      kg          total  corrections  weighed
+      paper       6,050            0    6,050
+      cardboard   9,020            0    9,020
+      plastic     4,996            0    4,996
+      aluminum    2,706          951    3,657
+      steel      13,709            0   13,709
+
+    Shift 2, 08:00:00 to 16:00:00, closed with no line missing, final at 16:00:40
+      kg          total  corrections  weighed
+      paper       6,719            0    6,719
+      cardboard   6,368            0    6,368
+      plastic     6,994            0    6,994
+      aluminum    4,161            0    4,161
+      steel      12,641            0   12,641
+
+    Bales: 141 weighed, 3 of them counted as corrections.
+    Messages: 7,594 sent, 0 lost, 0 repeated, 0 delayed.
+    Audit passed: the books match the scales.
+    """)
+}
+
+test "a shift that closes whole on a lossy network is final at once" with scenarios {
+  options = "--seed 3 --lines 2 --shifts 1 --random-crashes 0 --random-cuts 0 --loss 40"
+  expect_output(options, """
+    Shift 1, 00:00:00 to 08:00:00, closed with no line missing, final at 08:00:40
+      kg         total  corrections  weighed
+      paper      6,079            0    6,079
+      cardboard  4,338            0    4,338
+      plastic    5,152            0    5,152
+      aluminum   3,240            0    3,240
+      steel      9,466            0    9,466
+
+    Bales: 56 weighed, 0 of them counted as corrections.
+    Messages: 3,352 sent, 1,299 lost, 204 repeated, 221 delayed.
+    Audit passed: the books match the scales.
+    """)
 }
 
 test "options that make no sense are refused" with scenarios {

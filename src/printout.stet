@@ -27,7 +27,9 @@ pub fn books(plan: Plan, outcome: Outcome) -> Text {
   for shift, closed in outcome.closed.first_items(plan.shift_count) {
     start = shift * plan.shift_length
     text.add("Shift {shift + 1}, {clock(start)} to {clock(start + plan.shift_length)}, ")
-    text.add("{attendance(closed)}\n")
+    text.add(attendance(closed))
+    if outcome.final_times.get(shift) is some(time) { text.add(", final at {clock(time)}") }
+    text.add("\n")
     stragglers = (corrections.get(shift) else []).map(correction => correction.bale)
     text.add("{shift_table(closed, stragglers, weighed.get(shift) else [])}\n")
   }
@@ -73,6 +75,9 @@ fn headline(news: News) -> Text {
     :closed(shift, closed) => "shift {shift + 1} is {attendance(closed)}"
     :corrected(correction) =>
       "shift {correction.shift + 1} is corrected: {describe(correction.bale)}"
+    :final(shift, figures) =>
+      "shift {shift + 1} is final: {(figures.total + figures.corrections).with_commas()} kg, "
+        + "including {figures.corrections.with_commas()} kg of corrections"
   }
 }
 

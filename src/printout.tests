@@ -1,6 +1,7 @@
 import ./helpers { calm, minute }
 import ./ledger { Ledger }
 import ./network { Traffic }
+import ./simulation { Figures }
 
 const one_shift = Plan { ..calm, shift_count: 1 }
 const prompt = Bale { line: 0, number: 0, material: :steel, kilograms: 1050, weighed_at: 5000 }
@@ -17,6 +18,7 @@ fn outcome() -> Outcome {
     closings: [],
     closed: ledger.closed,
     corrections: ledger.corrections,
+    final_times: [6000 * minute, 6000 * minute],
     history: [
       (minute, :began(:line(1), :cut)),
       (3 * minute, :missing(1)),
@@ -25,6 +27,7 @@ fn outcome() -> Outcome {
       (50 * minute, :ended(:aggregator, :crash)),
       (6000 * minute, :back(1)),
       (6000 * minute, :corrected(ledger.corrections[0])),
+      (6000 * minute, :final(0, Figures { total: 1050, corrections: 800 })),
     ],
     traffic: Traffic { sent: 4000, lost: 3, repeated: 2, delayed: 1 },
   }
@@ -32,7 +35,7 @@ fn outcome() -> Outcome {
 
 test "the books keep a total and its corrections apart, and leave out unworked shifts" {
   expect books(one_shift, outcome()).lines() == [
-    "Shift 1, 00:00:00 to 00:20:00, closed with lines 2, 3 missing",
+    "Shift 1, 00:00:00 to 00:20:00, closed with lines 2, 3 missing, final at 100:00:00",
     "  kg         total  corrections  weighed",
     "  paper          0            0        0",
     "  cardboard      0            0        0",
@@ -51,7 +54,13 @@ test "the timeline" {
     "00:50:00  the aggregator restarts",
     "100:00:00  line 2 is heard from again",
     "100:00:00  shift 1 is corrected: 800 kg of steel, line 2's bale 1, weighed at 00:01:01",
+    "100:00:00  shift 1 is final: 1,850 kg, including 800 kg of corrections",
   ]
+}
+
+test "the books don't call a shift final if it never was" {
+  expect books(one_shift, Outcome { ..outcome(), final_times: [] })
+    .starts_with("Shift 1, 00:00:00 to 00:20:00, closed with lines 2, 3 missing\n")
 }
 
 test "the summary gives each finding, and then doesn't say that the audit passed" {

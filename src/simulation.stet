@@ -19,6 +19,10 @@ pub type News =
   | back(line: Size)
   | closed(shift: Size, ClosedShift)
   | corrected(Correction)
+  | final(shift: Size, Figures)
+
+// A shift's closed total and its corrections, in kilograms of all materials.
+pub data Figures { total: Int, corrections: Int }
 
 // When the network last delivered a report from a line, and the furthest watermark that it has
 // delivered. Both are 0 until there's a report.
@@ -33,6 +37,7 @@ pub data Outcome {
   closings: List<Closing>,
   closed: List<ClosedShift>,
   corrections: List<Correction>,
+  final_times: List<Time>,
   history: List<(Time, News)>,
   traffic: Traffic,
 }
@@ -74,6 +79,8 @@ type Simulation {
   backlogged_lines: Set<Size> = Set(),
   // The lines that the history shows as missing.
   missing_lines: Set<Size> = Set(),
+  // The weight of the corrections that the history shows, by shift.
+  corrected_kilograms: Map<Int, Int> = Map(),
   history: List<(Time, News)> = [],
 }
 
@@ -94,6 +101,7 @@ pub fn run(plan: Plan) -> Outcome {
     closings: simulation.closings,
     closed: ledger.closed,
     corrections: ledger.corrections,
+    final_times: simulation.aggregator.records.final_times,
     history: simulation.history,
     traffic: simulation.network.traffic,
   }
@@ -131,7 +139,7 @@ fn Simulation.is_over(self) -> Bool {
   // long, and the run stops to let the audit say what's wrong.
   if @now > @network.settles_at + (@scales.size + 3) * report_interval { return true }
 
-  @aggregator.records.ledger.closed.size >= @plan.shift_count and @backlogged_lines.is_empty()
+  @aggregator.records.final_times.size >= @plan.shift_count and @backlogged_lines.is_empty()
 }
 
 fn Simulation.step(edit self) {
@@ -180,6 +188,7 @@ fn Simulation.wake_aggregator(edit self) {
   if @is_down(:aggregator) or @now < @aggregator.next_check_at { return }
   edit aggregator = @aggregator
   first_open = aggregator.records.ledger.closed.size
+  final_count = aggregator.records.final_times.size
   aggregator.tick(@now)
   @agenda.add(aggregator.next_check_at, :wake_aggregator)
   for id in aggregator.missing_lines() {
@@ -193,6 +202,18 @@ fn Simulation.wake_aggregator(edit self) {
   for shift in first_open..closed.size {
     @history.push((@now, :closed(shift, closed[shift])))
     @closings.push(Closing { time: @now, contacts: @contacts })
+  }
+
+  @announce_final_shifts(from: final_count)
+}
+
+// It leaves out the empty shifts that follow the work.
+fn Simulation.announce_final_shifts(edit self, from: Size) {
+  records = @aggregator.records
+  for shift in from..min(records.final_times.size, @plan.shift_count) {
+    total = Material.all.sum(material => records.ledger.total(shift, material))
+    corrections = @corrected_kilograms.get(shift) else 0
+    @history.push((@now, :final(shift, Figures { total, corrections })))
   }
 }
 
@@ -214,11 +235,14 @@ fn Simulation.deliver_report(edit self, report: Report) {
   if @missing_lines.swap_remove(report.line) { @history.push((@now, :back(report.line))) }
 
   earlier_count = aggregator.records.ledger.corrections.size
+  final_count = aggregator.records.final_times.size
   receipt = aggregator.receive(report, @now)
   for correction in aggregator.records.ledger.corrections[earlier_count..] {
     @history.push((@now, :corrected(correction)))
+    @corrected_kilograms.get_or_insert(correction.shift, 0) += correction.bale.kilograms
   }
 
+  @announce_final_shifts(from: final_count)
   @send(:receipt(receipt))
 }
 

@@ -11,13 +11,15 @@ fn Outcome.totaled(self) -> Int {
 
 fn Outcome.corrected(self) -> Int { @corrections.sum(correction => correction.bale.kilograms) }
 
-test "with no faults, each shift closes whole within 40 seconds of its end" {
+test "with no faults, each shift closes whole within 40 seconds of its end, and is final" {
   outcome = run(calm)
   expect 150 < outcome.scales.size < 210
   expect outcome.totaled() == outcome.weighed() and outcome.corrections.is_empty()
-  expect outcome.history.size == 3
-  for shift, (time, news) in outcome.history {
+  expect outcome.history.size == 6
+  for shift in 0..3 {
+    (time, news) = outcome.history[2 * shift]
     expect news is :closed(_, closed) and closed.missing_lines.is_empty()
+    expect outcome.history[2 * shift + 1] is (final_time, :final(_, _)) and final_time == time
     expect 0 < time - (shift + 1) * 20 * minute <= 40_000
   }
 }
@@ -49,7 +51,7 @@ fn audited_run(take outages: List<Outage>) -> Outcome {
   plan = Plan { ..calm, outages }
   outcome = run(plan)
   expect audit.findings(plan, outcome) == []
-  outcome.expect_true_timeline()
+  outcome.expect_true_timeline(plan)
   outcome
 }
 
@@ -224,6 +226,30 @@ test "a run lasts until a backlog of many batches is in" {
   expect outcome.scales.size > 600 and audit.findings(plan, outcome) == []
 }
 
+test "a run lasts until every shift is final, even if no bale is outstanding" {
+  faults = Faults { ..calm.faults, loss: 100 }
+  outcome = run(Plan {
+    ..calm,
+    shift_length: 20 * minute + 1000,
+    bale_interval: 1_000_000 * minute,
+    faults,
+  })
+
+  expect outcome.missing_lines() == [[0, 1, 2], [0, 1, 2], [0, 1, 2]]
+  expect outcome.closings[2].time == 60 * minute + 10_000
+  expect outcome.final_times.map(time => time / 1000) == [3630, 3630, 3630]
+}
+
+test "a check that closes several shifts announces them all before it calls any final" {
+  var simulation = Simulation.new(Plan { ..calm, line_count: 1 })
+  simulation.now = 41 * minute
+  watermark = Watermark { time: simulation.now, bale_count: 0 }
+  simulation.deliver(:report(Report { line: 0, bales: [], watermark }))
+  simulation.wake_aggregator()
+  expect simulation.history.map(((_, news)) => news)
+    is [:closed(0, _), :closed(1, _), :final(0, _), :final(1, _)]
+}
+
 test "a run ends even if some bales can never get through" {
   var simulation = Simulation.new(calm)
   simulation.begin(outage(:line(0), :cut, 0, 1))  // Its end isn't on the agenda.
@@ -232,10 +258,11 @@ test "a run ends even if some bales can never get through" {
 }
 
 // The timeline declares a line missing just once for each silence, agrees with each closed shift on
-// who is missing, and has every correction.
-fn Outcome.expect_true_timeline(self) {
-  var missing = Set<Size>(), corrections = List<Correction>()
-  for (_, news) in @history {
+// who is missing, and has every correction. It calls each shift worked final, in order, with the
+// time that the books give and the weight that the scales do.
+fn Outcome.expect_true_timeline(self, plan: Plan) {
+  var missing = Set<Size>(), corrections = List<Correction>(), final_times = List<Time>()
+  for (time, news) in @history {
     match news {
       :missing(line) => {
         expect not missing.has(line)
@@ -244,11 +271,20 @@ fn Outcome.expect_true_timeline(self) {
       :back(line) => expect missing.swap_remove(line)
       :closed(_, closed) => expect closed.missing_lines == missing.keys().sorted()
       :corrected(correction) => corrections.push(correction)
+      :final(shift, figures) => {
+        weighed = @scales.filter(bale => bale.weighed_at / plan.shift_length == shift)
+        late = corrections.filter(it => it.shift == shift)
+        expect figures.total + figures.corrections == weighed.sum(bale => bale.kilograms)
+        expect figures.corrections == late.sum(it => it.bale.kilograms)
+        expect shift == final_times.size
+        final_times.push(time)
+      }
       :began(_, _) | :ended(_, _) => {}
     }
   }
 
   expect corrections == @corrections
+  expect final_times == @final_times[..plan.shift_count]
 }
 
 type Few = u32 where it <= 6
@@ -284,7 +320,7 @@ test "the books are right whatever goes wrong" (
   plan.add_random_outages(:cut, cuts, max_outage * 1000)
   outcome = run(plan)
   expect audit.findings(plan, outcome) == []
-  outcome.expect_true_timeline()
+  outcome.expect_true_timeline(plan)
 }
 
 type Stint = Int where 1 <= it <= 150
