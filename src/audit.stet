@@ -1,5 +1,5 @@
-// Checks a finished run's books against the scales, and its closings against what the network
-// delivered. It shares no logic with the nodes.
+// Checks a finished run's books and final shifts against the scales, and its closings against what
+// the network delivered. It shares no logic with the nodes.
 import ./bales { Bale, Material, Time }
 import ./plan { Plan }
 import ./simulation { Outcome }
@@ -23,6 +23,12 @@ pub type Finding =
   | not_named(shift: Int, line: Size)
   // The line isn't named, and no watermark past the shift's end had come from it.
   | not_waited_for(shift: Int, line: Size)
+  // The shift wasn't announced as final, or the books don't have it so.
+  | never_final(shift: Int)
+  | final_twice(shift: Int)
+  | final_before_closing(shift: Int)
+  // Some of what was weighed in the shift was in neither its total nor its corrections so far.
+  | final_before_bales(shift: Int)
 
 // Returns all that's wrong with the books.
 pub fn findings(plan: Plan, outcome: Outcome) -> List<Finding> {
@@ -33,6 +39,7 @@ pub fn findings(plan: Plan, outcome: Outcome) -> List<Finding> {
     + miscounts(plan, outcome)
     + bad_corrections(plan, outcome)
     + bad_closings(plan, outcome)
+    + bad_finals(plan, outcome)
 }
 
 fn changes(outcome: Outcome) -> List<Finding> {
@@ -110,6 +117,43 @@ fn bad_closings(plan: Plan, outcome: Outcome) -> List<Finding> {
 
     // The plant has no such lines.
     for line in unseen { found.push(:wrongly_named(shift, line)) }
+  }
+
+  found
+}
+
+// It goes by the order of the history and not its times, since a millisecond can hold several
+// steps.
+fn bad_finals(plan: Plan, outcome: Outcome) -> List<Finding> {
+  var absent_kilograms = Map<Int, Int>()
+  for bale in outcome.scales {
+    absent_kilograms.get_or_insert(bale.weighed_at / plan.shift_length, 0) += bale.kilograms
+  }
+
+  for shift, closed in outcome.closed.first_items(plan.shift_count) {
+    total = Material.all.sum(material => closed.totals.of(material))
+    absent_kilograms.get_or_insert(shift, 0) -= total
+  }
+
+  var found = List<Finding>(), closed_shifts = Set<Int>(), final_shifts = Set<Int>()
+  for (_, news) in outcome.history {
+    match news {
+      :closed(shift, _) => closed_shifts.add(shift)
+      :corrected(correction) =>
+        absent_kilograms.get_or_insert(correction.shift, 0) -= correction.bale.kilograms
+      :final(shift, _) => {
+        if final_shifts.has(shift) { found.push(:final_twice(shift)) }
+        if not closed_shifts.has(shift) { found.push(:final_before_closing(shift)) }
+        if (absent_kilograms.get(shift) else 0) > 0 { found.push(:final_before_bales(shift)) }
+        final_shifts.add(shift)
+      }
+      :began(_, _) | :ended(_, _) | :missing(_) | :back(_) => {}
+    }
+  }
+
+  for shift in 0..Int(plan.shift_count) {
+    is_final = final_shifts.has(shift) and shift < outcome.final_times.size
+    if not is_final { found.push(:never_final(shift)) }
   }
 
   found

@@ -18,7 +18,7 @@ test "a good run has no findings" {
 
 test "a shift that didn't close" {
   expect findings_after((edit outcome) => outcome.closed.truncate(2))
-    == [:never_closed(2), :changed(2)]
+    == [:never_closed(2), :changed(2), :final_before_bales(2)]
 }
 
 test "a closed total that was edited" {
@@ -35,12 +35,13 @@ test "a shift that closed unseen" {
   expect findings_after((edit outcome) => outcome.closings.truncate(2)) == [:changed(2)]
   expect findings_after((edit outcome) => {
     outcome.history.retain(((_, news)) => news is not :closed(1, _))
-  }) == [:changed(1)]
+  }) == [:changed(1), :final_before_closing(1)]
 }
 
 test "a bale that was lost" {
   lost = Bale { line: 0, number: 999, material: :steel, kilograms: 1, weighed_at: 0 }
-  expect findings_after((edit outcome) => outcome.scales.push(lost)) == [:miscounted(0, :steel)]
+  expect findings_after((edit outcome) => outcome.scales.push(lost))
+    == [:miscounted(0, :steel), :final_before_bales(0)]
 }
 
 test "a bale that was corrected twice" {
@@ -73,6 +74,40 @@ test "a shift that closed without a watermark past its end" {
 test "a total that names a line that the plant doesn't have" {
   expect findings_after((edit outcome) => outcome.closed[2].missing_lines.push(3))
     == [:changed(2), :wrongly_named(2, 3)]
+}
+
+fn Outcome.find_final(self, shift: Size) -> Size {
+  @history.find_where(((_, news)) => news is :final(it, _) and it == shift) else panic("it's final")
+}
+
+test "a shift that never became final, or didn't stay so" {
+  expect findings_after((edit outcome) => _ = outcome.history.remove(outcome.find_final(1)))
+    == [:never_final(1)]
+  expect findings_after((edit outcome) => outcome.final_times.truncate(2)) == [:never_final(2)]
+}
+
+test "a shift that became final twice" {
+  expect findings_after((edit outcome) => {
+    outcome.history.push(outcome.history[outcome.find_final(1)])
+  }) == [:final_twice(1)]
+}
+
+test "a shift that became final just before it closed" {
+  expect findings_after((edit outcome) => {
+    at = outcome.find_final(2)
+    outcome.history.swap(at - 1, at)
+  }) == [:final_before_closing(2)]
+}
+
+test "a shift that became final just before its last bale arrived, in the same millisecond" {
+  expect findings_after((edit outcome) => {
+    last_correction = outcome.history.find_last_where(((_, news)) => {
+      news is :corrected(correction) and correction.shift == 0
+    }) else panic("shift 0 is corrected")
+
+    (_, news) = outcome.history.remove(outcome.find_final(0))
+    outcome.history.insert(last_correction, (outcome.history[last_correction].0, news))
+  }) == [:final_before_bales(0)]
 }
 
 // The findings if line 1 had last been heard that long before the shift closed.

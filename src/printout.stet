@@ -103,6 +103,11 @@ fn complaint(finding: Finding) -> Text {
     :not_named(shift, line) =>
       "shift {shift + 1} doesn't name line {line + 1}, which had been silent too long"
     :not_waited_for(shift, line) => "shift {shift + 1} closed without line {line + 1}'s watermark"
+    :never_final(shift) => "shift {shift + 1} never became final"
+    :final_twice(shift) => "shift {shift + 1} became final twice"
+    :final_before_closing(shift) => "shift {shift + 1} became final before it closed"
+    :final_before_bales(shift) =>
+      "shift {shift + 1} became final before all of its bales had arrived"
   }
 }
 

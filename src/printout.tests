@@ -80,4 +80,8 @@ test complaint {
   :wrongly_named(0, 2)     => "shift 1 names line 3, which hadn't been silent too long"
   :not_named(0, 2)         => "shift 1 doesn't name line 3, which had been silent too long"
   :not_waited_for(0, 2)    => "shift 1 closed without line 3's watermark"
+  :never_final(0)          => "shift 1 never became final"
+  :final_twice(1)          => "shift 2 became final twice"
+  :final_before_closing(0) => "shift 1 became final before it closed"
+  :final_before_bales(0)   => "shift 1 became final before all of its bales had arrived"
 }
