@@ -18,6 +18,9 @@ pub fn Agenda.next(edit self) -> (Time, T)? {
   (entry.time, entry.event)
 }
 
+// When the earliest event is due.
+pub fn Agenda.next_time(self) -> Time? { @entries.peek()?.time }
+
 fn comes_before<T>(a: Entry<T>, b: Entry<T>) -> Bool { (a.time, a.order) < (b.time, b.order) }
 
 test "events come in order of time, and ties as they were added" (times: List<u8>) {
@@ -27,6 +30,10 @@ test "events come in order of time, and ties as they were added" (times: List<u8
     added.push((time, at))
   }
 
-  for expected in added.sorted() { expect agenda.next() == expected }
-  expect agenda.next() is none
+  for expected in added.sorted() {
+    expect agenda.next_time() == expected.0
+    expect agenda.next() == expected
+  }
+
+  expect agenda.next_time() is none and agenda.next() is none
 }

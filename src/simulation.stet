@@ -31,6 +31,9 @@ pub data Contact { heard_at: Time = 0, watermark_time: Time = 0 }
 // When a shift closed, and how things stood with each line.
 pub data Closing { time: Time, contacts: List<Contact> }
 
+// What the aggregator had saved, after all that happened up to and at `time`.
+pub data Snapshot { time: Time, records: Records }
+
 pub data Outcome {
   // What was really weighed and delivered, as the simulation saw it and not as any node tells it.
   scales: List<Bale>,
@@ -92,8 +95,17 @@ table typical_kilograms(material: Material) -> Kilograms {
   :steel     => 900
 }
 
-pub fn run(plan: Plan) -> Outcome {
+pub fn run(plan: Plan) -> Outcome { finish(Simulation.new(plan)) }
+
+// The same run, with a snapshot that's taken at `time`, or at the run's end if that's sooner.
+pub fn run_with_snapshot(plan: Plan, time: Time) -> (Outcome, Snapshot) {
   var simulation = Simulation.new(plan)
+  while not simulation.is_over() and simulation.has_event_by(time) { simulation.step() }
+  snapshot = Snapshot { time, records: simulation.aggregator.records }
+  (finish(simulation), snapshot)
+}
+
+fn finish(take simulation: Simulation) -> Outcome {
   while not simulation.is_over() { simulation.step() }
   ledger = simulation.aggregator.records.ledger
   Outcome {
@@ -140,6 +152,10 @@ fn Simulation.is_over(self) -> Bool {
   if @now > @network.settles_at + (@scales.size + 3) * report_interval { return true }
 
   @aggregator.records.final_times.size >= @plan.shift_count and @backlogged_lines.is_empty()
+}
+
+fn Simulation.has_event_by(self, time: Time) -> Bool {
+  @agenda.next_time() is some(next) and next <= time
 }
 
 fn Simulation.step(edit self) {

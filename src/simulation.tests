@@ -300,6 +300,20 @@ data Weather {
   max_outage: Seconds,
 }
 
+fn Weather.plan(self, seed: Int, shift_length: Seconds, silence_limit: Seconds) -> Plan {
+  var plan = Plan {
+    ..calm,
+    seed,
+    shift_length: shift_length * 1000,
+    silence_limit: silence_limit * 1000,
+    faults: Faults { loss: @loss, repeat: @repeat, delay: @delay, max_delay: @max_delay * 1000 },
+  }
+
+  plan.add_random_outages(:crash, @crashes, @max_outage * 1000)
+  plan.add_random_outages(:cut, @cuts, @max_outage * 1000)
+  plan
+}
+
 test "the books are right whatever goes wrong" (
   seed: Int,
   weather: Weather,
@@ -307,20 +321,60 @@ test "the books are right whatever goes wrong" (
   silence_limit: Seconds,
 ) {
   set_time_limit(120s)
-  Weather { loss, repeat, delay, max_delay, crashes, cuts, max_outage } = weather
-  var plan = Plan {
-    ..calm,
-    seed,
-    shift_length: shift_length * 1000,
-    silence_limit: silence_limit * 1000,
-    faults: Faults { loss, repeat, delay, max_delay: max_delay * 1000 },
-  }
-
-  plan.add_random_outages(:crash, crashes, max_outage * 1000)
-  plan.add_random_outages(:cut, cuts, max_outage * 1000)
+  plan = weather.plan(seed, shift_length, silence_limit)
   outcome = run(plan)
   expect audit.findings(plan, outcome) == []
   outcome.expect_true_timeline(plan)
+}
+
+fn records_at(plan: Plan, time: Time) -> Records { run_with_snapshot(plan, time).1.records }
+
+test "a snapshot changes nothing in the run, and has just what the history had by then" (
+  seed: Int,
+  weather: Weather,
+  shift_length: Seconds,
+  silence_limit: Seconds,
+  pick: u16,
+  is_just_before: Bool,
+) {
+  set_time_limit(120s)
+  plan = weather.plan(seed, shift_length, silence_limit)
+  outcome = run(plan)
+  (news_time, _) = outcome.history[pick % outcome.history.size]
+  time = if is_just_before and news_time > 0 { news_time - 1 } else { news_time }
+
+  (watched, snapshot) = run_with_snapshot(plan, time)
+  expect watched == outcome and snapshot.time == time
+
+  var closed = List<ClosedShift>(), corrections = List<Correction>()
+  for (_, news) in outcome.history.filter(((at, _)) => at <= time) {
+    if news is :closed(_, shift) { closed.push(shift) }
+    if news is :corrected(correction) { corrections.push(correction) }
+  }
+
+  records = snapshot.records
+  expect records.ledger.closed == closed and records.ledger.corrections == corrections
+  expect records.final_times == outcome.final_times.filter(at => at <= time)
+}
+
+test "an open shift has a bale from the instant that it arrives, and not as it's weighed" {
+  var simulation = Simulation.new(calm)
+  while simulation.aggregator.records.inboxes.all(inbox => inbox.first_gap == 0) {
+    simulation.step()
+  }
+
+  bale = simulation.scales[0]
+  expect bale.weighed_at < simulation.now
+  expect records_at(calm, simulation.now - 1).ledger.total(0, bale.material) == 0
+  expect records_at(calm, simulation.now).ledger.total(0, bale.material) == bale.kilograms
+}
+
+test "a snapshot after the run's end has the finished books, and doesn't prolong the run" {
+  (outcome, snapshot) = run_with_snapshot(stormy, Int.max_value())
+  records = snapshot.records
+  expect outcome == run(stormy)
+  expect records.ledger.closed == outcome.closed and records.final_times == outcome.final_times
+  expect records.ledger.corrections == outcome.corrections
 }
 
 type Stint = Int where 1 <= it <= 150
