@@ -68,6 +68,11 @@ pub fn Ledger.total(self, shift: Int, material: Material) -> Int {
   if @open.get(shift) is some(totals) { totals.of(material) } else { 0 }
 }
 
+// The same, for all materials together.
+pub fn Ledger.whole_total(self, shift: Int) -> Int {
+  Material.all.sum(material => @total(shift, material))
+}
+
 // Adds a bale to its shift's total or, if that's closed, records a correction.
 pub fn Ledger.enter(edit self, bale: Bale) {
   claim @entered == old @entered + [bale]

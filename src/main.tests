@@ -140,6 +140,50 @@ test "a shift that closes whole on a lossy network is final at once" with scenar
     """)
 }
 
+test "the books at a time show a shift that waits, and what has arrived of an open one"
+    with scenarios {
+  options = "{no_faults} --lines 2 --shifts 2 --cut 2:7h30m-9h --as-of 8h30m"
+  expect_output(options, """
+    Books as of 08:30:00
+
+    Shift 1, 00:00:00 to 08:00:00, closed with line 2 missing, waiting for line 2
+      kg          total  corrections     sum
+      paper       6,050            0   6,050
+      cardboard   9,020            0   9,020
+      plastic     4,996            0   4,996
+      aluminum    2,706            0   2,706
+      steel      13,709            0  13,709
+      all        36,481            0  36,481
+
+    Shift 2, 08:00:00 to 16:00:00, open
+      kg         total  corrections  sum
+      paper          0            0    0
+      cardboard      0            0    0
+      plastic      396            0  396
+      aluminum     355            0  355
+      steel          0            0    0
+      all          751            0  751
+
+    Audit passed: the books match the scales.
+    """)
+}
+
+test "the books at 0s have just the first shift, and it's open" with scenarios {
+  with_tool(() => {
+    lines = run_command("--as-of 0s").stdout.lines()
+    expect lines.first_items(3)
+      == ["Books as of 00:00:00", "", "Shift 1, 00:00:00 to 08:00:00, open"]
+    expect lines.count(line => line.starts_with("Shift")) == 1
+  })
+}
+
+test "a time for the books that makes no sense is refused" with scenarios {
+  with_tool(() => {
+    expect run_command("--as-of {each("soon", "90", "37000y", "-1h", "-1ns")}")
+      == refusal("--as-of has to be a length of time, such as 250ms, 30s or 1h30m")
+  })
+}
+
 test "options that make no sense are refused" with scenarios {
   with_tool(() => {
     expect run_command("--lines 0") == refusal("--lines must be at least 1")
@@ -163,4 +207,12 @@ test "a run that fails its audit says so, and exits with 1"
   outcome.closings[0].time = calm.shift_length
   expect audit_and_print(calm, outcome, has_timeline: false) == 1
   expect Stdout.out.ends_with("delayed.\nAudit FAILED: shift 1 closed before it was over.\n")
+}
+
+test "the books at a time end with the whole run's audit, even of what came later"
+    with Stdout, Console = FakeStdout.new() {
+  (good_outcome, snapshot) = simulation.run_with_snapshot(calm, 0)
+  outcome = Outcome { ..good_outcome, final_times: good_outcome.final_times[..2] }
+  expect audit_and_print(calm, outcome, has_timeline: false, snapshot: snapshot) == 1
+  expect Stdout.out.ends_with("0\n\nAudit FAILED: shift 3 never became final.\n")
 }

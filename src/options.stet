@@ -9,6 +9,7 @@ import ./plan { Count, Plan }
 const max_time = (1 << 60) / 1000
 
 type Length = Duration where it >= 1s, "must be at least 1s"
+type Elapsed = Duration where it >= 0s, "must be at least 0s"
 
 // Simulates a recycling plant's sorting lines and their aggregator on a faulty network, and prints
 // each shift's totals and corrections.
@@ -29,6 +30,7 @@ pub data Options {
   crash: List<Window>,          // also crash a node, as in 2:7h-9h or aggregator:7h-9h
   cut: List<Window>,            // also cut a node off from the network, in the same form
   timeline: Bool,               // first print each outage, closing and correction as it happened
+  as_of: Elapsed?,              // print the books as the aggregator had them at this time
 }
   where shifts <= max_time / shift_length.ms(), "the shifts last too long for the clock",
     has_lines(lines, crash), "--crash names a line that the plant doesn't have",

@@ -16,6 +16,7 @@ test "each option reaches its own part of the plan" {
     crash: [Window { node: :aggregator, from: 13s, until: 14s }],
     cut: [Window { node: :line(2), from: 15s, until: 16s }],
     timeline: false,
+    as_of: 17s,
   }
 
   var plan = options.plan()

@@ -2,15 +2,18 @@
 import unicode
 import ./audit { Finding }
 import ./bales { Bale, Material, Time, shift_at }
-import ./ledger { ClosedShift }
+import ./ledger { ClosedShift, Ledger }
 import ./outages { Node, Trouble }
 import ./plan { Plan }
-import ./simulation { News, Outcome }
+import ./records { Records }
+import ./simulation { News, Outcome, Snapshot }
 
-// One line for each piece of news, in order of time.
-pub fn timeline(plan: Plan, outcome: Outcome) -> Text {
+// One line for each piece of news, in order of time, up to and at `until` if that's given.
+pub fn timeline(plan: Plan, outcome: Outcome, until: Time? = none) -> Text {
   var text = ""
   for (time, news) in outcome.history {
+    if until is some(end) and time > end { break }
+
     // The aggregator goes on closing empty shifts while the network recovers.
     if news is :closed(shift, _) and shift >= plan.shift_count { continue }
     text.add("{clock(time)}  {headline(news)}\n")
@@ -25,9 +28,7 @@ pub fn books(plan: Plan, outcome: Outcome) -> Text {
   corrections = outcome.corrections.group_by(correction => correction.shift)
   var text = ""
   for shift, closed in outcome.closed.first_items(plan.shift_count) {
-    start = shift * plan.shift_length
-    text.add("Shift {shift + 1}, {clock(start)} to {clock(start + plan.shift_length)}, ")
-    text.add(attendance(closed))
+    text.add("{shift_title(plan, shift)}, {attendance(closed)}")
     if outcome.final_times.get(shift) is some(time) { text.add(", final at {clock(time)}") }
     text.add("\n")
     stragglers = (corrections.get(shift) else []).map(correction => correction.bale)
@@ -37,15 +38,49 @@ pub fn books(plan: Plan, outcome: Outcome) -> Text {
   text
 }
 
-pub fn summary(outcome: Outcome, findings: [Finding]) -> Text {
+// A table for each shift worked that had begun. It's given nothing of the run but the snapshot.
+pub fn books_as_of(plan: Plan, snapshot: Snapshot) -> Text {
+  ledger = snapshot.records.ledger
+  corrections = ledger.corrections.group_by(correction => correction.shift)
+  last_shift = min(shift_at(snapshot.time, plan.shift_length), Int(plan.shift_count) - 1)
+  var text = "Books as of {clock(snapshot.time)}\n\n"
+  for shift in 0..=last_shift {
+    text.add("{shift_title(plan, shift)}, {standing(snapshot.records, shift)}\n")
+    stragglers = (corrections.get(shift) else []).map(correction => correction.bale)
+    text.add("{sum_table(ledger, shift, stragglers)}\n")
+  }
+
+  text
+}
+
+pub fn counts(outcome: Outcome) -> Text {
   traffic = outcome.traffic
   var text = "Bales: {outcome.scales.size.with_commas()} weighed, "
   text.add("{outcome.corrections.size.with_commas()} of them counted as corrections.\n")
   text.add("Messages: {traffic.sent.with_commas()} sent, {traffic.lost.with_commas()} lost, ")
   text.add("{traffic.repeated.with_commas()} repeated, {traffic.delayed.with_commas()} delayed.\n")
+  text
+}
+
+pub fn verdict(findings: [Finding]) -> Text {
+  var text = ""
   if findings.is_empty() { text.add("Audit passed: the books match the scales.\n") }
   for finding in findings { text.add("Audit FAILED: {complaint(finding)}.\n") }
   text
+}
+
+fn shift_title(plan: Plan, shift: Int) -> Text {
+  start = shift * plan.shift_length
+  "Shift {shift + 1}, {clock(start)} to {clock(start + plan.shift_length)}"
+}
+
+fn standing(records: Records, shift: Size) -> Text {
+  closed = records.ledger.closed.get(shift) else return "open"
+  if records.final_times.get(shift) is some(time) {
+    "{attendance(closed)}, final at {clock(time)}"
+  } else {
+    "{attendance(closed)}, waiting for {line_list(records.awaited_lines(shift))}"
+  }
 }
 
 fn shift_table(closed: ClosedShift, stragglers: [Bale], weighed: [Bale]) -> Text {
@@ -60,6 +95,22 @@ fn shift_table(closed: ClosedShift, stragglers: [Bale], weighed: [Bale]) -> Text
   }
 
   unicode.format_table(rows, [:left, :right, :right, :right])
+}
+
+fn sum_table(ledger: Ledger, shift: Int, stragglers: [Bale]) -> Text {
+  var rows: List<List<Text>> = [["  kg", "total", "corrections", "sum"]]
+  for material in Material.all {
+    rows.push(
+      sum_row(material.name, ledger.total(shift, material), kilograms_of(material, stragglers))
+    )
+  }
+
+  rows.push(sum_row("all", ledger.whole_total(shift), stragglers.sum(bale => bale.kilograms)))
+  unicode.format_table(rows, [:left, :right, :right, :right])
+}
+
+fn sum_row(name: Str, total: Int, corrections: Int) -> List<Text> {
+  ["  {name}", total.with_commas(), corrections.with_commas(), (total + corrections).with_commas()]
 }
 
 fn kilograms_of(material: Material, bales: [Bale]) -> Int {
@@ -113,8 +164,12 @@ fn complaint(finding: Finding) -> Text {
 
 fn attendance(closed: ClosedShift) -> Text {
   if closed.missing_lines.is_empty() { return "closed with no line missing" }
-  noun = if closed.missing_lines.size == 1 { "line" } else { "lines" }
-  "closed with {noun} {closed.missing_lines.map(line => "{line + 1}").join(", ")} missing"
+  "closed with {line_list(closed.missing_lines)} missing"
+}
+
+fn line_list(lines: [Size]) -> Text {
+  noun = if lines.size == 1 { "line" } else { "lines" }
+  "{noun} {lines.map(line => "{line + 1}").join(", ")}"
 }
 
 fn describe(bale: Bale) -> Text {

@@ -1,5 +1,4 @@
 import ./helpers { calm, minute }
-import ./ledger { Ledger }
 import ./network { Traffic }
 import ./simulation { Figures }
 
@@ -64,7 +63,7 @@ test "the books don't call a shift final if it never was" {
 }
 
 test "the summary gives each finding, and then doesn't say that the audit passed" {
-  expect summary(outcome(), [:never_closed(1), :miscounted(0, :paper)]).lines() == [
+  expect (counts(outcome()) + verdict([:never_closed(1), :miscounted(0, :paper)])).lines() == [
     "Bales: 2 weighed, 1 of them counted as corrections.",
     "Messages: 4,000 sent, 3 lost, 2 repeated, 1 delayed.",
     "Audit FAILED: shift 2 never closed.",

@@ -197,6 +197,22 @@ pub fn Records.finalize_shifts(edit self, now: Time) {
   }
 }
 
+// The lines that a closed shift still waits for, in order.
+pub fn Records.awaited_lines(self, shift: Size) -> List<Size> {
+  claim every line: Size {
+    result.has(line)
+      == (line < @inboxes.size
+        and @inboxes[line].watermark.time <= (shift + 1) * @ledger.shift_length)
+  }
+
+  var awaited = List<Size>()
+  for line in 0..@inboxes.size {
+    if @waits_for(shift, line) { awaited.push(line) }
+  }
+
+  awaited
+}
+
 // Whether a shift, once it's closed, waits for a line. It doesn't matter if it names that line.
 fn Records.waits_for(self, shift: Size, line: Size) -> Bool {
   @inboxes[line].watermark.time <= (shift + 1) * @ledger.shift_length

@@ -227,7 +227,7 @@ fn Simulation.wake_aggregator(edit self) {
 fn Simulation.announce_final_shifts(edit self, from: Size) {
   records = @aggregator.records
   for shift in from..min(records.final_times.size, @plan.shift_count) {
-    total = Material.all.sum(material => records.ledger.total(shift, material))
+    total = records.ledger.whole_total(shift)
     corrections = @corrected_kilograms.get(shift) else 0
     @history.push((@now, :final(shift, Figures { total, corrections })))
   }
