@@ -168,6 +168,162 @@ test "the books at a time show a shift that waits, and what has arrived of an op
     """)
 }
 
+test "a shift doesn't wait for a named line that had accounted for it" with scenarios {
+  options = "{no_faults} --lines 3 --shifts 4 --shift-length 1h --bale-interval 20m"
+    + " --cut 2:1h15s-2h --crash 3:59m-1h1s --crash 3:1h5s-3h --as-of 2h --timeline"
+  expect_output(options, """
+    00:59:00  line 3 crashes
+    01:00:01  line 3 restarts
+    01:00:05  line 3 crashes
+    01:00:15  line 2 is cut off
+    01:05:10  line 2 is declared missing
+    01:05:10  line 3 is declared missing
+    01:05:10  shift 1 is closed with lines 2, 3 missing
+    02:00:00  line 2 is reconnected
+
+    Books as of 02:00:00
+
+    Shift 1, 00:00:00 to 01:00:00, closed with lines 2, 3 missing, waiting for line 2
+      kg         total  corrections    sum
+      paper      1,066            0  1,066
+      cardboard    540            0    540
+      plastic      411            0    411
+      aluminum       0            0      0
+      steel      1,710            0  1,710
+      all        3,727            0  3,727
+
+    Shift 2, 01:00:00 to 02:00:00, open
+      kg         total  corrections    sum
+      paper          0            0      0
+      cardboard    530            0    530
+      plastic    1,320            0  1,320
+      aluminum       0            0      0
+      steel          0            0      0
+      all        1,850            0  1,850
+
+    Shift 3, 02:00:00 to 03:00:00, open
+      kg         total  corrections  sum
+      paper          0            0    0
+      cardboard      0            0    0
+      plastic        0            0    0
+      aluminum       0            0    0
+      steel          0            0    0
+      all            0            0    0
+
+    Audit passed: the books match the scales.
+    """)
+}
+
+test "a shift waits for a dead line, and after the run the books are finished" with scenarios {
+  options = "{no_faults} --lines 2 --shifts 1 --shift-length 1h --bale-interval 10m"
+    + " --crash 2:1h15s-50h --as-of 100h --timeline"
+  expect_output(options, """
+    01:00:15  line 2 crashes
+    01:05:10  line 2 is declared missing
+    01:05:10  shift 1 is closed with line 2 missing
+    50:00:00  line 2 restarts
+    50:00:00  line 2 is heard from again
+    50:00:00  shift 1 is final: 5,958 kg, including 0 kg of corrections
+
+    Books as of 100:00:00
+
+    Shift 1, 00:00:00 to 01:00:00, closed with line 2 missing, final at 50:00:00
+      kg         total  corrections    sum
+      paper        497            0    497
+      cardboard  1,052            0  1,052
+      plastic    1,711            0  1,711
+      aluminum       0            0      0
+      steel      2,698            0  2,698
+      all        5,958            0  5,958
+
+    Audit passed: the books match the scales.
+    """)
+}
+
+test "a shift still waits for a line that's back, and sending its backlog" with scenarios {
+  options = "{no_faults} --lines 1 --shifts 2 --shift-length 1h --bale-interval 30s"
+    + " --cut 1:30m-1h50m --as-of 1h50m15s"
+  expect_output(options, """
+    Books as of 01:50:15
+
+    Shift 1, 00:00:00 to 01:00:00, closed with line 1 missing, waiting for line 1
+      kg          total  corrections     sum
+      paper       6,257        3,605   9,862
+      cardboard   6,279        4,691  10,970
+      plastic     3,204        2,100   5,304
+      aluminum    3,595        2,180   5,775
+      steel       8,443        3,379  11,822
+      all        27,778       15,955  43,733
+
+    Shift 2, 01:00:00 to 02:00:00, open
+      kg         total  corrections  sum
+      paper          0            0    0
+      cardboard      0            0    0
+      plastic        0            0    0
+      aluminum       0            0    0
+      steel          0            0    0
+      all            0            0    0
+
+    Audit passed: the books match the scales.
+    """)
+}
+
+test "while the aggregator is down, the books are as it last saved them" with scenarios {
+  options = "{no_faults} --lines 1 --shifts 3 --shift-length 1h --bale-interval 30m"
+    + " --cut 1:40m-55m --crash aggregator:50m-2h10m --crash aggregator:2h11m-2h12m"
+    + " --crash aggregator:2h20m-2h50m --as-of 2h40m --timeline"
+  expect_output(options, """
+    00:40:00  line 1 is cut off
+    00:44:40  line 1 is declared missing
+    00:50:00  the aggregator crashes
+    00:55:00  line 1 is reconnected
+    02:10:00  the aggregator restarts
+    02:10:00  shift 1 is closed with line 1 missing
+    02:10:00  shift 2 is closed with line 1 missing
+    02:10:00  line 1 is heard from again
+    02:10:00  shift 1 is corrected: 360 kg of plastic, line 1's bale 1, weighed at 00:42:10
+    02:10:00  shift 2 is corrected: 257 kg of aluminum, line 1's bale 2, weighed at 01:05:39
+    02:10:00  shift 2 is corrected: 574 kg of cardboard, line 1's bale 3, weighed at 01:09:55
+    02:10:00  shift 2 is corrected: 1065 kg of steel, line 1's bale 4, weighed at 01:43:01
+    02:10:00  shift 1 is final: 360 kg, including 360 kg of corrections
+    02:10:00  shift 2 is final: 1,896 kg, including 1,896 kg of corrections
+    02:11:00  the aggregator crashes
+    02:12:00  the aggregator restarts
+    02:20:00  the aggregator crashes
+
+    Books as of 02:40:00
+
+    Shift 1, 00:00:00 to 01:00:00, closed with line 1 missing, final at 02:10:00
+      kg         total  corrections  sum
+      paper          0            0    0
+      cardboard      0            0    0
+      plastic        0          360  360
+      aluminum       0            0    0
+      steel          0            0    0
+      all            0          360  360
+
+    Shift 2, 01:00:00 to 02:00:00, closed with line 1 missing, final at 02:10:00
+      kg         total  corrections    sum
+      paper          0            0      0
+      cardboard      0          574    574
+      plastic        0            0      0
+      aluminum       0          257    257
+      steel          0        1,065  1,065
+      all            0        1,896  1,896
+
+    Shift 3, 02:00:00 to 03:00:00, open
+      kg         total  corrections  sum
+      paper          0            0    0
+      cardboard      0            0    0
+      plastic        0            0    0
+      aluminum       0            0    0
+      steel          0            0    0
+      all            0            0    0
+
+    Audit passed: the books match the scales.
+    """)
+}
+
 test "the books at 0s have just the first shift, and it's open" with scenarios {
   with_tool(() => {
     lines = run_command("--as-of 0s").stdout.lines()

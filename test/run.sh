@@ -46,5 +46,15 @@ many="--lines 150000 --shifts 1 --loss 0 --repeat 0 --delay 0 --random-crashes 0
 quickly $many --shift-length 4m --bale-interval 1m --silence-limit 30s --cut aggregator:0s-5m
 quickly $many --shift-length 1m --bale-interval 20s --silence-limit 30s --cut 150000:0s-2m
 
+# Very many lines, while a shift waits for only the last one, and the books say so.
+quickly $many --shift-length 1m --bale-interval 20s --silence-limit 30s --cut 150000:0s-4m \
+  --as-of 3m
+grep -q 'waiting for line 150000$' out
+
+# Very many shifts with corrections, which all wait for one line.
+quickly --lines 2 --shifts 100000 --shift-length 2s --bale-interval 1s --cut 2:0s-60h \
+  --as-of 30000y --timeline
+[ "$(grep -c 'is final' out)" -eq 100000 ]
+
 # Fifty lines for a week.
 audited --lines 50 --shifts 21 --random-crashes 200 --random-cuts 200
