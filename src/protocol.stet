@@ -58,6 +58,16 @@ pub type Plant {
   claim every correction in @aggregator.records.ledger.corrections {
     @aggregator.records.ledger.closed[correction.shift].missing_lines.has(correction.bale.line)
   }
+  // No shift that could be final is left waiting for a later step.
+  claim not @aggregator.records.is_ready_to_finalize()
+  // A final shift stays so, with its time, and is never corrected again, even after a crash.
+  claim every method {
+    (old @aggregator.records.final_times).is_prefix_of(@aggregator.records.final_times)
+      and every at, correction in @aggregator.records.ledger.corrections {
+        at < old @aggregator.records.ledger.corrections.size
+          or correction.shift >= old @aggregator.records.final_times.size
+      }
+  }
   // Closed totals never change, even in a crash.
   claim every method {
     (old @aggregator.records.ledger).is_kept_by(@aggregator.records.ledger)
@@ -176,6 +186,8 @@ fn Plant.exchange_all(edit self, now: Time) {
 
   claim if every line in @lines { line.journal.unconfirmed.is_empty() } {
     @aggregator.records.ledger.next_end() >= now
+      and (@aggregator.records.final_times.size + 1) * @aggregator.records.ledger.shift_length
+        >= now
   }
 
   for id in 0..@lines.size {
@@ -202,10 +214,12 @@ pub fn Plant.recover(edit self, start: Time, round_count: Size) {
 
   claim terminates
 
-  // Every shift that was over has closed.
+  // Every shift that was over has closed, and is final.
   claim every shift: Size {
     ledger = @aggregator.records.ledger
-    if (shift + 1) * ledger.shift_length < start { shift < ledger.closed.size }
+    if (shift + 1) * ledger.shift_length < start {
+      shift < ledger.closed.size and shift < @aggregator.records.final_times.size
+    }
   }
 
   // No line has bales left to send, so `books_match_the_scales` applies.
@@ -302,4 +316,58 @@ pub proof fn watermark_counts_once_its_bales_are_in(plant: Plant, report: Report
   claim records.inboxes[report.line].watermark.time >= report.watermark.time
 
   remembered_watermark_counts(records.inboxes[report.line], report.watermark)
+}
+
+// At every moment, a shift is final just if it's closed and every line has a watermark past its end
+// that counts.
+pub proof fn shift_is_final_once_it_waits_for_no_line(plant: Plant, shift: Size) {
+  spec records = plant.aggregator.records
+  claim (shift < records.final_times.size)
+    == (shift < records.ledger.closed.size and every inbox in records.inboxes {
+      inbox.watermark.time > (shift + 1) * records.ledger.shift_length
+    })
+}
+
+// A final shift has every bale that was weighed in it, on any line.
+proof fn final_shift_is_complete(plant: Plant, bale: Bale) {
+  spec records = plant.aggregator.records
+
+  require plant.scales.has(bale)
+  require shift_at(bale.weighed_at, records.ledger.shift_length) < records.final_times.size
+
+  claim records.ledger.entered.has(bale)
+
+  arrival_is_entered(plant, bale)
+
+  spec watermark = records.inboxes[bale.line].watermark
+  prove bale.weighed_at < watermark.time and bale.number < watermark.bale_count
+}
+
+// At every moment, a final shift's total plus its corrections is just what was weighed in it.
+pub proof fn final_shift_matches_the_scales(plant: Plant, shift: Size, material: Material) {
+  require shift < plant.aggregator.records.final_times.size
+
+  spec ledger = plant.aggregator.records.ledger
+  claim ledger.total(shift, material) + corrected_weight(ledger.corrections, shift, material)
+    == weight(plant.scales, ledger.shift_length, shift, material)
+
+  spec entered = in_shift(ledger.entered, ledger.shift_length, shift)
+  spec weighed = in_shift(plant.scales, ledger.shift_length, shift)
+  prove every bale: Bale { entered.count_of(bale) == weighed.count_of(bale) } by {
+    no_bale_is_doubled_or_lost(plant, bale)
+    if weighed.has(bale) { final_shift_is_complete(plant, bale) }
+  }
+
+  prove is_permutation(entered, weighed)
+  other_shifts_add_no_weight(ledger.entered, ledger.shift_length, shift, material)
+  other_shifts_add_no_weight(plant.scales, ledger.shift_length, shift, material)
+}
+
+spec fn in_shift(bales: [Bale], shift_length: Span, shift: Int) -> [Bale] {
+  bales.filter(bale => shift_at(bale.weighed_at, shift_length) == shift)
+}
+
+proof fn other_shifts_add_no_weight(bales: [Bale], length: Span, shift: Int, material: Material) {
+  claim weight(in_shift(bales, length, shift), length, shift, material)
+    == weight(bales, length, shift, material)
 }

@@ -14,7 +14,9 @@ type Step =
 
 const shift_length = 100_000
 
-test "after any steps and then a recovery, the books match the scales" (steps: List<Step>) {
+test "a final shift matches the scales, and after any steps and a recovery, all are final" (
+  steps: List<Step>,
+) {
   var plant = Plant.new(2, shift_length, 40_000), now = 0
   var scales = Map<(Int, Material), Int>()
   for step in steps {
@@ -35,13 +37,20 @@ test "after any steps and then a recovery, the books match the scales" (steps: L
       :restart_line(id) => plant.restart_line(id, now)
       :restart_aggregator => plant.restart_aggregator(now)
     }
+
+    plant.expect_final_shifts_to_match(scales)
   }
 
   shift_count = now / shift_length + 1
   plant.recover(now + shift_length + report_interval, steps.size + 1)
-  ledger = plant.aggregator.records.ledger
   expect plant.lines.all(line => line.journal.unconfirmed.is_empty())
-  for shift in 0..shift_count {
+  expect plant.aggregator.records.final_times.size >= shift_count
+  plant.expect_final_shifts_to_match(scales)
+}
+
+fn Plant.expect_final_shifts_to_match(self, scales: Map<(Int, Material), Int>) {
+  ledger = @aggregator.records.ledger
+  for shift in 0..@aggregator.records.final_times.size {
     for material in Material.all {
       late = ledger.corrections.filter(it => it.shift == shift and it.bale.material == material)
       expect ledger.closed[shift].totals.of(material) + late.sum(it => it.bale.kilograms)

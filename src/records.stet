@@ -92,9 +92,10 @@ pub fn Records.add_uptime(edit self, elapsed: Time) { @uptime += elapsed }
 pub spec fn Records.adds_only(self, earlier: Records, report: Report) -> Bool {
   report.line < @inboxes.size == earlier.inboxes.size
     and every bale in @ledger.entered { earlier.ledger.entered.has(bale) or report.bales.has(bale) }
-    and every correction in @ledger.corrections {
+    and earlier.ledger.corrections.is_prefix_of(@ledger.corrections)
+    and every at, correction in @ledger.corrections {
       bale = correction.bale
-      earlier.ledger.corrections.has(correction)
+      at < earlier.ledger.corrections.size
         or (report.bales.has(bale) and not earlier.inboxes[report.line].has_arrived(bale.number))
     }
     and every line, inbox in @inboxes {
