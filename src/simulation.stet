@@ -95,18 +95,42 @@ table typical_kilograms(material: Material) -> Kilograms {
   :steel     => 900
 }
 
-pub fn run(plan: Plan) -> Outcome { finish(Simulation.new(plan)) }
+pub fn run(plan: Plan) -> Outcome {
+  var simulation = Simulation.new(plan)
+  while not simulation.is_over() { simulation.step() }
+  outcome_of(simulation)
+}
 
 // The same run, with a snapshot that's taken at `time`, or at the run's end if that's sooner.
 pub fn run_with_snapshot(plan: Plan, time: Time) -> (Outcome, Snapshot) {
-  var simulation = Simulation.new(plan)
-  while not simulation.is_over() and simulation.has_event_by(time) { simulation.step() }
-  snapshot = Snapshot { time, records: simulation.aggregator.records }
-  (finish(simulation), snapshot)
+  claim if run(plan) returns plain { identical(result.0, plain) }
+
+  var snapshot: Snapshot? = none
+  outcome = run_and_watch(plan, time, edit snapshot)
+  (outcome, snapshot else panic("one is taken by the run's end"))
 }
 
-fn finish(take simulation: Simulation) -> Outcome {
-  while not simulation.is_over() { simulation.step() }
+fn run_and_watch(plan: Plan, time: Time, edit snapshot: Snapshot?) -> Outcome {
+  claim same as run except [snapshot]
+
+  var simulation = Simulation.new(plan)
+  while not simulation.is_over() {
+    if snapshot is none and not simulation.has_event_by(time) {
+      snapshot = simulation.snapshot(time)
+    }
+
+    simulation.step()
+  }
+
+  if snapshot is none { snapshot = simulation.snapshot(time) }
+  outcome_of(simulation)
+}
+
+fn Simulation.snapshot(self, time: Time) -> Snapshot {
+  Snapshot { time, records: @aggregator.records }
+}
+
+fn outcome_of(take simulation: Simulation) -> Outcome {
   ledger = simulation.aggregator.records.ledger
   Outcome {
     scales: simulation.scales,
