@@ -2,7 +2,8 @@
 
 Simulates a recycling plant. Sorting lines weigh bales, and an aggregator totals the weights by
 material and shift, over a network that loses, delays and repeats messages while nodes crash and
-restart. After the last shift the network recovers, and the books are audited.
+restart. After the last shift the network recovers, the run goes on until every shift is final, and
+the books are audited.
 
     stet build
     tmp/main                 # four lines, three shifts and random faults
@@ -19,7 +20,9 @@ The same options always give the same run. This one cuts line 2 off over a chang
     09:00:00  line 2 is heard from again
     09:00:00  shift 1 is corrected: 274 kg of aluminum, line 2's bale 33, weighed at 07:33:32
     ...
-    Shift 1, 00:00:00 to 08:00:00, closed with line 2 missing
+    09:00:00  shift 1 is final: 37,432 kg, including 951 kg of corrections
+    ...
+    Shift 1, 00:00:00 to 08:00:00, closed with line 2 missing, final at 09:00:00
       kg          total  corrections  weighed
       paper       6,050            0    6,050
       cardboard   9,020            0    9,020
@@ -27,6 +30,22 @@ The same options always give the same run. This one cuts line 2 off over a chang
       aluminum    2,706          951    3,657
     ...
     Audit passed: the books match the scales.
+
+A final shift will have no more corrections, so it's safe to invoice. `--as-of` shows the books as
+the aggregator had saved them at a given time, and stops the timeline there. The audit is still of
+the whole run.
+
+    $ tmp/main --lines 2 --shifts 2 --random-crashes 0 --random-cuts 0 --cut 2:7h30m-9h --as-of 8h30m
+    Books as of 08:30:00
+
+    Shift 1, 00:00:00 to 08:00:00, closed with line 2 missing, waiting for line 2
+      kg          total  corrections     sum
+      paper       6,050            0   6,050
+    ...
+      all        36,481            0  36,481
+
+    Shift 2, 08:00:00 to 16:00:00, open
+    ...
 
 It exits with 1 if the audit fails, 2 for a bad option, and 3 if the output couldn't be written.
 A year of 50 lines takes about 20 seconds and 180 MB. A run goes on until its last outage and delay
@@ -41,15 +60,19 @@ are over, so one that lasts for centuries takes minutes, however few the shifts.
 - **Silence.** A line is missing once the aggregator has been up for over 5 minutes in all
   (`--silence-limit`) without hearing from it. Every 10 seconds the aggregator closes the shifts
   that are ready. It does so more often just after a start, in case it doesn't stay up for long.
+- **Final shifts.** A closed shift waits for each line that has no counting watermark past its end.
+  It's final the moment that it waits for none, at its closing or when a report arrives.
 - **Crashes.** A line saves its bale count, its latest time and the bales that have no receipt. The
-  aggregator saves its books, which bales and watermarks have arrived, and each line's silence. Each
-  saves before it sends, and loses its timers in a crash. A save is taken to be all or nothing, and
-  never lost.
+  aggregator saves its books, which bales and watermarks have arrived, each line's silence, and when
+  each shift became final. Each saves before it sends, and loses its timers in a crash. A save is
+  taken to be all or nothing, and never lost.
 
 In src/, the nodes are line.stet and aggregator.stet, with its records, inbox and ledger.
 protocol.stet and silence.stet run them for the proofs, and simulation.stet does so for the command.
 
 ## Limits that you could meet
+- **One dead line keeps shifts from being final.** They close without it, but every shift from its
+  last counting watermark on waits until it's back, however long that takes.
 - **A named line may have lost nothing.** A shift names every line that's missing when it closes,
   even one whose bales were all in.
 - **A restarted aggregator can name a line that's well,** since it closes shifts before it listens.
@@ -82,6 +105,10 @@ is lost, and don't rule out a panic, such as from a total that overflows.
 - A watermark that has arrived counts as soon as its bales are in, whichever came first.
 - A closed shift names just those lines that had been silent for longer than the limit. Its total
   has every bale of every other line, so only a line that it names can correct it.
+- After every step, a shift is final just if it's closed and every line has a counting watermark
+  past its end. Its time is that of the step that made it so, and no crash undoes or changes that.
+- A final shift's total plus its corrections is exactly what was weighed of each material in it, and
+  no correction to it ever follows.
 - A dead line can't hold a shift open, however often the aggregator restarts: once its uptime
   without a report adds up to over the limit, no check waits for that line. No line is named sooner.
   Uptime here stops at the last report or check before each crash.
@@ -91,11 +118,12 @@ is lost, and don't rule out a panic, such as from a total that overflows.
 - A line whose timer goes off either reports, or has its next report due within 30 seconds, even if
   its clock was set back. No weighing or receipt puts that off.
 - Whatever came before, once the network recovers every bale gets in, and every shift that was over
-  closes. That takes one round of reports and receipts, or at most one for each bale of the longest
-  backlog. The proof is of rounds in which every line gets through, the clocks agree, nothing
-  crashes and no more bales are weighed.
+  closes and is final. That takes one round of reports and receipts, or at most one for each bale of
+  the longest backlog. The proof is of rounds in which every line gets through, the clocks agree,
+  nothing crashes and no more bales are weighed.
 
-Of the command, it's proved that it never exits with 0 after an audit that found something.
+Of the command, it's proved that it never exits with 0 after an audit that found something, and
+that taking the snapshot for `--as-of` changes nothing in the run.
 
 ## What's checked on each run
 The audit compares the books with what the simulator saw being weighed and delivered:
@@ -105,10 +133,14 @@ The audit compares the books with what the simulator saw being weighed and deliv
 - Each shift was over when it closed. The lines that it names had been silent too long. The others
   hadn't, allowing for up to 10 seconds lost in each of the aggregator's crashes, and a watermark
   past its end had come from each.
+- Each shift worked became final just once, after it closed, and when its total and its corrections
+  so far had all that was weighed in it.
 
-It doesn't check how soon a shift closed.
+It doesn't check how soon a shift closed or became final.
 
 ## What's only tested
 The proofs stop at the nodes. So it's only tested that the simulator stops and restarts them as they
-assume, fires their timers on time, and runs until the network has recovered. So are its faults and
-its timeline, the audit itself, the options and the printout.
+assume, fires their timers on time, and runs until the network has recovered and every shift is
+final. So are its faults and its timeline, the audit itself, the options and the printout. That the
+snapshot for `--as-of` is taken at the right instant, and so has nothing that arrived later, is only
+tested too.
