@@ -339,6 +339,7 @@ proof fn final_shift_is_complete(plant: Plant, bale: Bale) {
 
   arrival_is_entered(plant, bale)
 
+  // Its line has a watermark past the shift's end that counts, so that watermark covers it.
   spec watermark = records.inboxes[bale.line].watermark
   prove bale.weighed_at < watermark.time and bale.number < watermark.bale_count
 }
@@ -358,6 +359,7 @@ pub proof fn final_shift_matches_the_scales(plant: Plant, shift: Size, material:
     if weighed.has(bale) { final_shift_is_complete(plant, bale) }
   }
 
+  // The ledger and the scales have the same bales of this shift, and may differ only in others.
   prove is_permutation(entered, weighed)
   other_shifts_add_no_weight(ledger.entered, ledger.shift_length, shift, material)
   other_shifts_add_no_weight(plant.scales, ledger.shift_length, shift, material)
