@@ -1,15 +1,24 @@
 # Notes
 
 ## Open questions
-None.
+- **What should happen when a line's last report before maintenance doesn't arrive?** It may be
+  lost, or the line or the aggregator may be down or cut off at FROM. The aggregator then can't tell
+  whether it has all that the line weighed before FROM. The ticket says that a shift that ends
+  during the stop neither names the line nor waits for it, but that would break rules 6 and 8: the
+  office could invoice a total that's short. So the rules win, for just the shift that the stop
+  interrupts and any earlier one that the line hasn't accounted for. Those treat the line as if it
+  had crashed: once it has been silent too long, it's declared missing and they close naming it
+  (rule 7), and they're final when it's back. With the default 20% loss, that's at least one stop
+  in five. Should a line repeat its last report until it has a receipt, to make that rare?
 
 ## What must always hold
 1. No bale is counted twice, and none is made up.
 2. No bale is lost: once the network recovers, totals plus corrections count every one.
 3. A bale counts toward its own material and the shift in which it was weighed, however late it is.
 4. A closed total never changes.
-5. A shift closes only when it's over, and every line is missing or has a watermark past its end.
-   A watermark counts only once the bales that it covers have arrived.
+5. A shift closes only when it's over, and every line is missing or has accounted for it: by a
+   watermark past its end, or by maintenance that leaves no bale of the shift to come. A watermark
+   counts only once the bales that it covers have arrived.
 6. A closed total can be trusted: it has every bale of every line that it doesn't name as missing.
 7. A line is missing only if it has been silent too long, and a dead line can't hold a shift open,
    however often the aggregator restarts.
@@ -18,11 +27,13 @@ None.
 9. Once the network recovers, every shift becomes final, and stays so.
 10. Asking for the books at a time changes nothing in the run, and shows nothing that the aggregator
     hadn't received by then.
+11. A line weighs no bale while it's in maintenance.
+12. Without `--maintenance`, a run is just as it would be if there were no such option.
 
 ## Other rules
 ### Closing a shift
 - A shift names every line that's missing when it closes, even one that had already got its
-  watermark past the shift's end.
+  watermark past the shift's end. Maintenance is the exception, as below.
 - A shift has to be over by the aggregator's clock before it closes, even if every line is missing.
 - A restarted aggregator closes the shifts that are ready at once, without listening first.
 - There's no limit on how soon a shift must close, and the audit checks none.
@@ -42,7 +53,7 @@ None.
 - An aggregator that's cut off can't tell, so it declares every line missing.
 
 ### Final shifts
-- A closed shift waits for each line that has no counting watermark past its end, and for no other,
+- A closed shift waits for each line that hasn't accounted for it (rule 5), and for no other,
   whether or not it names that line. Hearing from the line isn't enough.
 - A shift becomes final the moment that it's closed and waits for no line: at its closing, or when a
   report arrives. No silence makes it final, and a crash neither undoes nor repeats it.
@@ -50,6 +61,25 @@ None.
   report's corrections, oldest shift first. Its weights cover all materials.
 - The run goes on until every shift worked is final. The audit fails if one never became final, or
   did so twice, or before it closed, or before all of its bales had arrived.
+
+### Maintenance
+- A stop runs from FROM up to, but not including, UNTIL. One line's stops count as one if they
+  overlap or touch. Every node knows them from the start, and through any crash.
+- At FROM the line sends one last report, with every bale that has no receipt, however many. It
+  sends none if a crash has it down then, even one that begins at that instant. A crash or cut that
+  ends at that instant is over first.
+- It then weighs, sends and receives nothing, and restarts at UNTIL unless a crash has it down. The
+  timeline shows a crash during a stop as usual, with "restarts" at its end, but the line stays off.
+- A line has accounted for a shift that ends at FROM or later, but before UNTIL, if the shift began
+  at FROM or later, or once a watermark at FROM or later counts. That shift then neither names the
+  line nor waits for it, however late it closes. So it can be final before an earlier one is.
+- A line in maintenance isn't declared missing, and isn't named by a shift that it has accounted
+  for. If it holds up another shift and has been silent too long, it's declared missing as that
+  shift closes.
+- A line's silence starts again at each UNTIL, even if it was missing. The timeline doesn't declare
+  it missing a second time unless it has been heard from in between.
+- A shift that ends at UNTIL or later treats the line as usual.
+- A stop is an outage, so the network doesn't recover until it's over.
 
 ### The books at a given time
 - `--as-of TIME` shows what the aggregator had last saved, after all that happened up to and at that
