@@ -21,7 +21,7 @@ pub type Aggregator {
   // Closed totals never change, and a final shift stays so.
   claim every method {
     (old @records.ledger).is_kept_by(@records.ledger)
-      and (old @records.final_times).is_prefix_of(@records.final_times)
+      and (old @records).finals_are_kept_by(@records)
       and @records.inboxes.size == old @records.inboxes.size
       and @silence_limit == old @silence_limit
   }
@@ -67,8 +67,9 @@ pub fn Aggregator.receive(edit self, report: Report, now: Time) -> Receipt {
   claim @next_check_at <= old @next_check_at and @started_at == min(old @started_at, now)
 
   @set_clock(now)
+  earlier = @records.inboxes[report.line].watermark.time
   @records.add_report(report)
-  @records.finalize_shifts(now)
+  @records.finalize_between(earlier, @records.inboxes[report.line].watermark.time, now)
   Receipt { line: report.line, bale_count: @records.inboxes[report.line].first_gap }
 }
 
@@ -133,8 +134,9 @@ pub fn Aggregator.tick(edit self, now: Time) {
   claim @records.is_finalized_at(now, since: old @records)
 
   @set_clock(now)
+  first_open = @records.ledger.closed.size
   @records.close_shifts(@missing_lines(), now)
-  @records.finalize_shifts(now)
+  @records.finalize_shifts(first_open, @records.ledger.closed.size, now)
   @next_check_at = check_after(now, @started_at)
 }
 

@@ -135,7 +135,8 @@ test "a shift that waits for no line is final as it closes, even if it names one
   aggregator.hear(0, 105)
   aggregator.hear(1, 130)
   expect aggregator.records.final_times.is_empty()
-  expect aggregator.closed_at(131) == [[0]] and aggregator.records.final_times == [131]
+  expect aggregator.closed_at(131) == [[0]]
+    and aggregator.records.final_times == Map.of_pairs([(0, 131)])
 }
 
 // Shifts 0 and 1 have closed, with both lines missing.
@@ -158,7 +159,7 @@ test "a shift waits for a line that's back, until the bales that its watermark c
   aggregator.hear(1, 205, bale_count: 1)
   expect aggregator.records.final_times.is_empty()
   _ = aggregator.receive(bale_report(0), 207)
-  expect aggregator.records.final_times == [207, 207]
+  expect aggregator.records.final_times == Map.of_pairs([(0, 207), (1, 207)])
 }
 
 test "a watermark at a shift's very end makes only the shifts before it final" {
@@ -167,9 +168,9 @@ test "a watermark at a shift's very end makes only the shifts before it final" {
   aggregator.hear(1 - line, 205)
   at_end = Report { line, bales: [], watermark: Watermark { time: 200, bale_count: 0 } }
   _ = aggregator.receive(at_end, 206)
-  expect aggregator.records.final_times == [206]
+  expect aggregator.records.final_times == Map.of_pairs([(0, 206)])
   aggregator.hear(line, 208)
-  expect aggregator.records.final_times == [206, 208]
+  expect aggregator.records.final_times == Map.of_pairs([(0, 206), (1, 208)])
 }
 
 test "a crash neither undoes a final shift nor repeats it" {
@@ -180,5 +181,5 @@ test "a crash neither undoes a final shift nor repeats it" {
   aggregator.restart(220)
   aggregator.tick(220)
   aggregator.hear(1, 221)
-  expect aggregator.records.final_times == [207, 207]
+  expect aggregator.records.final_times == Map.of_pairs([(0, 207), (1, 207)])
 }

@@ -152,7 +152,7 @@ fn bad_finals(plan: Plan, outcome: Outcome) -> List<Finding> {
   }
 
   for shift in 0..Int(plan.shift_count) {
-    is_final = final_shifts.has(shift) and shift < outcome.final_times.size
+    is_final = final_shifts.has(shift) and outcome.final_times.has(shift)
     if not is_final { found.push(:never_final(shift)) }
   }
 

@@ -83,7 +83,8 @@ fn Outcome.find_final(self, shift: Size) -> Size {
 test "a shift that never became final, or didn't stay so" {
   expect findings_after((edit outcome) => _ = outcome.history.remove(outcome.find_final(1)))
     == [:never_final(1)]
-  expect findings_after((edit outcome) => outcome.final_times.truncate(2)) == [:never_final(2)]
+  expect findings_after((edit outcome) => _ = outcome.final_times.swap_remove(2))
+    == [:never_final(2)]
 }
 
 test "a shift that became final twice" {

@@ -1,5 +1,5 @@
 // What the aggregator has had from one line: which bales have arrived, and which watermark counts.
-import ./bales { Time }
+import ./bales { Span, Time }
 import ./messages { Watermark }
 
 pub type Inbox {
@@ -34,6 +34,11 @@ pub spec fn Inbox.holds(self, watermark: Watermark) -> Bool {
 pub spec fn Inbox.remembers(self, watermark: Watermark) -> Bool {
   @watermark.time >= watermark.time
     or (@waiting.get(watermark.bale_count) is some(time) and time >= watermark.time)
+}
+
+// Whether the line can have no more bales to send for a shift: its watermark is past the end.
+pub spec fn Inbox.accounts_for(self, shift: Int, shift_length: Span) -> Bool {
+  @watermark.time > (shift + 1) * shift_length
 }
 
 // No progress is undone: no bale or watermark is forgotten.

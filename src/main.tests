@@ -368,7 +368,11 @@ test "a run that fails its audit says so, and exits with 1"
 test "the books at a time end with the whole run's audit, even of what came later"
     with Stdout, Console = FakeStdout.new() {
   (good_outcome, snapshot) = simulation.run_with_snapshot(calm, 0)
-  outcome = Outcome { ..good_outcome, final_times: good_outcome.final_times[..2] }
+  outcome = Outcome {
+    ..good_outcome,
+    final_times: good_outcome.final_times.filter((shift, _) => shift < 2),
+  }
+
   expect audit_and_print(calm, outcome, has_timeline: false, snapshot: snapshot) == 1
   expect Stdout.out.ends_with("0\n\nAudit FAILED: shift 3 never became final.\n")
 }

@@ -17,7 +17,7 @@ fn outcome() -> Outcome {
     closings: [],
     closed: ledger.closed,
     corrections: ledger.corrections,
-    final_times: [6000 * minute, 6000 * minute],
+    final_times: Map.of_pairs([(0, 6000 * minute), (1, 6000 * minute)]),
     history: [
       (minute, :began(:line(1), :cut)),
       (3 * minute, :missing(1)),
@@ -58,7 +58,7 @@ test "the timeline" {
 }
 
 test "the books don't call a shift final if it never was" {
-  expect books(one_shift, Outcome { ..outcome(), final_times: [] })
+  expect books(one_shift, Outcome { ..outcome(), final_times: Map() })
     .starts_with("Shift 1, 00:00:00 to 00:20:00, closed with lines 2, 3 missing\n")
 }
 

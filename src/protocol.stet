@@ -59,13 +59,13 @@ pub type Plant {
     @aggregator.records.ledger.closed[correction.shift].missing_lines.has(correction.bale.line)
   }
   // No shift that could be final is left waiting for a later step.
-  claim not @aggregator.records.is_ready_to_finalize()
+  claim @aggregator.records.is_finalized()
   // A final shift stays so, with its time, and is never corrected again, even after a crash.
   claim every method {
-    (old @aggregator.records.final_times).is_prefix_of(@aggregator.records.final_times)
+    (old @aggregator.records).finals_are_kept_by(@aggregator.records)
       and every at, correction in @aggregator.records.ledger.corrections {
         at < old @aggregator.records.ledger.corrections.size
-          or correction.shift >= old @aggregator.records.final_times.size
+          or not (old @aggregator.records.final_times).has(correction.shift)
       }
   }
   // Closed totals never change, even in a crash.
@@ -185,9 +185,10 @@ fn Plant.exchange_all(edit self, now: Time) {
   }
 
   claim if every line in @lines { line.journal.unconfirmed.is_empty() } {
-    @aggregator.records.ledger.next_end() >= now
-      and (@aggregator.records.final_times.size + 1) * @aggregator.records.ledger.shift_length
-        >= now
+    records = @aggregator.records
+    records.ledger.next_end() >= now and every shift: Size {
+      if (shift + 1) * records.ledger.shift_length < now { records.final_times.has(shift) }
+    }
   }
 
   for id in 0..@lines.size {
@@ -218,7 +219,7 @@ pub fn Plant.recover(edit self, start: Time, round_count: Size) {
   claim every shift: Size {
     ledger = @aggregator.records.ledger
     if (shift + 1) * ledger.shift_length < start {
-      shift < ledger.closed.size and shift < @aggregator.records.final_times.size
+      shift < ledger.closed.size and @aggregator.records.final_times.has(shift)
     }
   }
 
@@ -318,14 +319,12 @@ pub proof fn watermark_counts_once_its_bales_are_in(plant: Plant, report: Report
   remembered_watermark_counts(records.inboxes[report.line], report.watermark)
 }
 
-// At every moment, a shift is final just if it's closed and every line has a watermark past its end
-// that counts.
+// At every moment, a shift is final just if it's closed and every line has accounted for it.
 pub proof fn shift_is_final_once_it_waits_for_no_line(plant: Plant, shift: Size) {
   spec records = plant.aggregator.records
-  claim (shift < records.final_times.size)
-    == (shift < records.ledger.closed.size and every inbox in records.inboxes {
-      inbox.watermark.time > (shift + 1) * records.ledger.shift_length
-    })
+  claim records.final_times.has(shift)
+    == (shift < records.ledger.closed.size
+      and every inbox in records.inboxes { inbox.accounts_for(shift, records.ledger.shift_length) })
 }
 
 // A final shift has every bale that was weighed in it, on any line.
@@ -333,7 +332,7 @@ proof fn final_shift_is_complete(plant: Plant, bale: Bale) {
   spec records = plant.aggregator.records
 
   require plant.scales.has(bale)
-  require shift_at(bale.weighed_at, records.ledger.shift_length) < records.final_times.size
+  require records.final_times.has(shift_at(bale.weighed_at, records.ledger.shift_length))
 
   claim records.ledger.entered.has(bale)
 
@@ -346,7 +345,7 @@ proof fn final_shift_is_complete(plant: Plant, bale: Bale) {
 
 // At every moment, a final shift's total plus its corrections is just what was weighed in it.
 pub proof fn final_shift_matches_the_scales(plant: Plant, shift: Size, material: Material) {
-  require shift < plant.aggregator.records.final_times.size
+  require plant.aggregator.records.final_times.has(shift)
 
   spec ledger = plant.aggregator.records.ledger
   claim ledger.total(shift, material) + corrected_weight(ledger.corrections, shift, material)

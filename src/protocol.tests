@@ -44,13 +44,13 @@ test "a final shift matches the scales, and after any steps and a recovery, all 
   shift_count = now / shift_length + 1
   plant.recover(now + shift_length + report_interval, steps.size + 1)
   expect plant.lines.all(line => line.journal.unconfirmed.is_empty())
-  expect plant.aggregator.records.final_times.size >= shift_count
+  for shift in 0..shift_count { expect plant.aggregator.records.final_times.has(shift) }
   plant.expect_final_shifts_to_match(scales)
 }
 
 fn Plant.expect_final_shifts_to_match(self, scales: Map<(Int, Material), Int>) {
   ledger = @aggregator.records.ledger
-  for shift in 0..@aggregator.records.final_times.size {
+  for shift, _ in @aggregator.records.final_times {
     for material in Material.all {
       late = ledger.corrections.filter(it => it.shift == shift and it.bale.material == material)
       expect ledger.closed[shift].totals.of(material) + late.sum(it => it.bale.kilograms)

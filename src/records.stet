@@ -1,7 +1,7 @@
 // All that the aggregator keeps through a crash: the ledger, an inbox for each line, how long each
 // line has been silent, and which shifts are final. They're saved together, so a bale is never in
 // one and not another.
-import ./bales { Bale, Span, Time }
+import ./bales { Bale, Span, Time, shift_at }
 import ./inbox { Inbox }
 import ./ledger { Ledger }
 import ./messages { Report, Watermark }
@@ -14,11 +14,11 @@ pub type Records {
   pub readonly uptime: Time = 0,
   // The uptime when each line's latest report arrived.
   pub readonly last_heard: List<Time>,
-  // When each shift became final. They do so in order, so a shift's number is its index here.
-  pub readonly final_times: List<Time> = [],
-  // The next shift to be final waits for no line before this one. It's kept so that a report
-  // doesn't cost a look at every line.
-  first_awaited: Size = 0,
+  // When each final shift became so, in the order that they did.
+  pub readonly final_times: Map<Size, Time> = Map(),
+  // For closed shifts that aren't final: each waits for no line before the one given here. It's
+  // kept so that a report doesn't cost a look at every line.
+  first_awaited: Map<Size, Size> = Map(),
 }
   claim @last_heard.size == @inboxes.size and every heard in @last_heard { heard <= @uptime }
   // A bale is in the ledger once if it has arrived, and otherwise not at all.
@@ -27,25 +27,31 @@ pub type Records {
       times_listed(@ledger.entered, line, number) == if inbox.has_arrived(number) { 1 } else { 0 }
     }
   }
-  // Every line that a closed shift doesn't name as missing has a watermark past its end.
+  // Every line that a closed shift doesn't name as missing has accounted for it.
   claim every shift, closed in @ledger.closed {
     every line, inbox in @inboxes {
-      closed.missing_lines.has(line) or inbox.watermark.time > (shift + 1) * @ledger.shift_length
+      closed.missing_lines.has(line) or inbox.accounts_for(shift, @ledger.shift_length)
     }
   }
-  // A final shift is closed, and every line has a watermark past its end.
-  claim @final_times.size <= @ledger.closed.size
-  claim every shift in 0..@final_times.size {
-    every inbox in @inboxes { inbox.watermark.time > (shift + 1) * @ledger.shift_length }
+  // A final shift is closed, and every line has accounted for it.
+  claim every shift, _ in @final_times {
+    shift < @ledger.closed.size
+      and every inbox in @inboxes { inbox.accounts_for(shift, @ledger.shift_length) }
   }
-  claim @first_awaited <= @inboxes.size and every line in 0..@first_awaited {
-    @inboxes[line].watermark.time > (@final_times.size + 1) * @ledger.shift_length
+  claim every shift, first in @first_awaited {
+    first <= @inboxes.size
+      and every line in 0..first { @inboxes[line].accounts_for(shift, @ledger.shift_length) }
   }
   claim every method {
     (old @ledger).is_kept_by(@ledger)
       and @inboxes.size == old @inboxes.size
-      and (old @final_times).is_prefix_of(@final_times)
+      and (old self).finals_are_kept_by(self)
   }
+
+// A final shift stays so, with its time.
+pub spec fn Records.finals_are_kept_by(self, later: Records) -> Bool {
+  every shift, time in @final_times { later.final_times.get(shift) == time }
+}
 
 pub spec fn times_listed(bales: [Bale], line: Int, number: Int) -> Int {
   bales.count(bale => bale.line == line and bale.number == number)
@@ -58,17 +64,23 @@ pub spec fn Records.is_ready_to_close(self, missing_lines: [Size], now: Time) ->
     and every line, inbox in @inboxes { missing_lines.has(line) or inbox.watermark.time > end }
 }
 
-// Whether the oldest shift that isn't final is closed, and waits for no line.
-pub spec fn Records.is_ready_to_finalize(self) -> Bool {
-  @final_times.size < @ledger.closed.size and every inbox in @inboxes {
-    inbox.watermark.time > (@final_times.size + 1) * @ledger.shift_length
-  }
+// Whether a shift that isn't final is closed, and waits for no line.
+pub spec fn Records.is_ready_to_finalize(self, shift: Size) -> Bool {
+  shift < @ledger.closed.size
+    and not @final_times.has(shift)
+    and every inbox in @inboxes { inbox.accounts_for(shift, @ledger.shift_length) }
 }
 
-// Every shift that can be final is, and those that weren't in the earlier records became so `now`.
+// Every shift that can be final is.
+pub spec fn Records.is_finalized(self) -> Bool {
+  every shift: Size { not @is_ready_to_finalize(shift) }
+}
+
+// The final shifts that weren't so in the earlier records became so `now`. None is left waiting,
+// unless one was then.
 pub spec fn Records.is_finalized_at(self, now: Time, since: Records) -> Bool {
-  not @is_ready_to_finalize()
-    and every shift in since.final_times.size..@final_times.size { @final_times[shift] == now }
+  (@is_finalized() or not since.is_finalized())
+    and every shift, time in @final_times { since.final_times.has(shift) or time == now }
 }
 
 pub fn Records.new(line_count: Size, shift_length: Span) -> Records {
@@ -180,30 +192,47 @@ fn Records.horizon(self, missing_lines: [Size], now: Time) -> Time {
   horizon
 }
 
-// Makes every shift final that's closed and waits for no line, oldest first.
-pub fn Records.finalize_shifts(edit self, now: Time) {
-  claim @is_finalized_at(now, since: old self)
+// Makes each of the shifts in `from..until` final that waits for no line, oldest first.
+pub fn Records.finalize_shifts(edit self, from: Size, until: Size, now: Time) {
+  require until <= @ledger.closed.size
+  claim every shift in from..until { not @is_ready_to_finalize(shift) }
+  claim every shift, time in @final_times { (old @final_times).has(shift) or time == now }
   claim identical(@ledger, old @ledger) and identical(@inboxes, old @inboxes)
   claim @uptime == old @uptime and @last_heard == old @last_heard
 
-  while @final_times.size < @ledger.closed.size {
-    if @first_awaited == @inboxes.size {
-      @final_times.push(now)
-      @first_awaited = 0
-    } else if @waits_for(@final_times.size, @first_awaited) {
+  for shift in from..until {
+    if not @final_times.has(shift) { @finalize(shift, now) }
+  }
+}
+
+// The same, for the closed shifts that a watermark touches as it goes from one time to another. No
+// other can have stopped waiting for its line, so a report doesn't cost a look at every shift.
+pub fn Records.finalize_between(edit self, earlier: Time, later: Time, now: Time) {
+  first = shift_at(max(earlier - 1, 0), @ledger.shift_length)
+  if first >= @ledger.closed.size { return }
+  last = min(shift_at(later, @ledger.shift_length), @ledger.closed.size - 1)
+  @finalize_shifts(first, last + 1, now)
+}
+
+fn Records.finalize(edit self, shift: Size, now: Time) {
+  require shift < @ledger.closed.size and not @final_times.has(shift)
+
+  for line in (@first_awaited.get(shift) else 0)..@inboxes.size {
+    if @waits_for(shift, line) {
+      @first_awaited[shift] = line
       return
-    } else {
-      @first_awaited += 1
     }
   }
+
+  @first_awaited.swap_remove(shift)
+  @final_times[shift] = now
 }
 
 // The lines that a closed shift still waits for, in order.
 pub fn Records.awaited_lines(self, shift: Size) -> List<Size> {
   claim every line: Size {
     result.has(line)
-      == (line < @inboxes.size
-        and @inboxes[line].watermark.time <= (shift + 1) * @ledger.shift_length)
+      == (line < @inboxes.size and not @inboxes[line].accounts_for(shift, @ledger.shift_length))
   }
 
   var awaited = List<Size>()

@@ -40,7 +40,7 @@ pub data Outcome {
   closings: List<Closing>,
   closed: List<ClosedShift>,
   corrections: List<Correction>,
-  final_times: List<Time>,
+  final_times: Map<Size, Time>,
   history: List<(Time, News)>,
   traffic: Traffic,
 }
@@ -84,6 +84,8 @@ type Simulation {
   missing_lines: Set<Size> = Set(),
   // The weight of the corrections that the history shows, by shift.
   corrected_kilograms: Map<Int, Int> = Map(),
+  // How many of the shifts worked the history shows as final.
+  final_shift_count: Size = 0,
   history: List<(Time, News)> = [],
 }
 
@@ -175,7 +177,7 @@ fn Simulation.is_over(self) -> Bool {
   // long, and the run stops to let the audit say what's wrong.
   if @now > @network.settles_at + (@scales.size + 3) * report_interval { return true }
 
-  @aggregator.records.final_times.size >= @plan.shift_count and @backlogged_lines.is_empty()
+  @final_shift_count >= @plan.shift_count and @backlogged_lines.is_empty()
 }
 
 fn Simulation.has_event_by(self, time: Time) -> Bool {
@@ -250,7 +252,10 @@ fn Simulation.wake_aggregator(edit self) {
 // It leaves out the empty shifts that follow the work.
 fn Simulation.announce_final_shifts(edit self, from: Size) {
   records = @aggregator.records
-  for shift in from..min(records.final_times.size, @plan.shift_count) {
+  for at in from..records.final_times.size {
+    shift = records.final_times.key_at(at)
+    if shift >= @plan.shift_count { continue }
+    @final_shift_count += 1
     total = records.ledger.whole_total(shift)
     corrections = @corrected_kilograms.get(shift) else 0
     @history.push((@now, :final(shift, Figures { total, corrections })))

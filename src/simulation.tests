@@ -237,7 +237,7 @@ test "a run lasts until every shift is final, even if no bale is outstanding" {
 
   expect outcome.missing_lines() == [[0, 1, 2], [0, 1, 2], [0, 1, 2]]
   expect outcome.closings[2].time == 60 * minute + 10_000
-  expect outcome.final_times.map(time => time / 1000) == [3630, 3630, 3630]
+  expect outcome.final_times.map((_, time) => time / 1000) == [3630, 3630, 3630]
 }
 
 test "a check that closes several shifts announces them all before it calls any final" {
@@ -261,7 +261,7 @@ test "a run ends even if some bales can never get through" {
 // who is missing, and has every correction. It calls each shift worked final, in order, with the
 // time that the books give and the weight that the scales do.
 fn Outcome.expect_true_timeline(self, plan: Plan) {
-  var missing = Set<Size>(), corrections = List<Correction>(), final_times = List<Time>()
+  var missing = Set<Size>(), corrections = List<Correction>(), final_times = Map<Size, Time>()
   for (time, news) in @history {
     match news {
       :missing(line) => {
@@ -277,14 +277,14 @@ fn Outcome.expect_true_timeline(self, plan: Plan) {
         expect figures.total + figures.corrections == weighed.sum(bale => bale.kilograms)
         expect figures.corrections == late.sum(it => it.bale.kilograms)
         expect shift == final_times.size
-        final_times.push(time)
+        final_times[shift] = time
       }
       :began(_, _) | :ended(_, _) => {}
     }
   }
 
   expect corrections == @corrections
-  expect final_times == @final_times[..plan.shift_count]
+  expect final_times == @final_times.filter((shift, _) => shift < plan.shift_count)
 }
 
 type Few = u32 where it <= 6
@@ -354,7 +354,7 @@ test "a snapshot changes nothing in the run, and has just what the history had b
 
   records = snapshot.records
   expect records.ledger.closed == closed and records.ledger.corrections == corrections
-  expect records.final_times == outcome.final_times.filter(at => at <= time)
+  expect records.final_times == outcome.final_times.filter((_, at) => at <= time)
 }
 
 test "an open shift has a bale from the instant that it arrives, and not as it's weighed" {
