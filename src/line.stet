@@ -1,17 +1,19 @@
 // The rules of a sorting line's node. Each method is one step: whoever runs the node saves its
 // `journal` after the step, and only then sends the report that the step returned.
 import ./bales { Bale, Kilograms, Material, Time }
+import ./maintenance { Schedule }
 import ./messages { Receipt, Report, Watermark }
 
 // How often a line reports, in milliseconds, whether or not it has anything to send again.
 pub const report_interval = 30_000
 
-// The most bales in one report, so that reports stay small after a long outage.
+// The most bales in a regular report, so that reports stay small after a long outage.
 pub const batch_size = 32
 
 // All that a line keeps through a crash.
 pub type Journal {
   pub readonly line: Size,
+  pub readonly schedule: Schedule,
   // The latest time that the line has used. It never goes back, even if the machine's clock does,
   // since a bale stamped before a watermark that was already sent would break that promise.
   pub readonly clock: Time = 0,
@@ -23,8 +25,12 @@ pub type Journal {
   claim @confirmed_count + @unconfirmed.size == @weighed.size
   claim every at, bale in @unconfirmed { bale == @weighed[@confirmed_count + at] }
   claim every number, bale in @weighed { bale.line == @line and bale.number == number }
+  // A line weighs no bale while it's in maintenance.
+  claim every bale in @weighed { not @schedule.covers(bale.weighed_at) }
 
-pub fn Journal.new(line: Size) -> Journal { Journal { line } }
+pub fn Journal.new(line: Size, take schedule: Schedule = Schedule.new()) -> Journal {
+  Journal { line, schedule }
+}
 
 pub spec fn Journal.has_weighed(self, bale: Bale) -> Bool {
   bale.number < @weighed.size and @weighed[bale.number] == bale
@@ -53,6 +59,7 @@ pub type Line { pub readonly journal: Journal, pub readonly next_report_at: Time
   // A bale that has been weighed stays as it is, and a promise stays kept.
   claim every method {
     @journal.line == old @journal.line
+      and identical(@journal.schedule, old @journal.schedule)
       and (old @journal.weighed).is_prefix_of(@journal.weighed)
       and every watermark: Watermark {
         if (old @journal).keeps_promise(watermark) { @journal.keeps_promise(watermark) }
@@ -76,8 +83,14 @@ pub fn Line.restart(edit self, now: Time) {
   @next_report_at = now
 }
 
+// Whether a bale that's weighed now would be stamped outside the line's maintenance.
+pub fn Line.can_weigh(self, now: Time) -> Bool {
+  @journal.schedule.stop_at(max(@journal.clock, now)) is none
+}
+
 // Records a new bale, and returns the report that sends it for the first time.
 pub fn Line.weigh(edit self, material: Material, kilograms: Kilograms, now: Time) -> Report {
+  require @can_weigh(now)
   claim @journal.bears_out(result)
   claim result.bales.size == 1 and @journal.weighed == old @journal.weighed + result.bales
   claim every bale in result.bales {
@@ -128,6 +141,20 @@ pub fn Line.tick(edit self, now: Time) -> Report? {
   @journal.clock = max(@journal.clock, now)
   backlog = @journal.unconfirmed
   @journal.report(List.filled_by(min(backlog.size, batch_size), at => backlog[at]))
+}
+
+// The last report before the line is switched off for maintenance. There's no chance to send
+// another batch, so it has every bale that has no receipt.
+pub fn Line.sign_off(edit self, now: Time) -> Report {
+  claim @journal.bears_out(result) and result.watermark.time >= now
+  claim result.watermark.bale_count == @journal.weighed.size
+  claim result.bales == @journal.unconfirmed.items()
+  claim @journal.weighed == old @journal.weighed
+  claim @journal.confirmed_count == old @journal.confirmed_count
+
+  @journal.clock = max(@journal.clock, now)
+  backlog = @journal.unconfirmed
+  @journal.report(List.filled_by(backlog.size, at => backlog[at]))
 }
 
 // Forgets the bales that a receipt covers. An old or repeated receipt changes nothing.

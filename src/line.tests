@@ -1,3 +1,5 @@
+import ./maintenance { Stop }
+
 fn line_with_bales(count: Size) -> Line {
   var line = Line.start(Journal.new(2), 0)
   for time in 0..count { _ = line.weigh(:paper, 500, time) }
@@ -61,4 +63,21 @@ test "a line whose clock is set back an hour goes on reporting, and sending its 
   expect line.tick(3_630_000)?.bales.size == 1
   expect line.tick(3_659_999) is none
   expect line.tick(3_660_000)?.watermark == Watermark { time: 7_200_000, bale_count: 1 }
+}
+
+test "the last report has the whole backlog, even if no report is due" {
+  var line = line_with_bales(100)
+  _ = line.tick(1000)
+  line.receive(Receipt { line: 2, bale_count: 10 })
+  report = line.sign_off(1001)
+  expect report.bales.map(bale => bale.number) == List.filled_by(90, at => Size(10 + at))
+  expect report.watermark == Watermark { time: 1001, bale_count: 100 }
+}
+
+test "a line can't weigh during a stop, even after a crash or with its clock set back" {
+  var line = Line.start(Journal.new(2, Schedule.of([Stop { from: 100, until: 200 }])), 0)
+  expect line.can_weigh(99) and not line.can_weigh(100)
+  _ = line.sign_off(100)
+  line.restart(150)
+  expect not line.can_weigh(each(99, 150, 199)) and line.can_weigh(200)
 }

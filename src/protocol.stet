@@ -16,7 +16,7 @@ pub type Plant {
   receipts: List<Receipt> = [],
   // Every bale that has really been weighed, on any line.
   scales: ProofOnly<List<Bale>> = proof_only([]),
-  // The latest time that each line's machine has shown at a weighing or a tick.
+  // The latest time that each line's machine has shown at a weighing or a report.
   latest_times: ProofOnly<List<Int>>,
   // Every report that has reached the aggregator.
   delivered: ProofOnly<List<Report>> = proof_only([]),
@@ -86,7 +86,7 @@ pub fn Plant.new(line_count: Size, shift_length: Span, silence_limit: Span) -> P
 }
 
 pub fn Plant.weigh(edit self, id: Size, material: Material, kilograms: Kilograms, now: Time) {
-  require id < @lines.size
+  require id < @lines.size and @lines[id].can_weigh(now)
 
   // A bale has its true time, and so its true shift, unless its line's clock has been set back.
   claim @scales.size == old @scales.size + 1
@@ -107,6 +107,13 @@ pub fn Plant.tick_line(edit self, id: Size, now: Time) {
 
   @note_time(id, now)
   if @lines[id].tick(now) is some(report) { @reports.push(report) }
+}
+
+pub fn Plant.sign_off(edit self, id: Size, now: Time) {
+  require id < @lines.size
+
+  @note_time(id, now)
+  @reports.push(@lines[id].sign_off(now))
 }
 
 fn Plant.note_time(edit self, id: Size, now: Time) {
