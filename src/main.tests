@@ -355,6 +355,21 @@ test "options that make no sense are refused" with scenarios {
   })
 }
 
+test "maintenance of the aggregator, or of a line that isn't there, is refused" with scenarios {
+  with_tool(() => {
+    expect run_command("--maintenance {each("aggregator:1h-2h", "2:2h-1h", "0:1h-2h", "2")}")
+      == refusal("--maintenance must be a line, a start and a later end, as in 2:10h-50h")
+    expect run_command("--lines 2 --maintenance 3:1h-2h")
+      == refusal("--maintenance names a line that the plant doesn't have")
+  })
+}
+
+test "the help describes maintenance" with scenarios {
+  with_tool(() => {
+    expect run_command("--help").stdout.contains("--maintenance LINE:FROM-UNTIL  switch a line off")
+  })
+}
+
 // No options make the audit fail, so this spoils a run between the simulation and the audit.
 test "a run that fails its audit says so, and exits with 1"
     with Stdout, Console = FakeStdout.new() {

@@ -29,15 +29,21 @@ pub data Options {
   max_outage: Length = 3h,      // the longest random crash or cut
   crash: List<Window>,          // also crash a node, as in 2:7h-9h or aggregator:7h-9h
   cut: List<Window>,            // also cut a node off from the network, in the same form
-  timeline: Bool,               // first print each outage, closing and correction as it happened
-  as_of: Elapsed?,              // print the books as the aggregator had them at this time
+  // switch a line off as planned, so no shift that ends meanwhile waits for it, as in 2:10h-50h
+  maintenance: List<LineWindow>,
+  timeline: Bool,   // first print each outage, closing and correction as it happened
+  as_of: Elapsed?,  // print the books as the aggregator had them at this time
 }
   where shifts <= max_time / shift_length.ms(), "the shifts last too long for the clock",
     has_lines(lines, crash), "--crash names a line that the plant doesn't have",
-    has_lines(lines, cut), "--cut names a line that the plant doesn't have"
+    has_lines(lines, cut), "--cut names a line that the plant doesn't have",
+    has_lines(lines, maintenance.map(stop => stop.window)),
+    "--maintenance names a line that the plant doesn't have"
 
 pub Options is cli.Cli {
-  crash as "--crash NODE:FROM-UNTIL", cut as "--cut NODE:FROM-UNTIL"
+  crash as "--crash NODE:FROM-UNTIL",
+  cut as "--cut NODE:FROM-UNTIL",
+  maintenance as "--maintenance LINE:FROM-UNTIL"
 }
 
 pub fn Options.plan(self) -> Plan {
@@ -49,7 +55,9 @@ pub fn Options.plan(self) -> Plan {
     bale_interval: @bale_interval.ms(),
     silence_limit: @silence_limit.ms(),
     faults: Faults { loss: @loss, repeat: @repeat, delay: @delay, max_delay: @max_delay.ms() },
-    outages: @crash.map(window => window.outage(:crash)) + @cut.map(window => window.outage(:cut)),
+    outages: @crash.map(window => window.outage(:crash))
+      + @cut.map(window => window.outage(:cut))
+      + @maintenance.map(stop => stop.window.outage(:maintenance)),
   }
 
   plan.add_random_outages(:crash, @random_crashes, @max_outage.ms())
@@ -77,6 +85,22 @@ pub Window is FromText {
     until = try time.parse_duration(end)
     if not is_in_order(from, until) { return none }
     Window { node: try parse_node(name), from, until }
+  }
+}
+
+// The same, written as LINE:FROM-UNTIL, where the node can't be the aggregator.
+pub data LineWindow { window: Window } where window.node is :line(_)
+
+pub LineWindow is Shown {
+  fn text(self) -> Text { "{@window}" }
+}
+
+pub LineWindow is FromText {
+  misfit = "must be a line, a start and a later end, as in 2:10h-50h"
+
+  fn read(text: Str) -> LineWindow? {
+    window = try Window.read(text)
+    if window.node is :line(_) { LineWindow { window } } else { none }
   }
 }
 

@@ -15,12 +15,13 @@ test "each option reaches its own part of the plan" {
     max_outage: 12s,
     crash: [Window { node: :aggregator, from: 13s, until: 14s }],
     cut: [Window { node: :line(2), from: 15s, until: 16s }],
+    maintenance: [LineWindow { window: Window { node: :line(1), from: 18s, until: 19s } }],
     timeline: false,
     as_of: 17s,
   }
 
   var plan = options.plan()
-  random = plan.outages.split_off(2)
+  random = plan.outages.split_off(3)
   expect plan == Plan {
     seed: 2,
     line_count: 3,
@@ -32,6 +33,7 @@ test "each option reaches its own part of the plan" {
     outages: [
       Outage { node: :aggregator, trouble: :crash, from: 13_000, until: 14_000 },
       Outage { node: :line(2), trouble: :cut, from: 15_000, until: 16_000 },
+      Outage { node: :line(1), trouble: :maintenance, from: 18_000, until: 19_000 },
     ],
   }
 
@@ -39,7 +41,7 @@ test "each option reaches its own part of the plan" {
   expect random[0].trouble != random[200].trouble and random[0].from != random[200].from
 
   // Random outages strike every node, begin during the work, and last up to the longest outage.
-  trouble = each(Trouble.all)
+  trouble = each(Trouble.crash, Trouble.cut)
   outages = random.filter(outage => outage.trouble == trouble)
   expect outages.size == if trouble is :crash { 200 } else { 300 }
   expect Set.of(outages.map(outage => outage.node))

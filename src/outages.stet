@@ -1,14 +1,15 @@
-// Crashes and cut links.
+// Crashes, cut links and maintenance.
 import random
 import ./bales { Span, Time }
 
 pub type Node = aggregator | line(Size)
 
 // A crashed node does nothing, and keeps only what it saved. A node that's cut off keeps working,
-// but no message leaves it or reaches it.
-pub type Trouble = crash | cut
+// but no message leaves it or reaches it. Maintenance is like a crash, but it's planned.
+pub type Trouble = crash | cut | maintenance
 
-pub data Outage { node: Node, trouble: Trouble, from: Time, until: Time } where from < until
+pub data Outage { node: Node, trouble: Trouble, from: Time, until: Time }
+  where from < until, trouble is not :maintenance or node is :line(_)
 
 // Makes up an outage of any node, which begins before `latest`.
 pub fn Outage.at_random(

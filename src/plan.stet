@@ -1,6 +1,7 @@
 // What a run is to simulate. The same plan always gives the same run.
 import random
 import ./bales { Span, Time }
+import ./maintenance { Schedule, Stop }
 import ./network { Faults }
 import ./outages { Outage, Trouble }
 
@@ -31,10 +32,23 @@ pub fn Plan.recovers_at(self) -> Time {
   max(@work_ends_at(), @outages.map(outage => outage.until).max() else 0)
 }
 
+// Each line's maintenance, as the nodes know it.
+pub fn Plan.schedules(self) -> List<Schedule> {
+  var stops = List.filled(@line_count, List<Stop>())
+  for outage in @outages {
+    if outage.trouble is :maintenance and outage.node is :line(id) {
+      stops[id].push(Stop { from: outage.from, until: outage.until })
+    }
+  }
+
+  stops.map(planned => Schedule.of(planned))
+}
+
 pub fn Plan.add_random_outages(edit self, trouble: Trouble, count: u32, max_length: Span) {
   var rng = @rng(match trouble {
     :crash => :crashes
     :cut => :cuts
+    :maintenance => panic("maintenance is never random")
   })
 
   for _ in 0..count {

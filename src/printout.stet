@@ -133,13 +133,15 @@ fn headline(news: News) -> Text {
 }
 
 table onset(trouble: Trouble) -> Str {
-  :crash => "crashes"
-  :cut   => "is cut off"
+  :crash       => "crashes"
+  :cut         => "is cut off"
+  :maintenance => "goes into maintenance"
 }
 
 table recovery(trouble: Trouble) -> Str {
-  :crash => "restarts"
-  :cut   => "is reconnected"
+  :crash       => "restarts"
+  :cut         => "is reconnected"
+  :maintenance => "comes out of maintenance"
 }
 
 fn complaint(finding: Finding) -> Text {

@@ -146,21 +146,24 @@ fn outcome_of(take simulation: Simulation) -> Outcome {
 }
 
 fn Simulation.new(plan: Plan) -> Simulation {
+  schedules = plan.schedules()
   records = Records.new(plan.line_count, plan.shift_length)
   var simulation = Simulation {
     plan,
     agenda: Agenda.new(),
     network: Network.new(plan.faults, plan.recovers_at(), plan.rng(:network)),
     troubles: Troubles.new(),
-    lines: List.filled_by(plan.line_count, id => Line.start(Journal.new(id), 0)),
+    lines: List.filled_by(plan.line_count, id => Line.start(Journal.new(id, schedules[id]), 0)),
     aggregator: Aggregator.start(records, plan.silence_limit, 0),
     bale_rng: plan.rng(:bales),
     bale_counts: List.filled(plan.line_count, 0),
     contacts: List.filled(plan.line_count, Contact {}),
   }
 
-  for outage in plan.outages { simulation.agenda.add(outage.from, :begin(outage)) }
-  for outage in plan.outages { simulation.agenda.add(outage.until, :end(outage)) }
+  // At any one instant the faults come first, so one that ends at a stop's start is over in time
+  // for the last report.
+  simulation.schedule_outages(plan.outages.filter(outage => outage.trouble is not :maintenance))
+  simulation.schedule_outages(plan.outages.filter(outage => outage.trouble is :maintenance))
   simulation.agenda.add(0, :wake_aggregator)
   for id in 0..simulation.lines.size {
     simulation.agenda.add(0, :wake_line(id))
@@ -168,6 +171,12 @@ fn Simulation.new(plan: Plan) -> Simulation {
   }
 
   simulation
+}
+
+// The starts come first, so that outages that touch count as one.
+fn Simulation.schedule_outages(edit self, outages: [Outage]) {
+  for outage in outages { @agenda.add(outage.from, :begin(outage)) }
+  for outage in outages { @agenda.add(outage.until, :end(outage)) }
 }
 
 fn Simulation.is_over(self) -> Bool {
@@ -197,7 +206,9 @@ fn Simulation.step(edit self) {
   }
 }
 
-fn Simulation.is_down(self, node: Node) -> Bool { @troubles.has(node, :crash) }
+fn Simulation.is_down(self, node: Node) -> Bool {
+  @troubles.has(node, :crash) or @troubles.has(node, :maintenance)
+}
 
 fn Simulation.schedule_bale(edit self, id: Size) {
   time = @now + @bale_rng.between(1, 2 * @plan.bale_interval - 1)
@@ -304,13 +315,18 @@ fn Simulation.send(edit self, message: Message) {
 }
 
 fn Simulation.begin(edit self, outage: Outage) {
-  if @troubles.begin(outage) { @history.push((@now, :began(outage.node, outage.trouble))) }
+  was_down = @is_down(outage.node)
+  if not @troubles.begin(outage) { return }
+  @history.push((@now, :began(outage.node, outage.trouble)))
+  if outage.trouble is :maintenance and outage.node is :line(id) and not was_down {
+    @send(:report(@lines[id].sign_off(@now)))
+  }
 }
 
 fn Simulation.end(edit self, outage: Outage) {
   if not @troubles.end(outage) { return }
   @history.push((@now, :ended(outage.node, outage.trouble)))
-  if outage.trouble is :crash { @restart(outage.node) }
+  if outage.trouble is not :cut and not @is_down(outage.node) { @restart(outage.node) }
 }
 
 fn Simulation.restart(edit self, node: Node) {

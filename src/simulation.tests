@@ -140,6 +140,53 @@ test "an outage may outlast the work" {
   expect outcome.corrections.size == outcome.scales.count(bale => bale.line == 0)
 }
 
+// When line 0's reports were sent, in seconds, for those that arrived in the first five minutes.
+fn report_times(take outages: List<Outage>) -> List<Int> {
+  var simulation = Simulation.new(Plan { ..calm, bale_interval: 1_000_000 * minute, outages })
+  var times = List<Int>()
+  while simulation.now < 5 * minute {
+    simulation.step()
+    times.push_unique(simulation.contacts[0].watermark_time / 1000)
+  }
+
+  times
+}
+
+fn seconds_out(trouble: Trouble, from: Int, until: Int) -> Outage {
+  Outage { node: :line(0), trouble, from: from * 1000, until: until * 1000 }
+}
+
+test "a line sends one last report as a stop begins, and its next as the stop ends" {
+  expect report_times([seconds_out(:maintenance, 40, 250)]) == [0, 30, 40, 250, 280]
+  expect report_times([seconds_out(:maintenance, 100, 250), seconds_out(:maintenance, 40, 100)])
+    == [0, 30, 40, 250, 280]
+}
+
+test "a line sends no last report if it's down or cut off at that instant" {
+  (stop, trouble) = (seconds_out(:maintenance, 40, 250), each(Trouble.crash, Trouble.cut))
+  expect report_times([stop, seconds_out(trouble, each(35, 40), 50)]) == [0, 30, 250, 280]
+  expect report_times([stop, seconds_out(trouble, 35, 40)]) == [0, 30, 40, 250, 280]
+}
+
+test "a line restarts only when both its stop and its crash are over" {
+  stop = seconds_out(:maintenance, 40, 250)
+  expect report_times([stop, seconds_out(:crash, 50, each(60, 250))]) == [0, 30, 40, 250, 280]
+  expect report_times([stop, seconds_out(:crash, each(50, 250), 260)]) == [0, 30, 40, 260, 290]
+}
+
+test "a line weighs nothing during a stop, and the other bales are as they were" {
+  outcome = audited_run([outage(:line(1), :maintenance, 10, 45)])
+  expect outcome.scales.map(bale => (bale.line, bale.weighed_at))
+    == run(calm).scales
+      .filter(bale => not (bale.line == 1 and 10 <= bale.weighed_at / minute < 45))
+      .map(bale => (bale.line, bale.weighed_at))
+}
+
+test "the network doesn't recover until a stop is over" {
+  expect Plan { ..calm, outages: [outage(:line(0), :maintenance, 50, 90)] }.recovers_at()
+    == 90 * minute
+}
+
 // Line 0 has weighed a bale, and nothing else has happened or is due.
 fn one_bale_weighed() -> Simulation {
   var simulation = Simulation.new(calm)
@@ -152,7 +199,9 @@ test "a message reaches its recipient unless that node is down or cut off" {
   node = each(Node.aggregator, Node.line(0), Node.line(1))
   var simulation = one_bale_weighed()
   report = simulation.lines[0].tick(0) else panic("a report is due")
-  simulation.begin(outage(node, each(Trouble.all), 0, 1))
+  trouble = each(Trouble.all)
+  if node is :aggregator and trouble is :maintenance { return }  // There's no such outage.
+  simulation.begin(outage(node, trouble, 0, 1))
 
   simulation.deliver(:report(report))
   expect simulation.aggregator.records.inboxes[0].has_arrived(0) == (node != :aggregator)
