@@ -75,14 +75,13 @@ pub fn Aggregator.receive(edit self, report: Report, now: Time) -> Receipt {
 
 // How long a line will have been silent by `now`, if the aggregator stays up and doesn't hear it.
 pub spec fn Aggregator.silence_at(self, line: Int, now: Time) -> Int {
-  @records.silence(line) + if now > @clock { now - @clock } else { 0 }
+  @records.silence_after(line, max(now - @clock, 0), now)
 }
 
 // If the clock has been set back, the times that were taken from it are brought back too.
 fn Aggregator.set_clock(edit self, now: Time) {
-  if now >= @clock {
-    @records.add_uptime(now - @clock)
-  } else {
+  @records.add_uptime(max(now - @clock, 0), now)
+  if now < @clock {
     @started_at = min(@started_at, now)
     @next_check_at = min(@next_check_at, now)
   }
@@ -91,16 +90,30 @@ fn Aggregator.set_clock(edit self, now: Time) {
 }
 
 // The lines that have been silent for longer than the limit, as of the latest step.
-pub fn Aggregator.missing_lines(self) -> List<Size> {
+fn Aggregator.silent_lines(self) -> List<Size> {
   claim every line: Size {
     result.has(line) == (line < @records.inboxes.size and @records.silence(line) > @silence_limit)
   }
 
-  var missing = List<Size>()
+  var silent = List<Size>()
   for line, heard in @records.last_heard {
-    if @records.uptime - heard > @silence_limit { missing.push(line) }
+    if @records.uptime - heard > @silence_limit { silent.push(line) }
   }
 
+  silent
+}
+
+// Those of them that aren't in maintenance.
+pub fn Aggregator.missing_lines(self) -> List<Size> {
+  claim every line: Size {
+    result.has(line)
+      == (line < @records.inboxes.size
+        and @records.silence(line) > @silence_limit
+        and not @records.inboxes[line].schedule.covers(@clock))
+  }
+
+  var missing = @silent_lines()
+  missing.retain(line => not @records.is_in_maintenance(line, @clock))
   missing
 }
 
@@ -110,17 +123,21 @@ pub fn Aggregator.tick(edit self, now: Time) {
     @records.silence(line) == (old self).silence_at(line, now)
   }
 
-  // A shift closes only when it's over, and it names just the lines that were silent too long.
+  // A shift closes only when it's over, and it names just the lines that were silent too long,
+  // apart from those that maintenance excuses.
   claim every shift in (old @records.ledger.closed.size)..@records.ledger.closed.size {
     now > (shift + 1) * @records.ledger.shift_length and every line: Size {
       @records.ledger.closed[shift].missing_lines.has(line)
-        == (line < @records.inboxes.size and @records.silence(line) > @silence_limit)
+        == (line < @records.inboxes.size
+          and @records.silence(line) > @silence_limit
+          and not @records.excuses(shift, line, now))
     }
   }
 
   // A shift that's over is only left open for a line that's in touch, and hasn't accounted for it.
   claim now <= @records.ledger.next_end() or any line, inbox in @records.inboxes {
-    @records.silence(line) <= @silence_limit and inbox.watermark.time <= @records.ledger.next_end()
+    @records.silence(line) <= @silence_limit
+      and not inbox.accounts_for(@records.ledger.closed.size, @records.ledger.shift_length)
   }
 
   // A crash loses the uptime since the latest check. That's never over 10 seconds, nor over a
@@ -135,7 +152,7 @@ pub fn Aggregator.tick(edit self, now: Time) {
 
   @set_clock(now)
   first_open = @records.ledger.closed.size
-  @records.close_shifts(@missing_lines(), now)
+  @records.close_shifts(@silent_lines(), now)
   @records.finalize_shifts(first_open, @records.ledger.closed.size, now)
   @next_check_at = check_after(now, @started_at)
 }

@@ -1,8 +1,10 @@
 import ./bales { Bale }
+import ./helpers { no_stops }
+import ./maintenance { Schedule, Stop }
 import ./messages { Watermark }
 
 // Two lines, with shifts that are 100 long, and a silence limit of 20.
-fn new_aggregator() -> Aggregator { Aggregator.start(Records.new(2, 100), 20, 0) }
+fn new_aggregator() -> Aggregator { Aggregator.start(Records.new(no_stops(2), 100), 20, 0) }
 
 // Delivers a report whose watermark is at `now`.
 fn Aggregator.hear(edit self, line: Size, now: Time, bale_count: Size = 0) {
@@ -182,4 +184,46 @@ test "a crash neither undoes a final shift nor repeats it" {
   aggregator.tick(220)
   aggregator.hear(1, 221)
   expect aggregator.records.final_times == Map.of_pairs([(0, 207), (1, 207)])
+}
+
+// The same as `new_aggregator`, but line 1 has one stop.
+fn with_stop(from: Time, until: Time) -> Aggregator {
+  schedules = [Schedule.new(), Schedule.of([Stop { from, until }])]
+  Aggregator.start(Records.new(schedules, 100), 20, 0)
+}
+
+// Ticks, and returns whether line 1 is missing.
+fn Aggregator.misses_at(edit self, now: Time) -> Bool {
+  @tick(now)
+  @missing_lines().has(1)
+}
+
+test "a line in maintenance isn't missing, and its silence is counted from the stop's end" {
+  var aggregator = with_stop(30, 60)
+  expect [29, 30, 59, 65, 80, 81].map(now => aggregator.misses_at(now))
+    == [true, false, false, false, false, true]
+}
+
+test "if a stop ends while the aggregator is down, silence is counted from the restart" {
+  var aggregator = with_stop(10, 50)
+  aggregator.tick(40)
+  aggregator.restart(60)
+  aggregator.tick(70)
+  aggregator.restart(75)
+  expect not aggregator.misses_at(85) and aggregator.misses_at(86)
+}
+
+test "a stop's end starts a line's silence again only once, even if the clock is set back" {
+  var aggregator = with_stop(10, 50)
+  aggregator.tick(60)
+  aggregator.tick(49)
+  expect not aggregator.misses_at(59) and aggregator.misses_at(60)
+}
+
+test "a shift that closes during a stop names the line only if it lacks its watermark" {
+  var aggregator = with_stop(110, 500)
+  heard_at = each(100, 101)
+  aggregator.hear(1, heard_at)
+  aggregator.hear(0, 150)
+  expect aggregator.closed_at(150) == if heard_at == 100 { [[1]] } else { [[]] }
 }

@@ -1,6 +1,7 @@
 // Checks a finished run's books and final shifts against the scales, and its closings against what
 // the network delivered. It shares no logic with the nodes.
 import ./bales { Bale, Material, Time }
+import ./outages { Node, Trouble }
 import ./plan { Plan }
 import ./simulation { Outcome }
 
@@ -19,7 +20,7 @@ pub type Finding =
   | closed_early(shift: Int)
   // The line is named as missing, but hadn't been silent too long.
   | wrongly_named(shift: Int, line: Size)
-  // The line had been silent too long, but isn't named.
+  // The line had been silent too long, and no maintenance excused it, but it isn't named.
   | not_named(shift: Int, line: Size)
   // The line isn't named, and no watermark past the shift's end had come from it.
   | not_waited_for(shift: Int, line: Size)
@@ -97,7 +98,8 @@ fn bad_corrections(plan: Plan, outcome: Outcome) -> List<Finding> {
 
 fn bad_closings(plan: Plan, outcome: Outcome) -> List<Finding> {
   var found = List<Finding>()
-  crashes = aggregator_crashes(outcome)
+  crashes = downtimes(outcome, :crash).get(:aggregator) else []
+  stops_by_line = downtimes(outcome, :maintenance)
   for shift, closing in outcome.closings {
     closed = outcome.closed.get(shift) else break
     end = (shift + 1) * plan.shift_length
@@ -105,10 +107,13 @@ fn bad_closings(plan: Plan, outcome: Outcome) -> List<Finding> {
 
     var unseen = Set.of(closed.missing_lines)
     for line, contact in closing.contacts {
-      silence = silence_between(contact.heard_at, closing.time, crashes)
+      stops = stops_by_line.get(:line(line)) else []
+      latest_end = stops[..ended_count(stops, closing.time)].last()?.until else 0
+      silence = silence_between(max(contact.heard_at, latest_end), closing.time, crashes)
+      is_excused = [end, closing.time].any(time => stop_at(stops, time) is not none)
       if unseen.swap_remove(line) {
         if silence.real <= plan.silence_limit { found.push(:wrongly_named(shift, line)) }
-      } else if silence.least_counted > plan.silence_limit {
+      } else if silence.least_counted > plan.silence_limit and not is_excused {
         found.push(:not_named(shift, line))
       } else if contact.watermark_time <= end {
         found.push(:not_waited_for(shift, line))
@@ -159,30 +164,42 @@ fn bad_finals(plan: Plan, outcome: Outcome) -> List<Finding> {
   found
 }
 
-data Crash { from: Time, until: Time }
+data Downtime { from: Time, until: Time }
 
-// They're in order of time, and don't overlap.
-fn aggregator_crashes(outcome: Outcome) -> List<Crash> {
-  var crashes = List<Crash>(), from: Time = 0
+// When each node had one kind of trouble. A node's are in order of time, and don't overlap.
+fn downtimes(outcome: Outcome, trouble: Trouble) -> Map<Node, List<Downtime>> {
+  var found = Map<Node, List<Downtime>>(), starts = Map<Node, Time>()
   for (time, news) in outcome.history {
-    if news is :began(:aggregator, :crash) { from = time }
-    if news is :ended(:aggregator, :crash) { crashes.push(Crash { from, until: time }) }
+    if news is :began(node, kind) and kind == trouble { starts[node] = time }
+    if news is :ended(node, kind) and kind == trouble {
+      found.get_or_insert(node, []).push(Downtime { from: starts[node], until: time })
+    }
   }
 
-  crashes
+  found
+}
+
+fn ended_count(periods: [Downtime], time: Time) -> Size {
+  periods.partition_point(period => period.until <= time)
+}
+
+fn stop_at(stops: [Downtime], time: Time) -> Downtime? {
+  stop = try stops.get(ended_count(stops, time))
+  if stop.from <= time { stop } else { none }
 }
 
 // How long the aggregator was up, and how much of that it has to have remembered. The two are the
 // same unless it crashed.
 data Silence { real: Int, least_counted: Int }
 
-// The aggregator took a step at both times, so neither is inside a crash.
-fn silence_between(start: Time, end: Time, crashes: [Crash]) -> Silence {
+// The aggregator took a step at `end`, so only `start` can be inside a crash.
+fn silence_between(start: Time, end: Time, crashes: [Downtime]) -> Silence {
   var real = 0, forgotten = 0, up_since = start
-  for crash in crashes[crashes.partition_point(crash => crash.until <= start)..] {
+  for crash in crashes[ended_count(crashes, start)..] {
     if crash.until > end { break }
-    real += crash.from - up_since
-    forgotten += min(crash.from - up_since, max_forgotten)
+    stint = max(crash.from - up_since, 0)
+    real += stint
+    forgotten += min(stint, max_forgotten)
     up_since = crash.until
   }
 

@@ -141,7 +141,27 @@ test "the time that the aggregator was down isn't silence, and a crash may lose 
 }
 
 test "a crash can't lose more uptime than there was" {
-  crashes = [Crash { from: 3000, until: 5000 }, Crash { from: 9000, until: 20_000 }]
+  crashes = [Downtime { from: 3000, until: 5000 }, Downtime { from: 9000, until: 20_000 }]
   expect silence_between(1000, 27_000, crashes) == Silence { real: 13_000, least_counted: 7000 }
   expect silence_between(5000, 20_000, crashes) == Silence { real: 4000, least_counted: 0 }
+}
+
+test "silence that starts during a crash is counted from the restart" {
+  crashes = [Downtime { from: 3000, until: 5000 }]
+  expect silence_between(4000, 9000, crashes) == Silence { real: 4000, least_counted: 4000 }
+}
+
+// Line 1 has one stop.
+fn with_stop(plan: Plan, from: Time, until: Time) -> Plan {
+  Plan { ..plan, outages: [Outage { node: :line(1), trouble: :maintenance, from, until }] }
+}
+
+test "silence is counted from the end of a stop" {
+  plan = with_stop(blackout, minute, 18 * minute)
+  var outcome = simulation.run(plan)
+  expect outcome.closings[0].time == 20 * minute + 10_000 and findings(plan, outcome) == []
+
+  at = outcome.history.find((18 * minute, :ended(:line(1), :maintenance))) else panic("it ends")
+  outcome.history[at].0 += 10_000
+  expect findings(plan, outcome) == [:wrongly_named(0, 1)]
 }

@@ -1,7 +1,10 @@
+import ./maintenance { Schedule }
 import ./network { Faults }
 import ./plan { Plan }
 
 pub const minute = 60_000
+
+pub fn no_stops(line_count: Size) -> List<Schedule> { List.filled(line_count, Schedule.new()) }
 
 // Three lines work three shifts of 20 minutes, and nothing goes wrong.
 pub const calm = Plan {

@@ -1,8 +1,11 @@
 // What the aggregator has had from one line: which bales have arrived, and which watermark counts.
+// It also has that line's maintenance schedule.
 import ./bales { Span, Time }
+import ./maintenance { Schedule }
 import ./messages { Watermark }
 
 pub type Inbox {
+  pub readonly schedule: Schedule,
   // The number of the first bale that hasn't arrived.
   pub readonly first_gap: Size = 0,
   beyond_gap: Set<Size> = Set(),
@@ -19,7 +22,7 @@ pub type Inbox {
   claim every count, _ in @waiting { count > @first_gap }
   claim every method { (old self).is_kept_by(self) }
 
-pub fn Inbox.new() -> Inbox { Inbox {} }
+pub fn Inbox.new(take schedule: Schedule = Schedule.new()) -> Inbox { Inbox { schedule } }
 
 pub fn Inbox.has_arrived(self, number: Size) -> Bool {
   number < @first_gap or @beyond_gap.has(number)
@@ -45,6 +48,7 @@ pub spec fn Inbox.accounts_for(self, shift: Int, shift_length: Span) -> Bool {
 pub spec fn Inbox.is_kept_by(self, later: Inbox) -> Bool {
   later.watermark.time >= @watermark.time
     and later.first_gap >= @first_gap
+    and identical(later.schedule, @schedule)
     and every watermark: Watermark {
       if @remembers(watermark) { later.remembers(watermark) }
     }

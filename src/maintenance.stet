@@ -45,6 +45,24 @@ pub fn Schedule.stop_at(self, time: Time) -> Stop? {
   if stop.from <= time { stop } else { none }
 }
 
+// When the latest stop that's over by a time ended, or 0 if none is.
+pub fn Schedule.latest_end(self, time: Time) -> Time {
+  claim result <= time and every stop in @stops { stop.until <= result or stop.until > time }
+  claim result == 0 or any stop in @stops { stop.until == result }
+
+  count = @ended_count(time)
+  if count == 0 { 0 } else { @stops[count - 1].until }
+}
+
+// When the first stop that isn't over by a time will end.
+pub fn Schedule.next_end(self, time: Time) -> Time? {
+  claim every stop in @stops {
+    stop.until <= time or (result is some(end) and end <= stop.until)
+  }
+
+  @stops.get(@ended_count(time))?.until
+}
+
 // How many of the stops are over by a time.
 fn Schedule.ended_count(self, time: Time) -> Size {
   claim result <= @stops.size

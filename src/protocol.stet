@@ -6,6 +6,7 @@ import ./bales { Bale, Kilograms, Material, Span, Time, shift_at }
 import ./inbox { remembered_watermark_counts }
 import ./ledger { corrected_weight, weight }
 import ./line { Journal, Line, report_interval }
+import ./maintenance { Schedule }
 import ./messages { Receipt, Report, Watermark }
 import ./records { Records, times_listed }
 
@@ -23,6 +24,10 @@ pub type Plant {
 }
   claim @lines.size == @aggregator.records.inboxes.size
   claim every id, line in @lines { line.journal.line == id }
+  // Each line and the aggregator agree on its maintenance.
+  claim every id, line in @lines {
+    identical(line.journal.schedule, @aggregator.records.inboxes[id].schedule)
+  }
   // No line runs ahead of its machine's clock.
   claim @latest_times.size == @lines.size
     and every id, line in @lines { line.journal.clock <= @latest_times[id] }
@@ -73,15 +78,16 @@ pub type Plant {
     (old @aggregator.records.ledger).is_kept_by(@aggregator.records.ledger)
   }
 
-pub fn Plant.new(line_count: Size, shift_length: Span, silence_limit: Span) -> Plant {
-  claim result.lines.size == line_count and result.aggregator.silence_limit == silence_limit
+pub fn Plant.new(schedules: [Schedule], shift_length: Span, silence_limit: Span) -> Plant {
+  claim every id, line in result.lines { identical(line.journal.schedule, schedules[id]) }
+  claim result.lines.size == schedules.size and result.aggregator.silence_limit == silence_limit
   claim result.aggregator.records.ledger.shift_length == shift_length
   claim result.aggregator.records.ledger.closed.is_empty()
 
   Plant {
-    lines: List.filled_by(line_count, id => Line.start(Journal.new(id), 0)),
-    aggregator: Aggregator.start(Records.new(line_count, shift_length), silence_limit, 0),
-    latest_times: proof_only(List.filled(line_count, 0)),
+    lines: List.filled_by(schedules.size, id => Line.start(Journal.new(id, schedules[id]), 0)),
+    aggregator: Aggregator.start(Records.new(schedules, shift_length), silence_limit, 0),
+    latest_times: proof_only(List.filled(schedules.size, 0)),
   }
 }
 

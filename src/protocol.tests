@@ -1,3 +1,5 @@
+import ./helpers { no_stops }
+
 type LineId = Int where 0 <= it <= 1
 type Weight = Int where 1 <= it <= 1000
 
@@ -18,7 +20,7 @@ const shift_length = 100_000
 test "a final shift matches the scales, and after any steps and a recovery, all are final" (
   steps: List<Step>,
 ) {
-  var plant = Plant.new(2, shift_length, 40_000), now = 0
+  var plant = Plant.new(no_stops(2), shift_length, 40_000), now = 0
   var scales = Map<(Int, Material), Int>()
   for step in steps {
     match step {

@@ -4,6 +4,7 @@
 import ./bales { Bale, Span, Time, shift_at }
 import ./inbox { Inbox }
 import ./ledger { Ledger }
+import ./maintenance { Schedule }
 import ./messages { Report, Watermark }
 
 pub type Records {
@@ -12,8 +13,12 @@ pub type Records {
   // How long the aggregator has been up, over all its restarts. Silence is timed by this, so that a
   // crash neither wipes it out nor adds to it.
   pub readonly uptime: Time = 0,
-  // The uptime when each line's latest report arrived.
+  // The uptime when each line's latest report arrived or, if that's later, its latest stop ended.
   pub readonly last_heard: List<Time>,
+  // The latest time that the aggregator has seen. The stops that had ended by then are dealt with.
+  pub readonly latest_time: Time = 0,
+  // No other stop ends before this. It's kept so that a report doesn't cost a look at every line.
+  next_stop_end: Time = 0,
   // When each final shift became so, in the order that they did.
   pub readonly final_times: Map<Size, Time> = Map(),
   // For closed shifts that aren't final: each waits for no line before the one given here. It's
@@ -21,6 +26,11 @@ pub type Records {
   first_awaited: Map<Size, Size> = Map(),
 }
   claim @last_heard.size == @inboxes.size and every heard in @last_heard { heard <= @uptime }
+  claim every inbox in @inboxes {
+    every stop in inbox.schedule.stops {
+      stop.until <= @latest_time or stop.until >= @next_stop_end
+    }
+  }
   // A bale is in the ledger once if it has arrived, and otherwise not at all.
   claim every line, inbox in @inboxes {
     every number: Size {
@@ -57,11 +67,19 @@ pub spec fn times_listed(bales: [Bale], line: Int, number: Int) -> Int {
   bales.count(bale => bale.line == line and bale.number == number)
 }
 
-// Whether the oldest open shift is over, and every line is missing or has a watermark past its end.
-pub spec fn Records.is_ready_to_close(self, missing_lines: [Size], now: Time) -> Bool {
-  end = @ledger.next_end()
-  now > end
-    and every line, inbox in @inboxes { missing_lines.has(line) or inbox.watermark.time > end }
+// Whether the oldest open shift is over, and every line is too long silent or has accounted for it.
+pub spec fn Records.is_ready_to_close(self, silent_lines: [Size], now: Time) -> Bool {
+  now > @ledger.next_end() and every line, inbox in @inboxes {
+    silent_lines.has(line) or inbox.accounts_for(@ledger.closed.size, @ledger.shift_length)
+  }
+}
+
+// Whether maintenance keeps a shift that closes `now` from naming a line, however long it has been
+// silent. It only does if the total is sure to have all of that line's bales.
+pub spec fn Records.excuses(self, shift: Int, line: Int, now: Time) -> Bool {
+  inbox = @inboxes[line]
+  inbox.accounts_for(shift, @ledger.shift_length)
+    and (inbox.schedule.covers((shift + 1) * @ledger.shift_length) or inbox.schedule.covers(now))
 }
 
 // Whether a shift that isn't final is closed, and waits for no line.
@@ -83,21 +101,53 @@ pub spec fn Records.is_finalized_at(self, now: Time, since: Records) -> Bool {
     and every shift, time in @final_times { since.final_times.has(shift) or time == now }
 }
 
-pub fn Records.new(line_count: Size, shift_length: Span) -> Records {
-  claim result.inboxes.size == line_count
-  claim every line in 0..line_count { result.silence(line) == 0 }
+// There's one schedule for each line.
+pub fn Records.new(schedules: [Schedule], shift_length: Span) -> Records {
+  claim result.inboxes.size == schedules.size
+  claim every line, inbox in result.inboxes {
+    result.silence(line) == 0 and identical(inbox.schedule, schedules[line])
+  }
 
   Records {
     ledger: Ledger.new(shift_length),
-    inboxes: List.filled(line_count, Inbox.new()),
-    last_heard: List.filled(line_count, 0),
+    inboxes: schedules.map(schedule => Inbox.new(schedule)),
+    last_heard: List.filled(schedules.size, 0),
   }
 }
 
-// How long the aggregator has listened without hearing from a line.
+// How long the aggregator has listened without hearing from a line, since its latest stop ended.
 pub spec fn Records.silence(self, line: Int) -> Int { @uptime - @last_heard[line] }
 
-pub fn Records.add_uptime(edit self, elapsed: Time) { @uptime += elapsed }
+// The same, once it has listened for `elapsed` more, up to `now`. If a stop has ended meanwhile, or
+// did while the aggregator was down, only the part after that is silence.
+pub spec fn Records.silence_after(self, line: Int, elapsed: Int, now: Time) -> Int {
+  end = @inboxes[line].schedule.latest_end(now)
+  if end > @latest_time { min(elapsed, now - end) } else { @silence(line) + elapsed }
+}
+
+// Notes that the aggregator has been up for `elapsed` more, and that its clock now reads `now`.
+pub fn Records.add_uptime(edit self, elapsed: Time, now: Time) {
+  claim every line in 0..@inboxes.size {
+    @silence(line) == (old self).silence_after(line, elapsed, now)
+  }
+
+  claim @latest_time == max(old @latest_time, now)
+
+  @uptime += elapsed
+  if now <= @latest_time { return }
+  if now >= @next_stop_end {
+    var next_stop_end: Time = Int.max_value()
+    for line, inbox in @inboxes {
+      end = inbox.schedule.latest_end(now)
+      if end > @latest_time { @last_heard[line] = @uptime - min(elapsed, now - end) }
+      if inbox.schedule.next_end(now) is some(next) { next_stop_end = min(next_stop_end, next) }
+    }
+
+    @next_stop_end = next_stop_end
+  }
+
+  @latest_time = now
+}
 
 // Every bale, correction and watermark that these records have and `earlier` didn't is from the
 // report, and a new correction is for a bale that hadn't arrived.
@@ -127,7 +177,8 @@ pub fn Records.add_report(edit self, report: Report) {
   claim @inboxes[report.line].remembers(report.watermark)
   claim every line, inbox in @inboxes { (old @inboxes)[line].is_kept_by(inbox) }
   claim identical(@ledger.closed, old @ledger.closed)
-  claim @uptime == old @uptime and @final_times == old @final_times
+  claim @uptime == old @uptime and @latest_time == old @latest_time
+  claim identical(@final_times, old @final_times)
   claim @last_heard == (old @last_heard).with_item_at(report.line, @uptime)
 
   for at, bale in report.bales {
@@ -154,42 +205,54 @@ fn Records.add_bale(edit self, bale: Bale) {
   if @inboxes[bale.line].add_bale(bale.number) { @ledger.enter(bale) }
 }
 
-// Closes every shift that's ready, oldest first.
-pub fn Records.close_shifts(edit self, missing_lines: [Size], now: Time) {
-  // Each shift that it closes is over, and names just the missing lines.
+// Closes every shift that's ready, oldest first. It's given the lines that have been silent too
+// long.
+pub fn Records.close_shifts(edit self, silent_lines: [Size], now: Time) {
+  require every line in silent_lines { line < @inboxes.size }
+
+  // Each shift that it closes is over, and names just the silent lines that aren't excused.
   claim every shift in (old @ledger.closed.size)..@ledger.closed.size {
-    now > (shift + 1) * @ledger.shift_length
-      and @ledger.closed[shift].missing_lines == missing_lines
+    now > (shift + 1) * @ledger.shift_length and every line: Size {
+      @ledger.closed[shift].missing_lines.has(line)
+        == (silent_lines.has(line) and not @excuses(shift, line, now))
+    }
   }
 
-  claim not @is_ready_to_close(missing_lines, now)
+  claim not @is_ready_to_close(silent_lines, now)
   claim identical(@inboxes, old @inboxes)
   claim @uptime == old @uptime and @last_heard == old @last_heard
-  claim @final_times == old @final_times
+  claim @latest_time == old @latest_time and identical(@final_times, old @final_times)
   claim @ledger.entered == old @ledger.entered and @ledger.corrections == old @ledger.corrections
 
-  horizon = @horizon(missing_lines, now)
-  while (@ledger.closed.size + 1) * @ledger.shift_length < horizon {
-    @ledger.close_next(missing_lines)
+  while @can_close_next(silent_lines, now) {
+    shift = @ledger.closed.size
+    @ledger.close_next(silent_lines.filter(line => not @is_excused(shift, line, now)))
   }
 }
 
-// The time up to which every line is accounted for. It's never after `now`, or else the shifts of
-// the future would all close as soon as every line was missing.
-fn Records.horizon(self, missing_lines: [Size], now: Time) -> Time {
-  claim result <= now
-  claim every line, inbox in @inboxes { missing_lines.has(line) or result <= inbox.watermark.time }
-  claim result == now or any line, inbox in @inboxes {
-    not missing_lines.has(line) and result == inbox.watermark.time
+// The shift has to be over, or else those of the future would all close once every line was silent.
+fn Records.can_close_next(self, silent_lines: [Size], now: Time) -> Bool {
+  claim result == @is_ready_to_close(silent_lines, now)
+
+  shift = @ledger.closed.size
+  if now <= (shift + 1) * @ledger.shift_length { return false }
+  silent = Set.of(silent_lines)
+  for line in 0..@inboxes.size {
+    if not silent.has(line) and @waits_for(shift, line) { return false }
   }
 
-  missing = Set.of(missing_lines)
-  var horizon = now
-  for line, inbox in @inboxes {
-    if not missing.has(line) { horizon = min(horizon, inbox.watermark.time) }
-  }
+  true
+}
 
-  horizon
+fn Records.is_excused(self, shift: Size, line: Size, now: Time) -> Bool {
+  claim result == @excuses(shift, line, now)
+
+  end = (shift + 1) * @ledger.shift_length
+  (@is_in_maintenance(line, end) or @is_in_maintenance(line, now)) and not @waits_for(shift, line)
+}
+
+pub fn Records.is_in_maintenance(self, line: Size, time: Time) -> Bool {
+  @inboxes[line].schedule.stop_at(time) is not none
 }
 
 // Makes each of the shifts in `from..until` final that waits for no line, oldest first.
@@ -199,6 +262,7 @@ pub fn Records.finalize_shifts(edit self, from: Size, until: Size, now: Time) {
   claim every shift, time in @final_times { (old @final_times).has(shift) or time == now }
   claim identical(@ledger, old @ledger) and identical(@inboxes, old @inboxes)
   claim @uptime == old @uptime and @last_heard == old @last_heard
+  claim @latest_time == old @latest_time
 
   for shift in from..until {
     if not @final_times.has(shift) { @finalize(shift, now) }
@@ -243,7 +307,9 @@ pub fn Records.awaited_lines(self, shift: Size) -> List<Size> {
   awaited
 }
 
-// Whether a shift, once it's closed, waits for a line. It doesn't matter if it names that line.
+// Whether a line has yet to account for a shift. It doesn't matter if the shift names that line.
 fn Records.waits_for(self, shift: Size, line: Size) -> Bool {
+  claim result == not @inboxes[line].accounts_for(shift, @ledger.shift_length)
+
   @inboxes[line].watermark.time <= (shift + 1) * @ledger.shift_length
 }

@@ -1,3 +1,5 @@
+import ./helpers { no_stops }
+
 // Shifts are 100 long, and each bale is 500 kg of paper that was weighed in the first.
 fn report(line: Size, numbers: [Size], time: Time, bale_count: Size) -> Report {
   Report {
@@ -19,7 +21,7 @@ fn Records.closed_count_at(edit self, now: Time, missing_lines: [Size] = []) -> 
 }
 
 test "a repeat is dropped, but bales that only look alike all count" {
-  var records = Records.new(2, 100)
+  var records = Records.new(no_stops(2), 100)
   records.add_report(report(0, [0, 1], 10, 2))
   records.add_report(report(0, [1, 0, 1], 10, 2))
   records.add_report(report(1, [0], 10, 1))
@@ -27,7 +29,7 @@ test "a repeat is dropped, but bales that only look alike all count" {
 }
 
 test "a shift waits for every line's watermark to be past its end" {
-  var records = Records.new(2, 100)
+  var records = Records.new(no_stops(2), 100)
   records.add_report(report(0, [], 150, 0))
   expect records.closed_count_at(150) == 0
   records.add_report(report(1, [], 100, 0))
@@ -37,7 +39,7 @@ test "a shift waits for every line's watermark to be past its end" {
 }
 
 test "a shift waits for the bales that a watermark covers" {
-  var records = Records.new(1, 100)
+  var records = Records.new(no_stops(1), 100)
   records.add_report(report(0, [1], 150, 2))
   expect records.closed_count_at(150) == 0
   records.add_report(report(0, [0], 10, 1))
@@ -46,7 +48,7 @@ test "a shift waits for the bales that a watermark covers" {
 }
 
 test "a missing line's total has the bales that came, and the rest correct it once" {
-  var records = Records.new(2, 100)
+  var records = Records.new(no_stops(2), 100)
   records.add_report(report(0, [], 150, 0))
   records.add_report(report(1, [1], 10, 2))
   expect records.closed_count_at(150, [1]) == 1
@@ -57,7 +59,7 @@ test "a missing line's total has the bales that came, and the rest correct it on
 }
 
 test "only shifts that are over close, if every line is missing or its clock is far ahead" {
-  var records = Records.new(2, 100)
+  var records = Records.new(no_stops(2), 100)
   records.add_report(report(0, [], Int.max_value(), 0))
   expect records.closed_count_at(100, [0, 1]) == 0
   expect records.closed_count_at(250, [0, 1]) == 2
@@ -65,7 +67,7 @@ test "only shifts that are over close, if every line is missing or its clock is 
 }
 
 test "a watermark's move makes just the shifts that it has passed final" {
-  var records = Records.new(1, 100)
+  var records = Records.new(no_stops(1), 100)
   expect records.closed_count_at(501, [0]) == 5
   for (earlier, later, final_shifts) in [(0, 100, 0), (100, 101, 1), (101, 400, 3), (400, 900, 5)] {
     records.add_report(report(0, [], later, 0))

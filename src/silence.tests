@@ -1,8 +1,9 @@
+import ./helpers { no_stops }
 import ./messages { Watermark }
 import ./records { Records }
 
 test "a dead line is named once the short stints between crashes add up to over the limit" {
-  start = Aggregator.start(Records.new(2, 100), 20, 0)
+  start = Aggregator.start(Records.new(no_stops(2), 100), 20, 0)
   report = Report { line: 0, bales: [], watermark: Watermark { time: 101, bale_count: 0 } }
   last_stint = each(6, 7)
   end = run_without(1, start, [

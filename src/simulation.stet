@@ -147,7 +147,7 @@ fn outcome_of(take simulation: Simulation) -> Outcome {
 
 fn Simulation.new(plan: Plan) -> Simulation {
   schedules = plan.schedules()
-  records = Records.new(plan.line_count, plan.shift_length)
+  records = Records.new(schedules, plan.shift_length)
   var simulation = Simulation {
     plan,
     agenda: Agenda.new(),
@@ -239,25 +239,30 @@ fn Simulation.wake_line(edit self, id: Size) {
 fn Simulation.wake_aggregator(edit self) {
   // A timer that was set before a crash may go off early.
   if @is_down(:aggregator) or @now < @aggregator.next_check_at { return }
-  edit aggregator = @aggregator
-  first_open = aggregator.records.ledger.closed.size
-  final_count = aggregator.records.final_times.size
-  aggregator.tick(@now)
-  @agenda.add(aggregator.next_check_at, :wake_aggregator)
-  for id in aggregator.missing_lines() {
+  first_open = @aggregator.records.ledger.closed.size
+  final_count = @aggregator.records.final_times.size
+  @aggregator.tick(@now)
+  @agenda.add(@aggregator.next_check_at, :wake_aggregator)
+  @declare_missing(@aggregator.missing_lines())
+  for shift in first_open..@aggregator.records.ledger.closed.size {
+    closed = @aggregator.records.ledger.closed[shift]
+
+    // A line in maintenance is only missing if a shift has to close without its bales.
+    @declare_missing(closed.missing_lines)
+    @history.push((@now, :closed(shift, closed)))
+    @closings.push(Closing { time: @now, contacts: @contacts })
+  }
+
+  @announce_final_shifts(from: final_count)
+}
+
+fn Simulation.declare_missing(edit self, lines: [Size]) {
+  for id in lines {
     if not @missing_lines.has(id) {
       @missing_lines.add(id)
       @history.push((@now, :missing(id)))
     }
   }
-
-  closed = aggregator.records.ledger.closed
-  for shift in first_open..closed.size {
-    @history.push((@now, :closed(shift, closed[shift])))
-    @closings.push(Closing { time: @now, contacts: @contacts })
-  }
-
-  @announce_final_shifts(from: final_count)
 }
 
 // It leaves out the empty shifts that follow the work.
