@@ -227,3 +227,33 @@ test "a shift that closes during a stop names the line only if it lacks its wate
   aggregator.hear(0, 150)
   expect aggregator.closed_at(150) == if heard_at == 100 { [[1]] } else { [[]] }
 }
+
+test "a shift that ends during a stop doesn't wait for the line, unless it ends with the stop" {
+  var aggregator = with_stop(each(50, 100), 300)
+  aggregator.hear(1, aggregator.records.inboxes[1].schedule.stops[0].from)
+  aggregator.hear(0, 301)
+  expect aggregator.closed_at(301) == [[], []]
+  expect aggregator.records.final_times == Map.of_pairs([(0, 301), (1, 301)])
+}
+
+test "nor does it name the line, even if that has gone missing by the time that it closes" {
+  var aggregator = with_stop(50, 200)
+  aggregator.hear(1, 50)
+  aggregator.hear(0, 250)
+  expect aggregator.closed_at(250) == [[], [1]]
+  expect aggregator.records.final_times == Map.of_pairs([(0, 250)])
+}
+
+test "without the last report's bales, just the shift that the stop interrupted is held up" {
+  var aggregator = with_stop(50, 500)
+  if each(true, false) { aggregator.hear(1, 49) } else { aggregator.hear(1, 50, bale_count: 1) }
+  aggregator.hear(0, 305)
+  expect aggregator.closed_at(305) == [[1], [], []]
+  expect aggregator.records.final_times == Map.of_pairs([(1, 305), (2, 305)])
+
+  // The report was only delayed.
+  last_report = Report { ..bale_report(0), watermark: Watermark { time: 50, bale_count: 1 } }
+  _ = aggregator.receive(last_report, 310)
+  expect aggregator.records.final_times.get(0) == 310
+  expect aggregator.records.ledger.corrections.size == 1
+}

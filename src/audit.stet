@@ -20,9 +20,11 @@ pub type Finding =
   | closed_early(shift: Int)
   // The line is named as missing, but hadn't been silent too long.
   | wrongly_named(shift: Int, line: Size)
+  // The line is named as missing, but was in maintenance for the whole shift.
+  | named_in_maintenance(shift: Int, line: Size)
   // The line had been silent too long, and no maintenance excused it, but it isn't named.
   | not_named(shift: Int, line: Size)
-  // The line isn't named, and no watermark past the shift's end had come from it.
+  // The line isn't named, and no watermark had come from it that covers its work in the shift.
   | not_waited_for(shift: Int, line: Size)
   // The shift wasn't announced as final, or the books don't have it so.
   | never_final(shift: Int)
@@ -110,12 +112,15 @@ fn bad_closings(plan: Plan, outcome: Outcome) -> List<Finding> {
       stops = stops_by_line.get(:line(line)) else []
       latest_end = stops[..ended_count(stops, closing.time)].last()?.until else 0
       silence = silence_between(max(contact.heard_at, latest_end), closing.time, crashes)
-      is_excused = [end, closing.time].any(time => stop_at(stops, time) is not none)
+      off_since = stop_at(stops, end)?.from
+      was_off_throughout = off_since is some(time) and time <= shift * plan.shift_length
+      is_excused = off_since is not none or stop_at(stops, closing.time) is not none
       if unseen.swap_remove(line) {
         if silence.real <= plan.silence_limit { found.push(:wrongly_named(shift, line)) }
+        if was_off_throughout { found.push(:named_in_maintenance(shift, line)) }
       } else if silence.least_counted > plan.silence_limit and not is_excused {
         found.push(:not_named(shift, line))
-      } else if contact.watermark_time <= end {
+      } else if contact.watermark_time < (off_since else end + 1) and not was_off_throughout {
         found.push(:not_waited_for(shift, line))
       }
     }

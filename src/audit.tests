@@ -165,3 +165,20 @@ test "silence is counted from the end of a stop" {
   outcome.history[at].0 += 10_000
   expect findings(plan, outcome) == [:wrongly_named(0, 1)]
 }
+
+test "a shift that a stop interrupts needs a watermark from the stop's start" {
+  plan = with_stop(calm, 10 * minute, 45 * minute)
+  var outcome = simulation.run(plan)
+  expect findings(plan, outcome) == []
+
+  // The second shift was all in the stop, so it needs none.
+  for edit closing in outcome.closings[..2] { closing.contacts[1].watermark_time -= 1 }
+  expect findings(plan, outcome) == [:not_waited_for(0, 1)]
+}
+
+test "a shift that names a line that was in maintenance throughout" {
+  plan = with_stop(calm, 20 * minute, 45 * minute)
+  var outcome = simulation.run(plan)
+  outcome.closed[1].missing_lines.push(1)
+  expect findings(plan, outcome) == [:changed(1), :named_in_maintenance(1, 1)]
+}

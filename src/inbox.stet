@@ -39,9 +39,13 @@ pub spec fn Inbox.remembers(self, watermark: Watermark) -> Bool {
     or (@waiting.get(watermark.bale_count) is some(time) and time >= watermark.time)
 }
 
-// Whether the line can have no more bales to send for a shift: its watermark is past the end.
+// Whether the line can have no more bales to send for a shift. Either its watermark is past the
+// end, or it was in maintenance at the end, and the shift can't lack a bale from before that stop.
 pub spec fn Inbox.accounts_for(self, shift: Int, shift_length: Span) -> Bool {
-  @watermark.time > (shift + 1) * shift_length
+  (start, end) = (shift * shift_length, (shift + 1) * shift_length)
+  @watermark.time > end or any stop in @schedule.stops {
+    stop.covers(end) and (stop.from <= start or stop.from <= @watermark.time)
+  }
 }
 
 // No progress is undone: no bale or watermark is forgotten.

@@ -153,6 +153,8 @@ fn complaint(finding: Finding) -> Text {
     :closed_early(shift) => "shift {shift + 1} closed before it was over"
     :wrongly_named(shift, line) =>
       "shift {shift + 1} names line {line + 1}, which hadn't been silent too long"
+    :named_in_maintenance(shift, line) =>
+      "shift {shift + 1} names line {line + 1}, which was in maintenance throughout"
     :not_named(shift, line) =>
       "shift {shift + 1} doesn't name line {line + 1}, which had been silent too long"
     :not_waited_for(shift, line) => "shift {shift + 1} closed without line {line + 1}'s watermark"

@@ -72,15 +72,16 @@ test "the summary gives each finding, and then doesn't say that the audit passed
 }
 
 test complaint {
-  :changed(0)              => "shift 1 changed after it closed"
-  :bad_correction(1, late) =>
+  :changed(0)                 => "shift 1 changed after it closed"
+  :bad_correction(1, late)    =>
     "shift 2 has a bad correction: 800 kg of steel, line 2's bale 1, weighed at 00:01:01"
-  :closed_early(0)         => "shift 1 closed before it was over"
-  :wrongly_named(0, 2)     => "shift 1 names line 3, which hadn't been silent too long"
-  :not_named(0, 2)         => "shift 1 doesn't name line 3, which had been silent too long"
-  :not_waited_for(0, 2)    => "shift 1 closed without line 3's watermark"
-  :never_final(0)          => "shift 1 never became final"
-  :final_twice(1)          => "shift 2 became final twice"
-  :final_before_closing(0) => "shift 1 became final before it closed"
-  :final_before_bales(0)   => "shift 1 became final before all of its bales had arrived"
+  :closed_early(0)            => "shift 1 closed before it was over"
+  :wrongly_named(0, 2)        => "shift 1 names line 3, which hadn't been silent too long"
+  :named_in_maintenance(0, 2) => "shift 1 names line 3, which was in maintenance throughout"
+  :not_named(0, 2)            => "shift 1 doesn't name line 3, which had been silent too long"
+  :not_waited_for(0, 2)       => "shift 1 closed without line 3's watermark"
+  :never_final(0)             => "shift 1 never became final"
+  :final_twice(1)             => "shift 2 became final twice"
+  :final_before_closing(0)    => "shift 1 became final before it closed"
+  :final_before_bales(0)      => "shift 1 became final before all of its bales had arrived"
 }

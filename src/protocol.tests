@@ -1,4 +1,4 @@
-import ./helpers { no_stops }
+import ./maintenance { Stop }
 
 type LineId = Int where 0 <= it <= 1
 type Weight = Int where 1 <= it <= 1000
@@ -19,13 +19,18 @@ const shift_length = 100_000
 
 test "a final shift matches the scales, and after any steps and a recovery, all are final" (
   steps: List<Step>,
+  stops: List<(u8, u8)>,
 ) {
-  var plant = Plant.new(no_stops(2), shift_length, 40_000), now = 0
+  planned = stops.map(((from, length)) => {
+    Stop { from: Int(from) * 10_000, until: (Int(from) + length + 1) * 10_000 }
+  })
+
+  var plant = Plant.new([Schedule.new(), Schedule.of(planned)], shift_length, 40_000), now = 0
   var scales = Map<(Int, Material), Int>()
   for step in steps {
     match step {
       :wait(seconds) => now += Int(seconds) * 1000
-      :weigh(id, material, kilograms) => {
+      :weigh(id, material, kilograms) => if plant.lines[id].can_weigh(now) {
         plant.weigh(id, material, kilograms, now)
         scales.get_or_insert((now / shift_length, material), 0) += kilograms
       }

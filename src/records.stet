@@ -311,5 +311,11 @@ pub fn Records.awaited_lines(self, shift: Size) -> List<Size> {
 fn Records.waits_for(self, shift: Size, line: Size) -> Bool {
   claim result == not @inboxes[line].accounts_for(shift, @ledger.shift_length)
 
-  @inboxes[line].watermark.time <= (shift + 1) * @ledger.shift_length
+  inbox = @inboxes[line]
+  (start, end) = (shift * @ledger.shift_length, (shift + 1) * @ledger.shift_length)
+  if inbox.watermark.time > end { return false }
+  stop = inbox.schedule.stop_at(end) else return true
+
+  // The schedule alone isn't enough, since the line's last report may never have arrived.
+  stop.from > max(start, inbox.watermark.time)
 }

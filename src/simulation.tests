@@ -306,28 +306,45 @@ test "a run ends even if some bales can never get through" {
   expect simulation.is_over() and not simulation.lines[0].journal.unconfirmed.is_empty()
 }
 
+fn Plan.has_stop(self, line: Size, time: Time) -> Bool {
+  @outages.any(it => {
+    it.trouble is :maintenance and it.node == :line(line) and it.from <= time < it.until
+  })
+}
+
 // The timeline declares a line missing just once for each silence, agrees with each closed shift on
 // who is missing, and has every correction. It calls each shift worked final, in order, with the
-// time that the books give and the weight that the scales do.
+// time that the books give and the weight that the scales do. Once a line has had a stop, a shift
+// may leave it out though it's missing, and shifts may be final out of order.
 fn Outcome.expect_true_timeline(self, plan: Plan) {
   var missing = Set<Size>(), corrections = List<Correction>(), final_times = Map<Size, Time>()
+  var stopped = Set<Size>()
   for (time, news) in @history {
     match news {
       :missing(line) => {
         expect not missing.has(line)
+        expect not plan.has_stop(line, time) or @history.any(((at, other)) => {
+          at == time and other is :closed(_, closed) and closed.missing_lines.has(line)
+        })
+
         missing.add(line)
       }
       :back(line) => expect missing.swap_remove(line)
-      :closed(_, closed) => expect closed.missing_lines == missing.keys().sorted()
+      :closed(_, closed) => expect closed.missing_lines
+        == missing
+          .filter(line => not stopped.has(line) or closed.missing_lines.has(line))
+          .keys()
+          .sorted()
       :corrected(correction) => corrections.push(correction)
       :final(shift, figures) => {
         weighed = @scales.filter(bale => bale.weighed_at / plan.shift_length == shift)
         late = corrections.filter(it => it.shift == shift)
         expect figures.total + figures.corrections == weighed.sum(bale => bale.kilograms)
         expect figures.corrections == late.sum(it => it.bale.kilograms)
-        expect shift == final_times.size
+        expect shift == final_times.size or not stopped.is_empty()
         final_times[shift] = time
       }
+      :began(:line(line), :maintenance) => stopped.add(line)
       :began(_, _) | :ended(_, _) => {}
     }
   }
@@ -374,6 +391,62 @@ test "the books are right whatever goes wrong" (
   outcome = run(plan)
   expect audit.findings(plan, outcome) == []
   outcome.expect_true_timeline(plan)
+}
+
+// A stop's times are in quarters of a shift, so they often meet a changeover or each other.
+type LineId = Int where 0 <= it <= 2
+type Quarters = Int where 0 <= it <= 12
+data PlannedStop { line: LineId, from: Quarters, extra_length: Quarters }
+
+fn Plan.add_stops(edit self, stops: [PlannedStop]) {
+  quarter = @shift_length / 4
+  for stop in stops {
+    from = stop.from * quarter
+    until = from + (stop.extra_length + 1) * quarter
+    @outages.push(Outage { node: :line(stop.line), trouble: :maintenance, from, until })
+  }
+}
+
+test "with maintenance too, the books are right whatever goes wrong" (
+  seed: Int,
+  weather: Weather,
+  shift_length: Seconds,
+  silence_limit: Seconds,
+  stops: [PlannedStop; 3],
+) {
+  set_time_limit(120s)
+  var plan = weather.plan(seed, shift_length, silence_limit)
+  plan.add_stops(stops)
+  outcome = run(plan)
+  expect audit.findings(plan, outcome) == []
+  expect not outcome.scales.any(bale => plan.has_stop(bale.line, bale.weighed_at))
+  outcome.expect_true_timeline(plan)
+}
+
+test "with no faults, maintenance makes no line missing, and holds no shift up" (
+  seed: Int,
+  stops: List<PlannedStop>,
+) {
+  set_time_limit(120s)
+  var plan = Plan { ..calm, seed }
+  plan.add_stops(stops)
+  outcome = run(plan)
+  expect audit.findings(plan, outcome) == []
+  expect not outcome.history.any(((_, news)) => news is :missing(_) | :corrected(_))
+  for shift in 0..3 {
+    end = (shift + 1) * plan.shift_length
+    expect outcome.final_times[shift] == outcome.closings[shift].time <= end + 40_000
+  }
+}
+
+test "a last report brings in a backlog of many batches" {
+  outcome = run(Plan {
+    ..calm,
+    bale_interval: 1000,
+    outages: [outage(:line(0), :cut, 1, 15), outage(:line(0), :maintenance, 15, 50)],
+  })
+
+  expect outcome.missing_lines() == [[], [], []] and outcome.final_times[0] < 21 * minute
 }
 
 fn records_at(plan: Plan, time: Time) -> Records { run_with_snapshot(plan, time).1.records }
