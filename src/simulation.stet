@@ -225,6 +225,8 @@ fn Simulation.press(edit self, id: Size) {
   @scales.push(Bale { line: id, number: @bale_counts[id], material, kilograms, weighed_at: @now })
   @bale_counts[id] += 1
   @backlogged_lines.add(id)
+
+  // allow(slow-guard): the check that the line isn't in maintenance is one binary search.
   @send(:report(@lines[id].weigh(material, kilograms, @now)))
 }
 

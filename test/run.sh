@@ -25,6 +25,8 @@ fi
 
 for seed in $(seq 1 100); do
   audited --seed "$seed" --loss 50 --random-crashes 20 --random-cuts 20
+  audited --seed "$seed" --loss 50 --random-crashes 20 --random-cuts 20 \
+    --maintenance 1:8h-16h --maintenance 2:7h-30h --maintenance 3:8h1m-9h
 done
 
 audited --loss 100
@@ -55,6 +57,24 @@ grep -q 'waiting for line 150000$' out
 quickly --lines 2 --shifts 100000 --shift-length 2s --bale-interval 1s --cut 2:0s-60h \
   --as-of 30000y --timeline
 [ "$(grep -c 'is final' out)" -eq 100000 ]
+
+# Very many shifts that are final during a stop, while shifts 25 to 31 wait for its lost last
+# report. Nothing else is lost, or the other line would fall behind.
+quickly --lines 2 --shifts 100000 --shift-length 2s --bale-interval 1s --maintenance 2:61s-60h \
+  --cut 2:50s-62s --loss 0 --delay 0 --random-crashes 0 --random-cuts 0 --as-of 59h --timeline
+[ "$(grep -c 'is final' out)" -eq 99993 ]
+grep -q '^Shift 31, .* waiting for line 2$' out
+
+# Very many stops: of one line, and then of some among very many lines.
+quickly --shifts 20000 --shift-length 1m \
+  $(seq 1 20000 | awk '{ print "--maintenance 1:" $1 "m-" $1 "m20s" }')
+quickly $many --shift-length 1m --bale-interval 20s --silence-limit 30s \
+  $(seq 1 500 | awk '{ print "--maintenance " $1 * 300 ":30s-" 60000 + $1 "ms" }')
+
+# A last report with a backlog of 850,000 bales.
+quickly --lines 1 --shifts 31 --bale-interval 1s --cut 1:0s-240h --maintenance 1:240h-300h \
+  --loss 0 --random-crashes 0 --random-cuts 0 --as-of 249h
+[ "$(grep -c 'final at' out)" -eq 31 ]
 
 # Fifty lines for a week.
 audited --lines 50 --shifts 21 --random-crashes 200 --random-cuts 200
