@@ -2,7 +2,7 @@
 // `records` after the step, and only then sends the receipt or announces closed or final shifts.
 import ./bales { Span, Time }
 import ./messages { Receipt, Report }
-import ./records { Records }
+import ./records { Records, no_other_shift_is_ready }
 
 // How often the aggregator looks for missing lines and shifts to close, in milliseconds.
 const check_interval = 10_000
@@ -56,6 +56,7 @@ pub fn Aggregator.receive(edit self, report: Report, now: Time) -> Receipt {
     @records.silence(line) == if line == report.line { 0 } else { (old self).silence_at(line, now) }
   }
 
+  claim @records.latest_time == max(old @records.latest_time, now)
   claim @records.adds_only(old @records, report)
   claim every bale in report.bales { @records.inboxes[report.line].has_arrived(bale.number) }
   claim @records.inboxes[report.line].remembers(report.watermark)
@@ -70,6 +71,7 @@ pub fn Aggregator.receive(edit self, report: Report, now: Time) -> Receipt {
   earlier = @records.inboxes[report.line].watermark.time
   @records.add_report(report)
   @records.finalize_between(earlier, @records.inboxes[report.line].watermark.time, now)
+  proof no_other_shift_is_ready(old @records, @records, report.line)
   Receipt { line: report.line, bale_count: @records.inboxes[report.line].first_gap }
 }
 
@@ -145,6 +147,7 @@ pub fn Aggregator.tick(edit self, now: Time) {
   claim now < @next_check_at <= now + min(10_000, max(now - @started_at, 1))
   claim @started_at == min(old @started_at, now)
 
+  claim @records.latest_time == max(old @records.latest_time, now)
   claim identical(@records.inboxes, old @records.inboxes)
   claim @records.ledger.entered == old @records.ledger.entered
   claim @records.ledger.corrections == old @records.ledger.corrections

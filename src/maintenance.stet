@@ -21,8 +21,21 @@ pub fn Schedule.new() -> Schedule { Schedule {} }
 
 // The stops may be in any order. Those that overlap or touch become one.
 pub fn Schedule.of(planned: [Stop]) -> Schedule {
+  claim every time: Int {
+    result.covers(time) == any stop in planned { stop.covers(time) }
+  }
+
   var stops = List<Stop>()
-  for stop in planned.sorted_by(stop => stop.from) {
+  in_order = planned.sorted_by(stop => stop.from)
+  for at, stop in in_order {
+    invariant every kept in stops {
+      every later in at..in_order.size { kept.from <= in_order[later].from }
+    }
+
+    invariant every time: Int {
+      (any kept in stops { kept.covers(time) }) == any done in 0..at { in_order[done].covers(time) }
+    }
+
     if stops.last() is some(last) and stop.from <= last.until {
       stops[stops.size - 1] = Stop { from: last.from, until: max(last.until, stop.until) }
     } else {

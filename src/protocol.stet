@@ -133,9 +133,35 @@ pub fn Plant.tick_aggregator(edit self, now: Time) { @aggregator.tick(now) }
 pub fn Plant.deliver_report(edit self, index: Size, now: Time) {
   require index < @reports.size
 
+  prove every bale in @reports[index].bales { @is_in_unless_awaited(bale) } by {
+    accounted_bale_has_arrived(self, bale)
+  }
+
   receipt = @aggregator.receive(@reports[index], now)
   @delivered = proof_only(@delivered + [@reports[index]])
   @receipts.push(receipt)
+}
+
+// Whether a bale has arrived, or else its line hasn't accounted for its shift.
+spec fn Plant.is_in_unless_awaited(self, bale: Bale) -> Bool {
+  inbox = @aggregator.records.inboxes[bale.line]
+  length = @aggregator.records.ledger.shift_length
+  inbox.has_arrived(bale.number)
+    or not inbox.accounts_for(shift_at(bale.weighed_at, length), length)
+}
+
+// A line that has accounted for a shift has no bale of it still to come.
+proof fn accounted_bale_has_arrived(plant: Plant, bale: Bale) {
+  require bale.line < plant.lines.size and plant.lines[bale.line].journal.has_weighed(bale)
+
+  claim plant.is_in_unless_awaited(bale)
+
+  // The line weighed nothing during a stop, so its watermark is later than the bale, and covers it.
+  spec inbox = plant.aggregator.records.inboxes[bale.line]
+  spec length = plant.aggregator.records.ledger.shift_length
+  prove if inbox.accounts_for(shift_at(bale.weighed_at, length), length) {
+    bale.weighed_at < inbox.watermark.time and bale.number < inbox.watermark.bale_count
+  }
 }
 
 pub fn Plant.deliver_receipt(edit self, index: Size) {
@@ -185,6 +211,42 @@ pub fn Plant.exchange(edit self, id: Size, now: Time) {
   @tick_line(id, now)
   @deliver_report(@reports.size - 1, now)
   @deliver_receipt(@receipts.size - 1)
+}
+
+// A line is switched off at `now`, and its last report gets through at `arrival`.
+pub fn Plant.stop_cleanly(edit self, id: Size, now: Time, arrival: Time) {
+  require id < @lines.size
+
+  // Whatever its backlog, the line has then accounted for every shift that ends during a stop that
+  // had begun by `now`.
+  claim every shift: Size {
+    inbox = @aggregator.records.inboxes[id]
+    length = @aggregator.records.ledger.shift_length
+    every stop in inbox.schedule.stops {
+      if stop.from <= now and stop.covers((shift + 1) * length) {
+        inbox.accounts_for(shift, length)
+      }
+    }
+  }
+
+  @sign_off(id, now)
+  spec report = @reports[@reports.size - 1]
+  spec confirmed_count = @lines[id].journal.confirmed_count
+  prove report.watermark.bale_count == confirmed_count + report.bales.size
+  prove every number in confirmed_count..report.watermark.bale_count {
+    report.bales[number - confirmed_count].number == number
+  }
+
+  @deliver_report(@reports.size - 1, arrival)
+  prove every number in 0..report.watermark.bale_count {
+    @aggregator.records.inboxes[id].has_arrived(number)
+  } by {
+    if number >= confirmed_count {
+      prove report.bales.has(report.bales[number - confirmed_count])
+    }
+  }
+
+  proof remembered_watermark_counts(@aggregator.records.inboxes[id], report.watermark)
 }
 
 // A round for every line, and then the aggregator's check.
@@ -311,10 +373,7 @@ pub proof fn closed_total_is_complete(plant: Plant, bale: Bale) {
   claim every correction in ledger.corrections { correction.bale != bale }
 
   arrival_is_entered(plant, bale)
-
-  // The shift closed on a watermark that's later than the bale, so that watermark covers it.
-  spec watermark = plant.aggregator.records.inboxes[bale.line].watermark
-  prove bale.weighed_at < watermark.time and bale.number < watermark.bale_count
+  accounted_bale_has_arrived(plant, bale)
 }
 
 // At every moment, a watermark that has arrived counts if the bales that it covers are in the
@@ -340,6 +399,13 @@ pub proof fn shift_is_final_once_it_waits_for_no_line(plant: Plant, shift: Size)
       and every inbox in records.inboxes { inbox.accounts_for(shift, records.ledger.shift_length) })
 }
 
+// No bale is ever weighed by a line that the aggregator takes to be in maintenance.
+pub proof fn no_bale_is_weighed_in_maintenance(plant: Plant, bale: Bale) {
+  require plant.scales.has(bale)
+
+  claim not plant.aggregator.records.inboxes[bale.line].schedule.covers(bale.weighed_at)
+}
+
 // A final shift has every bale that was weighed in it, on any line.
 proof fn final_shift_is_complete(plant: Plant, bale: Bale) {
   spec records = plant.aggregator.records
@@ -350,10 +416,7 @@ proof fn final_shift_is_complete(plant: Plant, bale: Bale) {
   claim records.ledger.entered.has(bale)
 
   arrival_is_entered(plant, bale)
-
-  // Its line has a watermark past the shift's end that counts, so that watermark covers it.
-  spec watermark = records.inboxes[bale.line].watermark
-  prove bale.weighed_at < watermark.time and bale.number < watermark.bale_count
+  accounted_bale_has_arrived(plant, bale)
 }
 
 // At every moment, a final shift's total plus its corrections is just what was weighed in it.

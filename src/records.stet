@@ -2,7 +2,7 @@
 // line has been silent, and which shifts are final. They're saved together, so a bale is never in
 // one and not another.
 import ./bales { Bale, Span, Time, shift_at }
-import ./inbox { Inbox }
+import ./inbox { Inbox, other_shifts_are_unaffected }
 import ./ledger { Ledger }
 import ./maintenance { Schedule }
 import ./messages { Report, Watermark }
@@ -94,6 +94,15 @@ pub spec fn Records.is_finalized(self) -> Bool {
   every shift: Size { not @is_ready_to_finalize(shift) }
 }
 
+// The same, of just the shifts that touch a stretch of time.
+pub spec fn Records.is_finalized_between(self, earlier: Time, later: Time) -> Bool {
+  every shift: Size {
+    if earlier <= (shift + 1) * @ledger.shift_length and shift * @ledger.shift_length <= later {
+      not @is_ready_to_finalize(shift)
+    }
+  }
+}
+
 // The final shifts that weren't so in the earlier records became so `now`. None is left waiting,
 // unless one was then.
 pub spec fn Records.is_finalized_at(self, now: Time, since: Records) -> Bool {
@@ -176,6 +185,10 @@ pub fn Records.add_report(edit self, report: Report) {
   claim @adds_only(old self, report)
   claim @inboxes[report.line].remembers(report.watermark)
   claim every line, inbox in @inboxes { (old @inboxes)[line].is_kept_by(inbox) }
+  claim every line, inbox in @inboxes {
+    line == report.line or identical(inbox, (old @inboxes)[line])
+  }
+
   claim identical(@ledger.closed, old @ledger.closed)
   claim @uptime == old @uptime and @latest_time == old @latest_time
   claim identical(@final_times, old @final_times)
@@ -225,6 +238,8 @@ pub fn Records.close_shifts(edit self, silent_lines: [Size], now: Time) {
   claim @ledger.entered == old @ledger.entered and @ledger.corrections == old @ledger.corrections
 
   while @can_close_next(silent_lines, now) {
+    decreases now - @ledger.closed.size
+
     shift = @ledger.closed.size
     @ledger.close_next(silent_lines.filter(line => not @is_excused(shift, line, now)))
   }
@@ -272,10 +287,46 @@ pub fn Records.finalize_shifts(edit self, from: Size, until: Size, now: Time) {
 // The same, for the closed shifts that a watermark touches as it goes from one time to another. No
 // other can have stopped waiting for its line, so a report doesn't cost a look at every shift.
 pub fn Records.finalize_between(edit self, earlier: Time, later: Time, now: Time) {
+  claim @is_finalized_between(earlier, later)
+  claim every shift, time in @final_times { (old @final_times).has(shift) or time == now }
+  claim identical(@ledger, old @ledger) and identical(@inboxes, old @inboxes)
+  claim @uptime == old @uptime and @last_heard == old @last_heard
+  claim @latest_time == old @latest_time
+
   first = shift_at(max(earlier - 1, 0), @ledger.shift_length)
   if first >= @ledger.closed.size { return }
   last = min(shift_at(later, @ledger.shift_length), @ledger.closed.size - 1)
   @finalize_shifts(first, last + 1, now)
+}
+
+// After one line's report, it's enough to look at the shifts that its watermark has touched.
+pub proof fn no_other_shift_is_ready(before: Records, after: Records, line: Size) {
+  require line < before.inboxes.size == after.inboxes.size
+  require before.inboxes[line].is_kept_by(after.inboxes[line])
+  require every other, inbox in after.inboxes {
+    other == line or identical(inbox, before.inboxes[other])
+  }
+
+  require after.ledger.closed.size == before.ledger.closed.size
+  require after.ledger.shift_length == before.ledger.shift_length
+  require before.finals_are_kept_by(after)
+  require after.is_finalized_between(
+    before.inboxes[line].watermark.time,
+    after.inboxes[line].watermark.time,
+  )
+
+  claim if before.is_finalized() { after.is_finalized() }
+
+  prove every shift: Size {
+    if after.is_ready_to_finalize(shift) { before.is_ready_to_finalize(shift) }
+  } by {
+    other_shifts_are_unaffected(
+      before.inboxes[line],
+      after.inboxes[line],
+      shift,
+      after.ledger.shift_length,
+    )
+  }
 }
 
 fn Records.finalize(edit self, shift: Size, now: Time) {

@@ -19,6 +19,14 @@ pub spec fn is_newly_named(line: Size, earlier: Aggregator, later: Aggregator) -
   }
 }
 
+// Whether one of the line's stops ends after all that `start` has seen, and by `time`. Its silence
+// would start again there.
+pub spec fn has_stop_ending(line: Size, start: Aggregator, time: Int) -> Bool {
+  any stop in start.records.inboxes[line].schedule.stops {
+    start.records.latest_time < stop.until <= time
+  }
+}
+
 // Takes steps that bring no report from `line`, and then checks for shifts to close.
 pub fn run_without(line: Size, start: Aggregator, steps: [Step]) -> Aggregator {
   require line < start.records.inboxes.size
@@ -30,11 +38,12 @@ pub fn run_without(line: Size, start: Aggregator, steps: [Step]) -> Aggregator {
 
   // A dead line can't hold a shift open. Once the aggregator has been up for longer than the limit,
   // in however many pieces, a shift that's over is only left open for another line that's in touch.
-  claim if time_up(steps) > start.silence_limit {
-    end = result.records.ledger.next_end()
-    result.clock <= end or any other, inbox in result.records.inboxes {
+  // That holds during the line's maintenance too, but the count starts again when a stop ends.
+  claim if time_up(steps) > start.silence_limit and not has_stop_ending(line, start, result.clock) {
+    ledger = result.records.ledger
+    result.clock <= ledger.next_end() or any other, inbox in result.records.inboxes {
       other != line
-        and inbox.watermark.time <= end
+        and not inbox.accounts_for(ledger.closed.size, ledger.shift_length)
         and result.records.silence(other) <= start.silence_limit
     }
   }
@@ -49,9 +58,16 @@ pub fn run_without(line: Size, start: Aggregator, steps: [Step]) -> Aggregator {
     invariant aggregator.silence_limit == start.silence_limit
     invariant aggregator.records.inboxes.size == start.records.inboxes.size
     invariant aggregator.clock == start.clock + steps[..at].sum(done => done.after)
-    invariant aggregator.records.silence(line) == start.records.silence(line) + time_up(steps[..at])
+    invariant aggregator.records.latest_time >= start.records.latest_time
+    invariant identical(
+      aggregator.records.inboxes[line].schedule,
+      start.records.inboxes[line].schedule,
+    )
+    invariant aggregator.records.silence(line) <= start.records.silence(line) + time_up(steps[..at])
+    invariant has_stop_ending(line, start, aggregator.clock)
+      or aggregator.records.silence(line) == start.records.silence(line) + time_up(steps[..at])
     invariant if is_newly_named(line, start, aggregator) {
-      aggregator.records.silence(line) > start.silence_limit
+      start.records.silence(line) + time_up(steps[..at]) > start.silence_limit
     }
 
     now = aggregator.clock + step.after
