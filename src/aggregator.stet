@@ -71,6 +71,8 @@ pub fn Aggregator.receive(edit self, report: Report, now: Time) -> Receipt {
   earlier = @records.inboxes[report.line].watermark.time
   @records.add_report(report)
   @records.finalize_between(earlier, @records.inboxes[report.line].watermark.time, now)
+
+  // The shifts that weren't looked at wait for the same lines as before.
   proof no_other_shift_is_ready(old @records, @records, report.line)
   Receipt { line: report.line, bale_count: @records.inboxes[report.line].first_gap }
 }

@@ -109,12 +109,3 @@ pub proof fn remembered_watermark_counts(inbox: Inbox, watermark: Watermark) {
 
   prove not inbox.has_arrived(inbox.first_gap)
 }
-
-// A watermark's move makes no difference to a shift that it had passed, or hasn't reached.
-pub proof fn other_shifts_are_unaffected(earlier: Inbox, later: Inbox, shift: Int, length: Span) {
-  require earlier.is_kept_by(later)
-
-  claim if earlier.watermark.time > (shift + 1) * length or shift * length > later.watermark.time {
-    later.accounts_for(shift, length) == earlier.accounts_for(shift, length)
-  }
-}

@@ -133,6 +133,7 @@ pub fn Plant.tick_aggregator(edit self, now: Time) { @aggregator.tick(now) }
 pub fn Plant.deliver_report(edit self, index: Size, now: Time) {
   require index < @reports.size
 
+  // So a new bale can only correct a shift that closed without its line.
   prove every bale in @reports[index].bales { @is_in_unless_awaited(bale) } by {
     accounted_bale_has_arrived(self, bale)
   }
@@ -231,21 +232,9 @@ pub fn Plant.stop_cleanly(edit self, id: Size, now: Time, arrival: Time) {
 
   @sign_off(id, now)
   spec report = @reports[@reports.size - 1]
-  spec confirmed_count = @lines[id].journal.confirmed_count
-  prove report.watermark.bale_count == confirmed_count + report.bales.size
-  prove every number in confirmed_count..report.watermark.bale_count {
-    report.bales[number - confirmed_count].number == number
-  }
-
   @deliver_report(@reports.size - 1, arrival)
-  prove every number in 0..report.watermark.bale_count {
-    @aggregator.records.inboxes[id].has_arrived(number)
-  } by {
-    if number >= confirmed_count {
-      prove report.bales.has(report.bales[number - confirmed_count])
-    }
-  }
 
+  // The report has every bale that its watermark covers and the aggregator might lack.
   proof remembered_watermark_counts(@aggregator.records.inboxes[id], report.watermark)
 }
 

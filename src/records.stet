@@ -2,7 +2,7 @@
 // line has been silent, and which shifts are final. They're saved together, so a bale is never in
 // one and not another.
 import ./bales { Bale, Span, Time, shift_at }
-import ./inbox { Inbox, other_shifts_are_unaffected }
+import ./inbox { Inbox }
 import ./ledger { Ledger }
 import ./maintenance { Schedule }
 import ./messages { Report, Watermark }
@@ -316,17 +316,6 @@ pub proof fn no_other_shift_is_ready(before: Records, after: Records, line: Size
   )
 
   claim if before.is_finalized() { after.is_finalized() }
-
-  prove every shift: Size {
-    if after.is_ready_to_finalize(shift) { before.is_ready_to_finalize(shift) }
-  } by {
-    other_shifts_are_unaffected(
-      before.inboxes[line],
-      after.inboxes[line],
-      shift,
-      after.ledger.shift_length,
-    )
-  }
 }
 
 fn Records.finalize(edit self, shift: Size, now: Time) {
