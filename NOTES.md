@@ -8,8 +8,8 @@
   office could invoice a total that's short. So the rules win, for just the shift that the stop
   interrupts and any earlier one that the line hasn't accounted for. Those treat the line as if it
   had crashed: once it has been silent too long, it's declared missing and they close naming it
-  (rule 7), and they're final when it's back. With the default 20% loss, that's at least one stop
-  in five. Should a line repeat its last report until it has a receipt, to make that rare?
+  (rule 7), and they're final when it's back. The default network loses one report in five.
+  Should a line repeat its last report until it has a receipt, to make that rare?
 
 ## What must always hold
 1. No bale is counted twice, and none is made up.

@@ -47,9 +47,23 @@ the whole run.
     Shift 2, 08:00:00 to 16:00:00, open
     ...
 
-It exits with 1 if the audit fails, 2 for a bad option, and 3 if the output couldn't be written.
-A year of 50 lines takes about 20 seconds and 180 MB. A run goes on until its last outage and delay
-are over, so one that lasts for centuries takes minutes, however few the shifts.
+`--maintenance LINE:FROM-UNTIL` switches a line off as planned, and can be repeated. Unlike a crash,
+it's known to the aggregator. So the line isn't declared missing, and the shifts that end during the
+stop neither name it nor wait for it, provided that its last report arrives (see the limits below).
+
+    $ tmp/main --lines 2 --loss 0 --delay 0 --random-crashes 0 --random-cuts 0 \
+        --maintenance 2:10h-50h --timeline
+    ...
+    10:00:00  line 2 goes into maintenance
+    16:00:40  shift 2 is closed with no line missing
+    16:00:40  shift 2 is final: 24,077 kg, including 0 kg of corrections
+    24:00:40  shift 3 is closed with no line missing
+    24:00:40  shift 3 is final: 11,991 kg, including 0 kg of corrections
+    50:00:00  line 2 comes out of maintenance
+
+The command exits with 1 if the audit fails, 2 for a bad option, and 3 if the output couldn't be
+written. A year of 50 lines takes about 20 seconds and 180 MB. A run goes on until its last outage
+and delay are over, so one that lasts for centuries takes minutes, however few the shifts.
 
 ## The nodes' rules
 - **Watermarks.** A line numbers its bales. A watermark is a time and a count, and says that every
@@ -60,12 +74,18 @@ are over, so one that lasts for centuries takes minutes, however few the shifts.
 - **Silence.** A line is missing once the aggregator has been up for over 5 minutes in all
   (`--silence-limit`) without hearing from it. Every 10 seconds the aggregator closes the shifts
   that are ready. It does so more often just after a start, in case it doesn't stay up for long.
-- **Final shifts.** A closed shift waits for each line that has no counting watermark past its end.
-  It's final the moment that it waits for none, at its closing or when a report arrives.
+- **Maintenance.** At FROM a line sends one last report, with all of its bales that have no receipt,
+  and is switched off. It restarts at UNTIL, unless a crash has it down, and its silence is counted
+  from then. One line's stops count as one if they overlap or touch.
+- **Accounting for a shift.** A line has done so once a watermark past the shift's end counts. If
+  the shift ends at FROM or later, but before UNTIL, a watermark from FROM is enough, and if it also
+  began at FROM or later, none is needed.
+- **Final shifts.** A closed shift waits for each line that hasn't accounted for it. It's final the
+  moment that it waits for none, at its closing or when a report arrives.
 - **Crashes.** A line saves its bale count, its latest time and the bales that have no receipt. The
   aggregator saves its books, which bales and watermarks have arrived, each line's silence, and when
-  each shift became final. Each saves before it sends, and loses its timers in a crash. A save is
-  taken to be all or nothing, and never lost.
+  each shift became final. Each keeps the maintenance schedule, saves before it sends, and loses its
+  timers in a crash. A save is taken to be all or nothing, and never lost.
 
 In src/, the nodes are line.stet and aggregator.stet, with its records, inbox and ledger.
 protocol.stet and silence.stet run them for the proofs, and simulation.stet does so for the command.
@@ -73,6 +93,12 @@ protocol.stet and silence.stet run them for the proofs, and simulation.stet does
 ## Limits that you could meet
 - **One dead line keeps shifts from being final.** They close without it, but every shift from its
   last counting watermark on waits until it's back, however long that takes.
+- **A lost last report holds up the shift that maintenance interrupts.** That report is sent once,
+  and not at all by a line that's down. Without it, the aggregator can't tell if it has all of the
+  shift's bales. So once the line has been silent too long it's declared missing after all, and that
+  shift closes naming it, and is final only when it's back. So does an earlier shift that the line
+  hadn't accounted for. The default network loses one report in five. Shifts that are
+  wholly within the stop don't name or wait for the line, but can't close until that shift has.
 - **A named line may have lost nothing.** A shift names every line that's missing when it closes,
   even one whose bales were all in.
 - **A restarted aggregator can name a line that's well,** since it closes shifts before it listens.
@@ -81,7 +107,8 @@ protocol.stet and silence.stet run them for the proofs, and simulation.stet does
 - **A silence limit under 30 seconds names healthy lines,** since they only report that often. With
   `--silence-limit 20s` on a perfect network, every shift names every line.
 - **A dead line can delay a closing by more than the silence limit.** The aggregator's downtime
-  isn't silence, and each of the line's old, delayed reports starts its silence again.
+  isn't silence, and each of the line's old, delayed reports starts its silence again, as does the
+  end of each of its stops.
 - **There's no limit on how late a shift closes.** A line sends at most 32 bales again every 30
   seconds, so a very fast one falls behind on a lossy network. With `--bale-interval 1s --loss 50`
   and no outages, shift 1 closes nearly 9 hours late.
@@ -91,27 +118,37 @@ protocol.stet and silence.stet run them for the proofs, and simulation.stet does
   over, even if every line is missing. The command can't show this, since its nodes share one clock.
 
 ## What's proved
-These hold of the nodes' own code, for any number of lines, and any order of weighings, crashes,
-and lost, late or repeated messages. They assume that no message is forged or corrupted and no save
-is lost, and don't rule out a panic, such as from a total that overflows.
+These hold of the nodes' own code, for any number of lines, any maintenance schedule, and any order
+of weighings, crashes, and lost, late or repeated messages. They assume that no message is forged or
+corrupted and no save is lost, and don't rule out a panic, such as from a total that overflows. They
+also rely on a line weighing no bale during maintenance, which is checked at every weighing.
 - No bale is counted twice or made up. One that isn't counted yet is still held by its line.
 - A bale is stamped with the time on its line's clock or, if that has been set back, no later than
   the clock has ever shown. Its shift goes by that stamp.
 - Once no line has bales left to send, each total plus its corrections is exactly what was weighed
   of that material in that shift.
 - Closed totals, their lists of missing lines, and corrections never change.
-- A shift closes only when it's over, and each line is named as missing or has a watermark past its
-  end, all of whose bales have arrived. Each check closes every shift that's ready.
+- A shift closes only when it's over, and each line is named as missing or has accounted for it. A
+  watermark counts only when all of its bales have arrived. Each check closes every shift that's
+  ready.
 - A watermark that has arrived counts as soon as its bales are in, whichever came first.
-- A closed shift names just those lines that had been silent for longer than the limit. Its total
-  has every bale of every other line, so only a line that it names can correct it.
-- After every step, a shift is final just if it's closed and every line has a counting watermark
-  past its end. Its time is that of the step that made it so, and no crash undoes or changes that.
+- A closed shift names just those lines that had been silent for longer than the limit, apart from
+  any that has accounted for it and was in maintenance at its end or its closing. Its total has
+  every bale of every line that it doesn't name, so only a line that it names can correct it.
+- Once a line's last report arrives, it has accounted for every shift that ends during that stop,
+  whatever its backlog. The proof is of a report that no other step overtakes. A delayed one is only
+  tested.
+- The aggregator's list of missing lines has none that's in maintenance. A line's silence starts
+  again when a stop ends, or at the restart if the aggregator was down then.
+- Merging a line's stops leaves it off at just the times that were planned.
+- After every step, a shift is final just if it's closed and every line has accounted for it. Its
+  time is that of the step that made it so, and no crash undoes or changes that.
 - A final shift's total plus its corrections is exactly what was weighed of each material in it, and
   no correction to it ever follows.
 - A dead line can't hold a shift open, however often the aggregator restarts: once its uptime
   without a report adds up to over the limit, no check waits for that line. No line is named sooner.
-  Uptime here stops at the last report or check before each crash.
+  Uptime here stops at the last report or check before each crash, and starts again from nothing
+  when one of the line's stops ends.
 - The next check is always set for within 10 seconds, even if the clock is set back, and no report
   puts it off. Just after a start, it's set for before the time since the start has more than
   doubled, or for the next millisecond.
@@ -130,9 +167,10 @@ The audit compares the books with what the simulator saw being weighed and deliv
 - Every shift closed, and none changed after it was announced.
 - The weights match, and each correction is of a real bale, to its own shift, from a line that the
   shift named.
-- Each shift was over when it closed. The lines that it names had been silent too long. The others
-  hadn't, allowing for up to 10 seconds lost in each of the aggregator's crashes, and a watermark
-  past its end had come from each.
+- Each shift was over when it closed. The lines that it names had been silent too long, and weren't
+  in maintenance throughout. The others hadn't, allowing for up to 10 seconds lost in each of the
+  aggregator's crashes, or were in maintenance at its end or its closing. From each of those had
+  come the watermark that it needed to account for the shift.
 - Each shift worked became final just once, after it closed, and when its total and its corrections
   so far had all that was weighed in it.
 
@@ -140,7 +178,7 @@ It doesn't check how soon a shift closed or became final.
 
 ## What's only tested
 The proofs stop at the nodes. So it's only tested that the simulator stops and restarts them as they
-assume, fires their timers on time, and runs until the network has recovered and every shift is
-final. So are its faults and its timeline, the audit itself, the options and the printout. That the
-snapshot for `--as-of` is taken at the right instant, and so has nothing that arrived later, is only
-tested too.
+assume, switches a line off and on for maintenance and has it send its last report, fires their
+timers on time, and runs until the network has recovered and every shift is final. So are its faults
+and its timeline, the audit itself, the options and the printout. That the snapshot for `--as-of` is
+taken at the right instant, and so has nothing that arrived later, is only tested too.
