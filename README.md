@@ -49,7 +49,8 @@ the whole run.
 
 `--maintenance LINE:FROM-UNTIL` switches a line off as planned, and can be repeated. Unlike a crash,
 it's known to the aggregator. So the line isn't declared missing, and the shifts that end during the
-stop neither name it nor wait for it, provided that its last report arrives (see the limits below).
+stop neither name it nor wait for it, provided that its last report arrives in time (see the limits
+below).
 
     $ tmp/main --lines 2 --loss 0 --delay 0 --random-crashes 0 --random-cuts 0 \
         --maintenance 2:10h-50h --timeline
@@ -99,6 +100,7 @@ protocol.stet and silence.stet run them for the proofs, and simulation.stet does
   shift closes naming it, and is final only when it's back. So does an earlier shift that the line
   hadn't accounted for. The default network loses one report in five. Shifts that are
   wholly within the stop don't name or wait for the line, but can't close until that shift has.
+  A last report that's only late can get the line named too, but the wait ends when it arrives.
 - **A named line may have lost nothing.** A shift names every line that's missing when it closes,
   even one whose bales were all in.
 - **A restarted aggregator can name a line that's well,** since it closes shifts before it listens.
@@ -120,47 +122,65 @@ protocol.stet and silence.stet run them for the proofs, and simulation.stet does
 ## What's proved
 These hold of the nodes' own code, for any number of lines, any maintenance schedule, and any order
 of weighings, crashes, and lost, late or repeated messages. They assume that no message is forged or
-corrupted and no save is lost, and don't rule out a panic, such as from a total that overflows. They
-also rely on a line weighing no bale during maintenance, which is checked at every weighing.
+corrupted, no save is lost, and a line and the aggregator are given the same schedule. They don't
+rule out a panic, such as from a total that overflows. They also rely on a line weighing no bale
+during maintenance, which is checked at every weighing.
+
+A line has *accounted for* a shift once the aggregator knows that it has all of that line's bales
+for it. The nodes' rules, above, say how it can tell.
+
+### Counting bales
 - No bale is counted twice or made up. One that isn't counted yet is still held by its line.
-- A bale is stamped with the time on its line's clock or, if that has been set back, no later than
-  the clock has ever shown. Its shift goes by that stamp.
+- A bale counts toward the shift that its timestamp is in. That's the time on its line's clock. If
+  the clock has been set back, the stamp may be later, but no later than the clock has ever shown.
 - Once no line has bales left to send, each total plus its corrections is exactly what was weighed
   of that material in that shift.
-- Closed totals, their lists of missing lines, and corrections never change.
-- A shift closes only when it's over, and each line is named as missing or has accounted for it. A
-  watermark counts only when all of its bales have arrived. Each check closes every shift that's
-  ready.
-- A watermark that has arrived counts as soon as its bales are in, whichever came first.
-- A closed shift names just those lines that had been silent for longer than the limit, apart from
-  any that has accounted for it and was in maintenance at its end or its closing. Its total has
-  every bale of every line that it doesn't name, so only a line that it names can correct it.
-- Once a line's last report arrives, it has accounted for every shift that ends during that stop,
-  whatever its backlog. The proof is of a report that no other step overtakes. A delayed one is only
-  tested.
-- The aggregator's list of missing lines has none that's in maintenance. A line's silence starts
-  again when a stop ends, or at the restart if the aggregator was down then.
-- Merging a line's stops leaves it off at just the times that were planned.
-- After every step, a shift is final just if it's closed and every line has accounted for it. Its
-  time is that of the step that made it so, and no crash undoes or changes that.
+
+### Closing a shift
+- A watermark counts as soon as both it and all of its bales have arrived, and no sooner.
+- A shift closes only when it's over, and each line is named as missing or has accounted for it.
+  Shifts close in order, at the aggregator's first check that finds them ready.
+- A closed shift names just those lines that had been silent for longer than the limit. It leaves
+  one out if that line had accounted for it, and was in maintenance when it ended or when it closed.
+- A closed total has every bale of every line that it doesn't name. So only a line that it names can
+  correct it.
+- Closed totals, the lines that they name, and corrections never change.
+
+### Final shifts
+- A shift becomes final the moment that it's closed and every line has accounted for it, and no
+  sooner. No crash undoes that, or changes the time recorded for it.
 - A final shift's total plus its corrections is exactly what was weighed of each material in it, and
   no correction to it ever follows.
-- A dead line can't hold a shift open, however often the aggregator restarts: once its uptime
-  without a report adds up to over the limit, no check waits for that line. No line is named sooner.
-  Uptime here stops at the last report or check before each crash, and starts again from nothing
-  when one of the line's stops ends.
-- The next check is always set for within 10 seconds, even if the clock is set back, and no report
-  puts it off. Just after a start, it's set for before the time since the start has more than
-  doubled, or for the next millisecond.
+
+### Maintenance
+- A line has accounted for any shift that begins and ends during one of its stops, with no report.
+- Once a line's last report arrives, it has accounted for every shift that ends during that stop,
+  whatever its backlog. That's proved if nothing else happens in the plant while the report is on
+  its way, and otherwise only tested.
+- A shift that closes while a line is in maintenance doesn't name it, if the line has accounted for
+  that shift. If it hasn't, it can still be named and declared missing (see the limits above). When
+  the timeline declares a line missing is only tested.
+- A line's silence starts again when a stop ends or, if the aggregator is down then, at its restart.
+- Merging stops that overlap or touch doesn't change which times a line's schedule covers.
+
+### Not getting stuck
+- A dead line can't hold a shift open, however often the aggregator restarts. Once the line has been
+  silent for longer than the limit, shifts close without it, and no line is named sooner. Silence
+  counts only the time that the aggregator is up, and each crash loses the part since its last
+  report or check.
+- The aggregator's next check is always due within 10 seconds, even if its clock is set back, and no
+  report puts it off. Just after a start it's due sooner: the wait is at most the time since the
+  start, or a millisecond if that's more.
 - A line whose timer goes off either reports, or has its next report due within 30 seconds, even if
   its clock was set back. No weighing or receipt puts that off.
 - Whatever came before, once the network recovers every bale gets in, and every shift that was over
   closes and is final. That takes one round of reports and receipts, or at most one for each bale of
-  the longest backlog. The proof is of rounds in which every line gets through, the clocks agree,
-  nothing crashes and no more bales are weighed.
+  the longest backlog. It's proved for rounds in which every line is on and gets through, the clocks
+  agree, nothing crashes and no more bales are weighed.
 
-Of the command, it's proved that it never exits with 0 after an audit that found something, and
-that taking the snapshot for `--as-of` changes nothing in the run.
+### The command
+- It never exits with 0 after an audit that found something.
+- Taking the snapshot for `--as-of` changes nothing in the run.
 
 ## What's checked on each run
 The audit compares the books with what the simulator saw being weighed and delivered:
