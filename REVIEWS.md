@@ -52,3 +52,41 @@ README.md or NOTES.md allows these, or says nothing against them, but each could
    20s`, healthy lines are declared missing twice a minute.
 8. **A long outage after very short shifts takes a lot of memory.** `--shift-length 1s --crash
    2:1s-60d` prints three shifts, and takes 2.4 GB. README.md warns only of the time.
+
+## 2027-01-06, a second look at the same code
+No new bug. The one above is still there, and its eight points for the owner are still open.
+
+### What I tried
+- **When things happen,** which the audit doesn't check. I wrote a separate model of the rules in
+  README.md and NOTES.md, for a network that loses nothing. On 10,000 random runs with crashes, cuts
+  and stops, I compared the totals, the corrections, the lines named, and the second at which each
+  shift closes or is final and each line goes missing or is heard again. Allowing for the 1 to 50 ms
+  that a message takes, all agreed but one. That one has a bale at the very instant of a changeover,
+  which the model didn't allow for, and the program is right.
+- **Millisecond edges:** 50,000 runs with shifts of 1 to 60 seconds, up to 100% loss, and up to 30
+  outages that begin and end at or just beside changeovers, checks and each other. Every audit
+  passed, and `--as-of` agreed with the timeline each time.
+- **Large runs of other shapes:** a year of daily stops on ten lines (7 s), hourly stops of a line
+  with 2.3 million unsent bales (21 s), delays of up to 30 days (3 s), and 50 lines whose aggregator
+  is cut off for a year (30 s).
+- Other ways to write a time or a line, repeated options, a closed output, output that's cut short,
+  and the program piped into itself. Also a wrong clock on a line with a stop, in a test of its
+  node that I didn't commit.
+
+### For the owner to decide
+1. **A line whose clock once jumps into a planned stop can't weigh until that stop is over.** Give a
+   line a stop from 10h to 50h, let its clock show 11h for one report, and put it back to 1h. Even
+   after a restart, it may not weigh until 50h, and a weighing at 2h panics. README.md says that
+   after a jump "its bales go to that later shift until the time catches up". The command can't show
+   this, since its nodes share one clock, but a real line with these rules could.
+2. **The books as of the time that a shift is "final at" can show it short and waiting.** With
+   `--lines 2 --shifts 2 --random-crashes 0 --random-cuts 0 --cut 2:7h30m-9h`, shift 1 is "final at
+   09:00:00". Add `--as-of 9h`, and it's "waiting for line 2", and 951 kg short. Both are right, as
+   printed times drop their milliseconds, but neither README.md nor `--help` says that they do.
+3. **The timeline can end with a healthy line still missing.** `PERFECT --shifts 1 --crash 2:9h-12h
+   --timeline` ends with `12:00:00  line 2 restarts`, and never says that it's heard from again. The
+   books are right. With `--crash 2:25h-30h` on the default network, none of 500 seeds did this.
+4. **The time grows as the square of the run when a line is silent through very many shifts and
+   crashes.** `--lines 1 --shifts 400000 --shift-length 1m --random-crashes 400000 --max-outage 10s`
+   takes 5 s, and with `--cut 1:0s-400000m` it takes 87 s. A quarter of that run takes 7 s. No real
+   plant would come near this.
