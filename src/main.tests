@@ -650,6 +650,93 @@ test "if the last report is lost, only the shift that the stop interrupts names 
   })
 }
 
+test "a last report that's lost is sent again, so its shift is final on time" with scenarios {
+  options = "{no_faults} --lines 2 --shifts 3 --shift-length 8h --bale-interval 15m"
+    + " --maintenance 2:10h-50h --crash aggregator:10h-10h1s --timeline --as-of 25h"
+  expect_output(options, """
+    08:00:40  shift 1 is closed with no line missing
+    08:00:40  shift 1 is final: 37,432 kg, including 0 kg of corrections
+    10:00:00  the aggregator crashes
+    10:00:00  line 2 goes into maintenance
+    10:00:01  the aggregator restarts
+    16:00:40  shift 2 is closed with no line missing
+    16:00:40  shift 2 is final: 24,077 kg, including 0 kg of corrections
+    24:00:40  shift 3 is closed with no line missing
+    24:00:40  shift 3 is final: 11,991 kg, including 0 kg of corrections
+
+    Books as of 25:00:00
+
+    Shift 1, 00:00:00 to 08:00:00, closed with no line missing, final at 08:00:40
+      kg          total  corrections     sum
+      paper       6,050            0   6,050
+      cardboard   9,020            0   9,020
+      plastic     4,996            0   4,996
+      aluminum    3,657            0   3,657
+      steel      13,709            0  13,709
+      all        37,432            0  37,432
+
+    Shift 2, 08:00:00 to 16:00:00, closed with no line missing, final at 16:00:40
+      kg          total  corrections     sum
+      paper       4,996            0   4,996
+      cardboard   4,972            0   4,972
+      plastic     4,693            0   4,693
+      aluminum    1,470            0   1,470
+      steel       7,946            0   7,946
+      all        24,077            0  24,077
+
+    Shift 3, 16:00:00 to 24:00:00, closed with no line missing, final at 24:00:40
+      kg          total  corrections     sum
+      paper       3,262            0   3,262
+      cardboard   2,509            0   2,509
+      plastic     3,749            0   3,749
+      aluminum    1,691            0   1,691
+      steel         780            0     780
+      all        11,991            0  11,991
+
+    Audit passed: the books match the scales.
+    """)
+}
+
+test "a line that's cut off repeats its last report until it's reconnected" with scenarios {
+  options = "{no_faults} --lines 2 --shifts 2 --shift-length 1h --bale-interval 10m"
+    + " --maintenance 2:30m-5h --cut 2:10m-1h20m15s --timeline --as-of 2h5m"
+  expect_output(options, """
+    00:10:00  line 2 is cut off
+    00:14:40  line 2 is declared missing
+    00:30:00  line 2 goes into maintenance
+    01:00:40  shift 1 is closed with line 2 missing
+    01:20:15  line 2 is reconnected
+    01:20:30  line 2 is heard from again
+    01:20:30  shift 1 is corrected: 335 kg of plastic, line 2's bale 1, weighed at 00:10:24
+    01:20:30  shift 1 is corrected: 1056 kg of steel, line 2's bale 2, weighed at 00:24:21
+    01:20:30  shift 1 is final: 3,880 kg, including 1,391 kg of corrections
+    02:00:40  shift 2 is closed with no line missing
+    02:00:40  shift 2 is final: 2,560 kg, including 0 kg of corrections
+
+    Books as of 02:05:00
+
+    Shift 1, 00:00:00 to 01:00:00, closed with line 2 missing, final at 01:20:30
+      kg         total  corrections    sum
+      paper        497            0    497
+      cardboard      0            0      0
+      plastic      350          335    685
+      aluminum       0            0      0
+      steel      1,642        1,056  2,698
+      all        2,489        1,391  3,880
+
+    Shift 2, 01:00:00 to 02:00:00, closed with no line missing, final at 02:00:40
+      kg         total  corrections    sum
+      paper          0            0      0
+      cardboard    937            0    937
+      plastic        0            0      0
+      aluminum     579            0    579
+      steel      1,044            0  1,044
+      all        2,560            0  2,560
+
+    Audit passed: the books match the scales.
+    """)
+}
+
 test "a lost last report does no harm if no shift ends during the stop" with scenarios {
   with_tool(() => {
     result = run_command("{no_faults} --maintenance 2:10h-12h --cut 2:9h59m-11h --timeline")
