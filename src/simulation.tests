@@ -439,6 +439,77 @@ test "with no faults, maintenance makes no line missing, and holds no shift up" 
   }
 }
 
+fn Simulation.run_through(edit self, time: Time) {
+  while @has_event_by(time) { @step() }
+}
+
+// These are whole seconds, so a report and its receipt both travel in the second of the sending.
+type Second = Int where 1 <= it <= 200
+data Mishap { is_of_line: Bool, is_crash: Bool, from: Second, length: Second }
+
+fn Mishap.outage(self) -> Outage {
+  Outage {
+    node: if @is_of_line { :line(0) } else { :aggregator },
+    trouble: if @is_crash { :crash } else { :cut },
+    from: @from * 1000,
+    until: (@from + @length) * 1000,
+  }
+}
+
+test "a line sends its last report every 30 seconds and at each restart, until one gets through" (
+  from: Second,
+  length: Second,
+  mishaps: [Mishap; 3],
+) {
+  until = from + 2 * length
+  outages = [seconds_out(:maintenance, from, until)] + mishaps.map(mishap => mishap.outage())
+  var simulation = Simulation.new(Plan { ..calm, line_count: 1, bale_interval: 1000, outages })
+  var due = Int(from), has_arrived = false
+  for second in from..until {
+    under_way = mishaps.filter(it => it.from <= second < it.from + it.length)
+    if under_way.any(it => it.is_of_line and it.is_crash) { due = second + 1 }
+
+    var message_count = 0
+    if second == due and not has_arrived {
+      due += 30
+      has_arrived = under_way.is_empty()
+      if not under_way.any(it => it.is_of_line) {
+        message_count = if has_arrived { 2 } else { 1 }
+      }
+    }
+
+    earlier_count = simulation.network.traffic.sent
+    simulation.run_through(second * 1000 + 999)
+    inbox = simulation.aggregator.records.inboxes[0]
+    expect (inbox.watermark.time >= from * 1000) == has_arrived
+
+    // The first second's count has all that came before the stop.
+    if second > from {
+      expect simulation.network.traffic.sent - earlier_count == message_count
+    }
+  }
+}
+
+test "on any network, a line in maintenance goes on trying until its last report has arrived" (
+  seed: Int,
+  weather: Weather,
+  stops: [PlannedStop; 3],
+) {
+  set_time_limit(120s)
+  var plan = weather.plan(seed, shift_length: 600, silence_limit: 120)
+  plan.add_stops(stops)
+  var simulation = Simulation.new(plan)
+  for time in 0..plan.recovers_at() by report_interval {
+    simulation.run_through(time)
+    for id, inbox in simulation.aggregator.records.inboxes {
+      stop = inbox.schedule.stop_at(time) else continue
+      if inbox.watermark.time < stop.from and not simulation.troubles.has(:line(id), :crash) {
+        expect time < simulation.lines[id].next_report_at <= time + report_interval
+      }
+    }
+  }
+}
+
 test "a last report brings in a backlog of many batches" {
   outcome = run(Plan {
     ..calm,
