@@ -1,15 +1,7 @@
 # Notes
 
 ## Open questions
-- **What should happen when a line's last report before maintenance doesn't arrive?** It may be
-  lost, or the line or the aggregator may be down or cut off at FROM. The aggregator then can't tell
-  whether it has all that the line weighed before FROM. The ticket says that a shift that ends
-  during the stop neither names the line nor waits for it, but that would break rules 6 and 8: the
-  office could invoice a total that's short. So the rules win, for just the shift that the stop
-  interrupts and any earlier one that the line hasn't accounted for. Those treat the line as if it
-  had crashed: once it has been silent too long, it's declared missing and they close naming it
-  (rule 7), and they're final when it's back. The default network loses one report in five.
-  Should a line repeat its last report until it has a receipt, to make that rare?
+None.
 
 ## What must always hold
 1. No bale is counted twice, and none is made up.
@@ -29,6 +21,8 @@
     hadn't received by then.
 11. A line weighs no bale while it's in maintenance.
 12. Without `--maintenance`, a run is just as it would be if there were no such option.
+13. Once any copy of a line's last report arrives, no shift that ends during that stop waits for the
+    line. The line repeats the report until it knows that one has, or the stop ends.
 
 ## Other rules
 ### Closing a shift
@@ -65,11 +59,16 @@
 ### Maintenance
 - A stop runs from FROM up to, but not including, UNTIL. One line's stops count as one if they
   overlap or touch. Every node knows them from the start, and through any crash.
-- At FROM the line sends one last report, with every bale that has no receipt, however many. It
-  sends none if a crash has it down then, even one that begins at that instant. A crash or cut that
-  ends at that instant is over first.
-- It then weighs, sends and receives nothing, and restarts at UNTIL unless a crash has it down. The
-  timeline shows a crash during a stop as usual, with "restarts" at its end, but the line stays off.
+- At FROM the line stops weighing, and sends its last report, with every bale that has no receipt,
+  however many. It repeats that every 30 seconds until it has a receipt for it, or the stop ends. A
+  receipt for an earlier report isn't enough, even if it covers every bale.
+- A crash only interrupts this, even one that has the line down at FROM. If it restarts during the
+  stop without that receipt, it sends the report at once, and the 30 seconds run from then. A crash
+  or cut that begins or ends at the instant of FROM does so first.
+- With that receipt the line is silent, even after a crash. It goes back to work at UNTIL, unless a
+  crash has it down. The timeline shows a crash during a stop as usual, with "restarts" at its end.
+- Until the report arrives, the shift that the stop interrupts and any earlier one that the line
+  hasn't accounted for treat it as if it had crashed, so that no short total is final (rules 6, 8).
 - A line has accounted for a shift that ends at FROM or later, but before UNTIL, if the shift began
   at FROM or later, or once a watermark at FROM or later counts. That shift then neither names the
   line nor waits for it, however late it closes. So it can be final before an earlier one is.
@@ -97,6 +96,8 @@
   growing from where they were. In the simulation, all nodes have the same clock.
 - A crashed line weighs no bales. One that's cut off goes on weighing.
 - Outages of one kind on one node count as one if they overlap or touch.
+- If a line's `--crash` and `--cut` end at the same instant, it restarts first. So the report that
+  it sends then is lost, and it's heard 30 seconds later.
 - The network recovers when the last shift and the last outage are both over. Messages that it had
   already delayed still arrive late. The empty shifts that close meanwhile aren't printed.
 - The counts of messages are of those that reached the network. "Lost" is the random loss alone,

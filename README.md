@@ -75,18 +75,21 @@ and delay are over, so one that lasts for centuries takes minutes, however few t
 - **Silence.** A line is missing once the aggregator has been up for over 5 minutes in all
   (`--silence-limit`) without hearing from it. Every 10 seconds the aggregator closes the shifts
   that are ready. It does so more often just after a start, in case it doesn't stay up for long.
-- **Maintenance.** At FROM a line sends one last report, with all of its bales that have no receipt,
-  and is switched off. It restarts at UNTIL, unless a crash has it down, and its silence is counted
-  from then. One line's stops count as one if they overlap or touch.
+- **Maintenance.** At FROM a line stops weighing, and sends a last report, with all of its bales
+  that have no receipt. It repeats that every 30 seconds, and at once after a crash, until it has a
+  receipt for that very report, and then goes silent. It goes back to work at UNTIL, unless a crash
+  has it down, and its silence is counted from then. One line's stops count as one if they overlap
+  or touch.
 - **Accounting for a shift.** A line has done so once a watermark past the shift's end counts. If
   the shift ends at FROM or later, but before UNTIL, a watermark from FROM is enough, and if it also
   began at FROM or later, none is needed.
 - **Final shifts.** A closed shift waits for each line that hasn't accounted for it. It's final the
   moment that it waits for none, at its closing or when a report arrives.
-- **Crashes.** A line saves its bale count, its latest time and the bales that have no receipt. The
-  aggregator saves its books, which bales and watermarks have arrived, each line's silence, and when
-  each shift became final. Each keeps the maintenance schedule, saves before it sends, and loses its
-  timers in a crash. A save is taken to be all or nothing, and never lost.
+- **Crashes.** A line saves its bale count, its latest time, the bales that have no receipt, and the
+  latest watermark that has one. The aggregator saves its books, which bales and watermarks have
+  arrived, each line's silence, and when each shift became final. Each keeps the maintenance
+  schedule, saves before it sends, and loses its timers in a crash. A save is taken to be all or
+  nothing, and never lost.
 
 In src/, the nodes are line.stet and aggregator.stet, with its records, inbox and ledger.
 protocol.stet and silence.stet run them for the proofs, and simulation.stet does so for the command.
@@ -94,13 +97,12 @@ protocol.stet and silence.stet run them for the proofs, and simulation.stet does
 ## Limits that you could meet
 - **One dead line keeps shifts from being final.** They close without it, but every shift from its
   last counting watermark on waits until it's back, however long that takes.
-- **A lost last report holds up the shift that maintenance interrupts.** That report is sent once,
-  and not at all by a line that's down. Without it, the aggregator can't tell if it has all of the
-  shift's bales. So once the line has been silent too long it's declared missing after all, and that
-  shift closes naming it, and is final only when it's back. So does an earlier shift that the line
-  hadn't accounted for. The default network loses one report in five. Shifts that are
-  wholly within the stop don't name or wait for the line, but can't close until that shift has.
-  A last report that's only late can get the line named too, but the wait ends when it arrives.
+- **The shift that maintenance interrupts waits until the line's last report arrives.** Without it,
+  the aggregator can't tell if it has all of the shift's bales. One lost copy costs only 30 seconds,
+  but a crash or a cut can keep every copy out. Then, once the line has been silent too long, it's
+  declared missing after all, and that shift closes naming it. It's final only when a copy arrives,
+  or the line is back. The same goes for an earlier shift that the line hadn't accounted for. Shifts
+  that are wholly within the stop don't name or wait for the line, but can't close until those have.
 - **A named line may have lost nothing.** A shift names every line that's missing when it closes,
   even one whose bales were all in.
 - **A restarted aggregator can name a line that's well,** since it closes shifts before it listens.

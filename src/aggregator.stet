@@ -52,6 +52,8 @@ pub fn Aggregator.restart(edit self, now: Time) {
 pub fn Aggregator.receive(edit self, report: Report, now: Time) -> Receipt {
   require report.line < @records.inboxes.size
   claim result.line == report.line and result.bale_count == @records.inboxes[report.line].first_gap
+  claim result.watermark_time
+    == min(report.watermark.time, @records.inboxes[report.line].watermark.time)
   claim @clock == now and every line in 0..@records.inboxes.size {
     @records.silence(line) == if line == report.line { 0 } else { (old self).silence_at(line, now) }
   }
@@ -74,7 +76,9 @@ pub fn Aggregator.receive(edit self, report: Report, now: Time) -> Receipt {
 
   // The shifts that weren't looked at wait for the same lines as before.
   proof no_other_shift_is_ready(old @records, @records, report.line)
-  Receipt { line: report.line, bale_count: @records.inboxes[report.line].first_gap }
+  inbox = @records.inboxes[report.line]
+  watermark_time = min(report.watermark.time, inbox.watermark.time)
+  Receipt { line: report.line, bale_count: inbox.first_gap, watermark_time }
 }
 
 // How long a line will have been silent by `now`, if the aggregator stays up and doesn't hear it.

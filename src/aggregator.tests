@@ -31,6 +31,13 @@ test "a receipt stops at the first bale that hasn't arrived" {
     == [0, 2, 2]
 }
 
+test "a receipt gives its own report's watermark once that counts, and never a later one" {
+  var aggregator = new_aggregator()
+  later = Report { ..bale_report(1), watermark: Watermark { time: 50, bale_count: 2 } }
+  reports = [later, bale_report(0), later]
+  expect reports.map(report => aggregator.receive(report, 60).watermark_time) == [0, 10, 50]
+}
+
 test "a line is missing only once its silence is over the limit" {
   var aggregator = new_aggregator()
   aggregator.hear(1, 90)
@@ -128,7 +135,8 @@ test "a bale whose receipt was lost in a crash isn't counted again" {
   var aggregator = new_aggregator()
   _ = aggregator.receive(bale_report(0), 10)
   aggregator = Aggregator.start(aggregator.records, 20, 50)
-  expect aggregator.receive(bale_report(0), 50) == Receipt { line: 1, bale_count: 1 }
+  expect aggregator.receive(bale_report(0), 50)
+    == Receipt { line: 1, bale_count: 1, watermark_time: 10 }
   expect aggregator.records.ledger.total(0, :paper) == 500
 }
 

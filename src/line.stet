@@ -1,7 +1,7 @@
 // The rules of a sorting line's node. Each method is one step: whoever runs the node saves its
 // `journal` after the step, and only then sends the report that the step returned.
 import ./bales { Bale, Kilograms, Material, Time }
-import ./maintenance { Schedule }
+import ./maintenance { Schedule, Stop }
 import ./messages { Receipt, Report, Watermark }
 
 // How often a line reports, in milliseconds, whether or not it has anything to send again.
@@ -18,6 +18,8 @@ pub type Journal {
   // since a bale stamped before a watermark that was already sent would break that promise.
   pub readonly clock: Time = 0,
   pub readonly confirmed_count: Size = 0,
+  // The latest watermark time that a receipt has given.
+  pub readonly confirmed_time: Time? = none,
   pub readonly unconfirmed: Deque<Bale> = Deque(),
   pub readonly weighed: ProofOnly<List<Bale>> = proof_only([]),
 }
@@ -55,6 +57,22 @@ fn Journal.report(self, take bales: List<Bale>) -> Report {
   Report { line: @line, bales, watermark: Watermark { time: @clock, bale_count: @bale_count() } }
 }
 
+fn Journal.oldest_unconfirmed(self, count: Size) -> List<Bale> {
+  List.filled_by(min(@unconfirmed.size, count), at => @unconfirmed[at])
+}
+
+// The stop that the line is in. A clock that's set back doesn't return it to one that's over.
+pub fn Journal.current_stop(self, now: Time) -> Stop? {
+  stop = try @schedule.stop_at(now)
+  if @clock < stop.until { stop } else { none }
+}
+
+// Whether the line is in a stop, and has a receipt for its last report.
+pub fn Journal.has_signed_off(self, now: Time) -> Bool {
+  stop = @current_stop(now) else return false
+  @unconfirmed.is_empty() and @confirmed_time is some(time) and time >= stop.from
+}
+
 pub type Line { pub readonly journal: Journal, pub readonly next_report_at: Time }
   // A bale that has been weighed stays as it is, and a promise stays kept.
   claim every method {
@@ -73,7 +91,7 @@ pub fn Line.start(take journal: Journal, now: Time) -> Line {
   Line { journal, next_report_at: now }
 }
 
-// A crash and a new start, which keep nothing but the journal.
+// A new start, which keeps nothing but the journal: after a crash, or as a stop begins or ends.
 pub fn Line.restart(edit self, now: Time) {
   claim identical(self, Line.start(old @journal, now))
 
@@ -119,17 +137,27 @@ pub fn Line.weigh(edit self, material: Material, kilograms: Kilograms, now: Time
 }
 
 // If a report is due, returns it: a fresh watermark, and the oldest bales that have no receipt.
+// During a stop it's the line's last report, which has all of them, so that any one copy is enough.
 pub fn Line.tick(edit self, now: Time) -> Report? {
-  // Whatever its clock has done, a line is never more than one interval from its next report.
+  // Whatever its clock has done, a line is never more than one interval from its next report, until
+  // it has signed off.
   claim now < @next_report_at <= now + report_interval
-  claim (result is none) == (now < old @next_report_at <= now + report_interval)
-  claim if result is none { @next_report_at == old @next_report_at }
+  claim if now < old @next_report_at <= now + report_interval {
+    result is none and @next_report_at == old @next_report_at
+  } else {
+    (result is none) == (old @journal).has_signed_off(now)
+      and @next_report_at == now + report_interval
+  }
+
   claim if result is some(report) {
     @journal.bears_out(report)
       and report.watermark.time >= now
       and report.watermark.bale_count == @journal.confirmed_count + @journal.unconfirmed.size
-      and @next_report_at == now + report_interval
-      and report.bales == @journal.unconfirmed.items().first_items(batch_size)
+      and if (old @journal).current_stop(now) is none {
+        report.bales == @journal.unconfirmed.items().first_items(batch_size)
+      } else {
+        report.bales == @journal.unconfirmed.items()
+      }
   }
 
   claim @journal.weighed == old @journal.weighed
@@ -139,22 +167,12 @@ pub fn Line.tick(edit self, now: Time) -> Report? {
   if 0 < @next_report_at - now <= report_interval { return none }
   @next_report_at = now + report_interval
   @journal.clock = max(@journal.clock, now)
-  backlog = @journal.unconfirmed
-  @journal.report(List.filled_by(min(backlog.size, batch_size), at => backlog[at]))
-}
+  if @journal.current_stop(now) is none {
+    return @journal.report(@journal.oldest_unconfirmed(batch_size))
+  }
 
-// The last report before the line is switched off for maintenance. There's no chance to send
-// another batch, so it has every bale that has no receipt.
-pub fn Line.sign_off(edit self, now: Time) -> Report {
-  claim @journal.bears_out(result) and result.watermark.time >= now
-  claim result.watermark.bale_count == @journal.weighed.size
-  claim result.bales == @journal.unconfirmed.items()
-  claim @journal.weighed == old @journal.weighed
-  claim @journal.confirmed_count == old @journal.confirmed_count
-
-  @journal.clock = max(@journal.clock, now)
-  backlog = @journal.unconfirmed
-  @journal.report(List.filled_by(backlog.size, at => backlog[at]))
+  if @journal.has_signed_off(now) { return none }
+  @journal.report(@journal.oldest_unconfirmed(@journal.unconfirmed.size))
 }
 
 // Forgets the bales that a receipt covers. An old or repeated receipt changes nothing.
@@ -163,6 +181,7 @@ pub fn Line.receive(edit self, receipt: Receipt) {
   claim @journal.confirmed_count == max(old @journal.confirmed_count, receipt.bale_count)
   claim @journal.weighed == old @journal.weighed and @next_report_at == old @next_report_at
 
+  @journal.confirmed_time = max(@journal.confirmed_time else 0, receipt.watermark_time)
   while @journal.confirmed_count < receipt.bale_count {
     @journal.unconfirmed.pop_front()
     @journal.confirmed_count += 1

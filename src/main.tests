@@ -621,20 +621,20 @@ test "a stop may begin at 0s, and every line may be in maintenance at once" with
     """)
 }
 
-test "if the last report is lost, only the shift that the stop interrupts names the line"
+test "if no last report arrives, only the shift that the stop interrupts names the line"
     with scenarios {
   options = "{no_faults} --lines 2 --shifts 3 --maintenance 2:10h-50h --timeline"
   with_tool(() => {
-    result = run_command("{options} --cut 2:9h55m30s-10h1s")
+    result = run_command("{options} --cut 2:9h55m30s-50h")
     expect result.exit_code == 0
     expect result.stdout.lines()[2..14] == [
       "09:55:30  line 2 is cut off",
       "10:00:00  line 2 goes into maintenance",
-      "10:00:01  line 2 is reconnected",
       "16:00:40  line 2 is declared missing",
       "16:00:40  shift 2 is closed with line 2 missing",
       "24:00:40  shift 3 is closed with no line missing",
       "24:00:40  shift 3 is final: 11,991 kg, including 0 kg of corrections",
+      "50:00:00  line 2 is reconnected",
       "50:00:00  line 2 comes out of maintenance",
       "50:00:00  line 2 is heard from again",
       "50:00:00  shift 2 is corrected: 794 kg of steel, line 2's bale 45, weighed at 09:55:41",
@@ -642,7 +642,7 @@ test "if the last report is lost, only the shift that the stop interrupts names 
       "",
     ]
 
-    books = run_command("{options} --cut 2:9h55m30s-10h1s --as-of 30h").stdout
+    books = run_command("{options} --cut 2:9h55m30s-50h --as-of 30h").stdout
     expect books.lines().filter(line => line.starts_with("Shift"))[1..] == [
       "Shift 2, 08:00:00 to 16:00:00, closed with line 2 missing, waiting for line 2",
       "Shift 3, 16:00:00 to 24:00:00, closed with no line missing, final at 24:00:40",
@@ -739,7 +739,8 @@ test "a line that's cut off repeats its last report until it's reconnected" with
 
 test "a lost last report does no harm if no shift ends during the stop" with scenarios {
   with_tool(() => {
-    result = run_command("{no_faults} --maintenance 2:10h-12h --cut 2:9h59m-11h --timeline")
+    result =
+      run_command("{no_faults} --maintenance 2:10h-12h --cut 2:9h59m-{each(11, 12)}h --timeline")
     expect result.exit_code == 0
     expect not result.stdout.contains("declared") and not result.stdout.contains("with line")
   })
@@ -754,9 +755,11 @@ test "maintenance of the aggregator, or of a line that isn't there, is refused" 
   })
 }
 
-test "the help describes maintenance" with scenarios {
+test "the help describes maintenance, with its limit" with scenarios {
   with_tool(() => {
-    expect run_command("--help").stdout.contains("--maintenance LINE:FROM-UNTIL  switch a line off")
+    help = run_command("--help").stdout
+    expect help.contains("--maintenance LINE:FROM-UNTIL  switch a line off")
+    expect help.contains("Until its last report arrives")
   })
 }
 

@@ -10,4 +10,6 @@ pub data Report { line: Size, bales: List<Bale>, watermark: Watermark }
   where every bale in bales { bale.line == line }
 
 // From the aggregator to a line: its first `bale_count` bales are saved, and needn't be sent again.
-pub data Receipt { line: Size, bale_count: Size }
+// `watermark_time` is that of the report that it answers, or an earlier one if that doesn't count
+// yet. So a receipt for one report can't be taken for a later one's.
+pub data Receipt { line: Size, bale_count: Size, watermark_time: Time }

@@ -29,7 +29,8 @@ pub data Options {
   max_outage: Length = 3h,      // the longest random crash or cut
   crash: List<Window>,          // also crash a node, as in 2:7h-9h or aggregator:7h-9h
   cut: List<Window>,            // also cut a node off from the network, in the same form
-  // switch a line off as planned, so no shift that ends meanwhile waits for it, as in 2:10h-50h
+  // switch a line off as planned, as in 2:10h-50h. Until its last report arrives, a shift that
+  // began before FROM can still wait for it. After that, none that ends during the stop does
   maintenance: List<LineWindow>,
   timeline: Bool,   // first print each outage, closing and correction as it happened
   as_of: Elapsed?,  // print the books as the aggregator had them at this time

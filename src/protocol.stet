@@ -115,13 +115,6 @@ pub fn Plant.tick_line(edit self, id: Size, now: Time) {
   if @lines[id].tick(now) is some(report) { @reports.push(report) }
 }
 
-pub fn Plant.sign_off(edit self, id: Size, now: Time) {
-  require id < @lines.size
-
-  @note_time(id, now)
-  @reports.push(@lines[id].sign_off(now))
-}
-
 fn Plant.note_time(edit self, id: Size, now: Time) {
   require id < @lines.size
 
@@ -209,7 +202,9 @@ pub fn Plant.exchange(edit self, id: Size, now: Time) {
     inbox.watermark.time >= (old @aggregator.records.inboxes)[other].watermark.time
   }
 
+  has_signed_off = @lines[id].journal.has_signed_off(now)
   @tick_line(id, now)
+  if has_signed_off { return }
   @deliver_report(@reports.size - 1, now)
   @deliver_receipt(@receipts.size - 1)
 }
@@ -230,7 +225,8 @@ pub fn Plant.stop_cleanly(edit self, id: Size, now: Time, arrival: Time) {
     }
   }
 
-  @sign_off(id, now)
+  @restart_line(id, now)
+  @tick_line(id, now)
   spec report = @reports[@reports.size - 1]
   @deliver_report(@reports.size - 1, arrival)
 

@@ -8,7 +8,6 @@ type Step =
   | wait(u8)
   | weigh(LineId, Material, Weight)
   | tick_line(LineId)
-  | sign_off(LineId)
   | tick_aggregator
   | deliver_report(age: u8)
   | deliver_receipt(age: u8)
@@ -35,7 +34,6 @@ test "a final shift matches the scales, and after any steps and a recovery, all 
         scales.get_or_insert((now / shift_length, material), 0) += kilograms
       }
       :tick_line(id) => plant.tick_line(id, now)
-      :sign_off(id) => plant.sign_off(id, now)
       :tick_aggregator => plant.tick_aggregator(now)
       :deliver_report(age) => if plant.reports.size > 0 {
         plant.deliver_report((-1 - Int(age)).floor_mod(plant.reports.size), now)

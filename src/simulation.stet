@@ -206,9 +206,7 @@ fn Simulation.step(edit self) {
   }
 }
 
-fn Simulation.is_down(self, node: Node) -> Bool {
-  @troubles.has(node, :crash) or @troubles.has(node, :maintenance)
-}
+fn Simulation.is_down(self, node: Node) -> Bool { @troubles.has(node, :crash) }
 
 fn Simulation.schedule_bale(edit self, id: Size) {
   time = @now + @bale_rng.between(1, 2 * @plan.bale_interval - 1)
@@ -220,7 +218,7 @@ fn Simulation.press(edit self, id: Size) {
   typical = typical_kilograms(material)
   kilograms = @bale_rng.between(typical - typical / 5, typical + typical / 5)
   @schedule_bale(id)
-  if @is_down(:line(id)) { return }
+  if @is_down(:line(id)) or @troubles.has(:line(id), :maintenance) { return }
 
   @scales.push(Bale { line: id, number: @bale_counts[id], material, kilograms, weighed_at: @now })
   @bale_counts[id] += 1
@@ -322,18 +320,25 @@ fn Simulation.send(edit self, message: Message) {
 }
 
 fn Simulation.begin(edit self, outage: Outage) {
-  was_down = @is_down(outage.node)
   if not @troubles.begin(outage) { return }
   @history.push((@now, :began(outage.node, outage.trouble)))
-  if outage.trouble is :maintenance and outage.node is :line(id) and not was_down {
-    @send(:report(@lines[id].sign_off(@now)))
-  }
+
+  // This has the line send its last report at once.
+  if outage.trouble is :maintenance and not @is_down(outage.node) { @restart(outage.node) }
 }
 
 fn Simulation.end(edit self, outage: Outage) {
   if not @troubles.end(outage) { return }
   @history.push((@now, :ended(outage.node, outage.trouble)))
-  if outage.trouble is not :cut and not @is_down(outage.node) { @restart(outage.node) }
+  if outage.trouble is :cut or @is_down(outage.node) { return }
+
+  // If a crash and a stop end together, the line restarts just once.
+  if not @is_stop_about_to_end(outage.node) { @restart(outage.node) }
+}
+
+fn Simulation.is_stop_about_to_end(self, node: Node) -> Bool {
+  :line(id) = node else return false
+  @troubles.has(node, :maintenance) and @lines[id].journal.current_stop(@now) is none
 }
 
 fn Simulation.restart(edit self, node: Node) {

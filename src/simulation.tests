@@ -140,13 +140,13 @@ test "an outage may outlast the work" {
   expect outcome.corrections.size == outcome.scales.count(bale => bale.line == 0)
 }
 
-// When line 0's reports were sent, in seconds, for those that arrived in the first five minutes.
+// The seconds in which line 0's reports arrived, in the first five minutes.
 fn report_times(take outages: List<Outage>) -> List<Int> {
   var simulation = Simulation.new(Plan { ..calm, bale_interval: 1_000_000 * minute, outages })
   var times = List<Int>()
   while simulation.now < 5 * minute {
     simulation.step()
-    times.push_unique(simulation.contacts[0].watermark_time / 1000)
+    times.push_unique(simulation.contacts[0].heard_at / 1000)
   }
 
   times
@@ -162,13 +162,20 @@ test "a line sends one last report as a stop begins, and its next as the stop en
     == [0, 30, 40, 250, 280]
 }
 
-test "a line sends no last report if it's down or cut off at that instant" {
-  (stop, trouble) = (seconds_out(:maintenance, 40, 250), each(Trouble.crash, Trouble.cut))
-  expect report_times([stop, seconds_out(trouble, each(35, 40), 50)]) == [0, 30, 250, 280]
-  expect report_times([stop, seconds_out(trouble, 35, 40)]) == [0, 30, 40, 250, 280]
+test "a last report that a crash holds up comes at the restart, and after a cut at the next repeat" {
+  (stop, from) = (seconds_out(:maintenance, 40, 250), each(35, 40))
+  expect report_times([stop, seconds_out(:crash, from, 50)]) == [0, 30, 50, 250, 280]
+  expect report_times([stop, seconds_out(:cut, from, 50)]) == [0, 30, 70, 250, 280]
+  expect report_times([stop, seconds_out(each(Trouble.crash, Trouble.cut), 35, 40)])
+    == [0, 30, 40, 250, 280]
 }
 
-test "a line restarts only when both its stop and its crash are over" {
+test "a crash adds no message once a line has signed off, even if it ends with the stop" {
+  (stop, crash) = (seconds_out(:maintenance, 40, 250), seconds_out(:crash, 50, each(60, 250)))
+  expect audited_run([stop, crash]).traffic == audited_run([stop]).traffic
+}
+
+test "a line goes back to work only when both its stop and its crash are over" {
   stop = seconds_out(:maintenance, 40, 250)
   expect report_times([stop, seconds_out(:crash, 50, each(60, 250))]) == [0, 30, 40, 250, 280]
   expect report_times([stop, seconds_out(:crash, each(50, 250), 260)]) == [0, 30, 40, 260, 290]
@@ -205,8 +212,9 @@ test "a message reaches its recipient unless that node is down or cut off" {
 
   simulation.deliver(:report(report))
   expect simulation.aggregator.records.inboxes[0].has_arrived(0) == (node != :aggregator)
-  simulation.deliver(:receipt(Receipt { line: 0, bale_count: 1 }))
-  expect simulation.lines[0].journal.unconfirmed.is_empty() == (node != :line(0))
+  simulation.deliver(:receipt(Receipt { line: 0, bale_count: 1, watermark_time: 0 }))
+  expect simulation.lines[0].journal.unconfirmed.is_empty()
+    == (node != :line(0) or trouble is :maintenance)
 }
 
 test "a message leaves its sender unless that node is cut off" {
@@ -217,7 +225,7 @@ test "a message leaves its sender unless that node is cut off" {
 
   simulation.send(:report(report))
   expect (simulation.agenda.next() is none) == (node == :line(0))
-  simulation.send(:receipt(Receipt { line: 0, bale_count: 1 }))
+  simulation.send(:receipt(Receipt { line: 0, bale_count: 1, watermark_time: 0 }))
   expect (simulation.agenda.next() is none) == (node == :aggregator)
 }
 
@@ -472,8 +480,14 @@ test "a line sends its last report every 30 seconds and at each restart, until o
     var message_count = 0
     if second == due and not has_arrived {
       due += 30
-      has_arrived = under_way.is_empty()
-      if not under_way.any(it => it.is_of_line) {
+
+      // Outages that end together do so in order, so a line may restart just before it's
+      // reconnected.
+      ending = mishaps.filter(it => it.is_of_line and it.from + it.length == second)
+      is_too_soon =
+        second > from and ending.any(it => it.is_crash) and ending.last()?.is_crash == false
+      if not under_way.any(it => it.is_of_line) and not is_too_soon {
+        has_arrived = under_way.is_empty()
         message_count = if has_arrived { 2 } else { 1 }
       }
     }

@@ -58,10 +58,10 @@ quickly --lines 2 --shifts 100000 --shift-length 2s --bale-interval 1s --cut 2:0
   --as-of 30000y --timeline
 [ "$(grep -c 'is final' out)" -eq 100000 ]
 
-# Very many shifts that are final during a stop, while shifts 25 to 31 wait for its lost last
-# report. Nothing else is lost, or the other line would fall behind.
+# Very many shifts that are final during a stop, while shifts 25 to 31 wait for a last report
+# that's cut off. Nothing else is lost, or the other line would fall behind.
 quickly --lines 2 --shifts 100000 --shift-length 2s --bale-interval 1s --maintenance 2:61s-60h \
-  --cut 2:50s-62s --loss 0 --delay 0 --random-crashes 0 --random-cuts 0 --as-of 59h --timeline
+  --cut 2:50s-60h --loss 0 --delay 0 --random-crashes 0 --random-cuts 0 --as-of 59h --timeline
 [ "$(grep -c 'is final' out)" -eq 99993 ]
 grep -q '^Shift 31, .* waiting for line 2$' out
 
