@@ -85,11 +85,11 @@ and delay are over, so one that lasts for centuries takes minutes, however few t
   began at FROM or later, none is needed.
 - **Final shifts.** A closed shift waits for each line that hasn't accounted for it. It's final the
   moment that it waits for none, at its closing or when a report arrives.
-- **Crashes.** A line saves its bale count, its latest time, the bales that have no receipt, and the
-  latest watermark that has one. The aggregator saves its books, which bales and watermarks have
-  arrived, each line's silence, and when each shift became final. Each keeps the maintenance
-  schedule, saves before it sends, and loses its timers in a crash. A save is taken to be all or
-  nothing, and never lost.
+- **Crashes.** A line saves its bale count, its latest time, the bales that have no receipt, the
+  latest watermark that has one, and its last report. The aggregator saves its books, which bales
+  and watermarks have arrived, each line's silence, and when each shift became final. Each keeps the
+  maintenance schedule, saves before it sends, and loses its timers in a crash. A save is taken to
+  be all or nothing, and never lost.
 
 In src/, the nodes are line.stet and aggregator.stet, with its records, inbox and ledger.
 protocol.stet and silence.stet run them for the proofs, and simulation.stet does so for the command.

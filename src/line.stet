@@ -21,6 +21,9 @@ pub type Journal {
   // The latest watermark time that a receipt has given.
   pub readonly confirmed_time: Time? = none,
   pub readonly unconfirmed: Deque<Bale> = Deque(),
+  // The last report of its latest stop, until it weighs again. The repeats share it, so that they
+  // take no longer for a long backlog.
+  last_report: Frozen<Report>? = none,
   pub readonly weighed: ProofOnly<List<Bale>> = proof_only([]),
 }
   // A line holds on to every bale until it has a receipt for it.
@@ -29,6 +32,9 @@ pub type Journal {
   claim every number, bale in @weighed { bale.line == @line and bale.number == number }
   // A line weighs no bale while it's in maintenance.
   claim every bale in @weighed { not @schedule.covers(bale.weighed_at) }
+  claim if @last_report is some(report) {
+    @bears_out(report.value) and @is_covered_by(report.value)
+  }
 
 pub fn Journal.new(line: Size, take schedule: Schedule = Schedule.new()) -> Journal {
   Journal { line, schedule }
@@ -51,14 +57,21 @@ pub spec fn Journal.bears_out(self, report: Report) -> Bool {
     and every bale in report.bales { @has_weighed(bale) }
 }
 
+// The report has every bale that has no receipt, and its watermark covers them all.
+pub spec fn Journal.is_covered_by(self, report: Report) -> Bool {
+  report.watermark.bale_count == @weighed.size
+    and every number in @confirmed_count..@weighed.size { report.bales.has(@weighed[number]) }
+}
+
 fn Journal.bale_count(self) -> Size { @confirmed_count + @unconfirmed.size }
 
 fn Journal.report(self, take bales: List<Bale>) -> Report {
   Report { line: @line, bales, watermark: Watermark { time: @clock, bale_count: @bale_count() } }
 }
 
-fn Journal.oldest_unconfirmed(self, count: Size) -> List<Bale> {
-  List.filled_by(min(@unconfirmed.size, count), at => @unconfirmed[at])
+// A report of the oldest bales that have no receipt.
+fn Journal.backlog_report(self, max_count: Size) -> Frozen<Report> {
+  Frozen.of(@report(List.filled_by(min(@unconfirmed.size, max_count), at => @unconfirmed[at])))
 }
 
 // The stop that the line is in. A clock that's set back doesn't return it to one that's over.
@@ -131,6 +144,7 @@ pub fn Line.weigh(edit self, material: Material, kilograms: Kilograms, now: Time
     weighed_at: @journal.clock,
   }
 
+  @journal.last_report = none
   @journal.unconfirmed.push_back(bale)
   @journal.weighed = proof_only(@journal.weighed + [bale])
   @journal.report([bale])
@@ -138,7 +152,7 @@ pub fn Line.weigh(edit self, material: Material, kilograms: Kilograms, now: Time
 
 // If a report is due, returns it: a fresh watermark, and the oldest bales that have no receipt.
 // During a stop it's the line's last report, which has all of them, so that any one copy is enough.
-pub fn Line.tick(edit self, now: Time) -> Report? {
+pub fn Line.tick(edit self, now: Time) -> Frozen<Report>? {
   // Whatever its clock has done, a line is never more than one interval from its next report, until
   // it has signed off.
   claim now < @next_report_at <= now + report_interval
@@ -150,13 +164,13 @@ pub fn Line.tick(edit self, now: Time) -> Report? {
   }
 
   claim if result is some(report) {
-    @journal.bears_out(report)
-      and report.watermark.time >= now
-      and report.watermark.bale_count == @journal.confirmed_count + @journal.unconfirmed.size
-      and if (old @journal).current_stop(now) is none {
-        report.bales == @journal.unconfirmed.items().first_items(batch_size)
+    @journal.bears_out(report.value)
+      and if (old @journal).current_stop(now) is some(stop) {
+        report.watermark.time >= stop.from and @journal.is_covered_by(report.value)
       } else {
-        report.bales == @journal.unconfirmed.items()
+        report.watermark.time >= now
+          and report.watermark.bale_count == @journal.confirmed_count + @journal.unconfirmed.size
+          and report.bales == @journal.unconfirmed.items().first_items(batch_size)
       }
   }
 
@@ -167,12 +181,11 @@ pub fn Line.tick(edit self, now: Time) -> Report? {
   if 0 < @next_report_at - now <= report_interval { return none }
   @next_report_at = now + report_interval
   @journal.clock = max(@journal.clock, now)
-  if @journal.current_stop(now) is none {
-    return @journal.report(@journal.oldest_unconfirmed(batch_size))
-  }
-
+  stop = @journal.current_stop(now) else return @journal.backlog_report(batch_size)
   if @journal.has_signed_off(now) { return none }
-  @journal.report(@journal.oldest_unconfirmed(@journal.unconfirmed.size))
+  if @journal.last_report is some(report) and report.watermark.time >= stop.from { return report }
+  @journal.last_report = @journal.backlog_report(@journal.unconfirmed.size)
+  @journal.last_report
 }
 
 // Forgets the bales that a receipt covers. An old or repeated receipt changes nothing.

@@ -7,7 +7,7 @@ pub data Watermark { time: Time, bale_count: Size }
 
 // From a line to the aggregator. With no bales, it's just a sign of life and a new watermark.
 pub data Report { line: Size, bales: List<Bale>, watermark: Watermark }
-  where every bale in bales { bale.line == line }
+  where every bale in bales { bale.line == line and bale.number < watermark.bale_count }
 
 // From the aggregator to a line: its first `bale_count` bales are saved, and needn't be sent again.
 // `watermark_time` is that of the report that it answers, or an earlier one if that doesn't count

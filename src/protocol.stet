@@ -112,7 +112,7 @@ pub fn Plant.tick_line(edit self, id: Size, now: Time) {
   require id < @lines.size
 
   @note_time(id, now)
-  if @lines[id].tick(now) is some(report) { @reports.push(report) }
+  if @lines[id].tick(now) is some(report) { @reports.push(report.value) }
 }
 
 fn Plant.note_time(edit self, id: Size, now: Time) {

@@ -45,7 +45,7 @@ pub data Outcome {
   traffic: Traffic,
 }
 
-type Message = report(Report) | receipt(Receipt)
+type Message = report(Frozen<Report>) | receipt(Receipt)
 
 // The sender and the recipient.
 fn Message.route(self) -> (Node, Node) {
@@ -225,7 +225,7 @@ fn Simulation.press(edit self, id: Size) {
   @backlogged_lines.add(id)
 
   // allow(slow-guard): the check that the line isn't in maintenance is one binary search.
-  @send(:report(@lines[id].weigh(material, kilograms, @now)))
+  @send(:report(Frozen.of(@lines[id].weigh(material, kilograms, @now))))
 }
 
 fn Simulation.wake_line(edit self, id: Size) {
@@ -282,7 +282,7 @@ fn Simulation.deliver(edit self, message: Message) {
   (_, recipient) = message.route()
   if @is_down(recipient) or @troubles.has(recipient, :cut) { return }
   match message {
-    :report(report) => @deliver_report(report)
+    :report(report) => @deliver_report(report.value)
     :receipt(receipt) => @deliver_receipt(receipt)
   }
 }

@@ -259,7 +259,7 @@ test "a late report counts as contact, but doesn't set the watermark back" {
   simulation.now = 900
   for time in [500, 300] {
     watermark = Watermark { time, bale_count: 1 }
-    simulation.deliver(:report(Report { line: 0, bales: [], watermark }))
+    simulation.deliver_report(Report { line: 0, bales: [], watermark })
   }
 
   expect simulation.contacts[0] == Contact { heard_at: 900, watermark_time: 500 }
@@ -301,7 +301,7 @@ test "a check that closes several shifts announces them all before it calls any 
   var simulation = Simulation.new(Plan { ..calm, line_count: 1 })
   simulation.now = 41 * minute
   watermark = Watermark { time: simulation.now, bale_count: 0 }
-  simulation.deliver(:report(Report { line: 0, bales: [], watermark }))
+  simulation.deliver_report(Report { line: 0, bales: [], watermark })
   simulation.wake_aggregator()
   expect simulation.history.map(((_, news)) => news)
     is [:closed(0, _), :closed(1, _), :final(0, _), :final(1, _)]

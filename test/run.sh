@@ -76,5 +76,13 @@ quickly --lines 1 --shifts 31 --bale-interval 1s --cut 1:0s-240h --maintenance 1
   --loss 0 --random-crashes 0 --random-cuts 0 --as-of 249h
 [ "$(grep -c 'final at' out)" -eq 31 ]
 
+# That report is repeated very many times: into a cut, with restarts, and then with thousands of
+# copies that arrive before any receipt does.
+backlog="--lines 1 --shifts 31 --bale-interval 1s --loss 0 --random-crashes 0 --random-cuts 0"
+quickly $backlog --cut 1:0s-9000h --maintenance 1:240h-9001h \
+  $(seq 20001 40000 | awk '{ print "--crash 1:" $1 "m-" $1 "m20s" }')
+grep -q '^Shift 30, .* final at 9000:' out
+quickly $backlog --cut 1:0s-240h --maintenance 1:240h-1y --repeat 100 --delay 100 --max-delay 1y
+
 # Fifty lines for a week.
 audited --lines 50 --shifts 21 --random-crashes 200 --random-cuts 200
