@@ -746,6 +746,45 @@ test "a lost last report does no harm if no shift ends during the stop" with sce
   })
 }
 
+test "a line in maintenance isn't declared missing once the work is final" with scenarios {
+  options = "{no_faults} --lines 2 --shifts 1 --maintenance 2:9h-20h --cut 2:8h59m-19h --timeline"
+  with_tool(() => {
+    expect run_command(options).stdout.lines()[2..7] == [
+      "08:59:00  line 2 is cut off",
+      "09:00:00  line 2 goes into maintenance",
+      "19:00:00  line 2 is reconnected",
+      "20:00:00  line 2 comes out of maintenance",
+      "",
+    ]
+  })
+}
+
+test "nor is it if its last report never arrives" with scenarios {
+  options = "{no_faults} --lines 2 --shifts 1 --shift-length 1h --bale-interval 10m"
+    + " --maintenance 2:1h10m-4h --cut 2:1h9m-4h1s --timeline --as-of 5h"
+  expect_output(options, """
+    01:00:40  shift 1 is closed with no line missing
+    01:00:40  shift 1 is final: 5,958 kg, including 0 kg of corrections
+    01:09:00  line 2 is cut off
+    01:10:00  line 2 goes into maintenance
+    04:00:00  line 2 comes out of maintenance
+    04:00:01  line 2 is reconnected
+
+    Books as of 05:00:00
+
+    Shift 1, 00:00:00 to 01:00:00, closed with no line missing, final at 01:00:40
+      kg         total  corrections    sum
+      paper        497            0    497
+      cardboard  1,052            0  1,052
+      plastic    1,711            0  1,711
+      aluminum       0            0      0
+      steel      2,698            0  2,698
+      all        5,958            0  5,958
+
+    Audit passed: the books match the scales.
+    """)
+}
+
 test "maintenance of the aggregator, or of a line that isn't there, is refused" with scenarios {
   with_tool(() => {
     expect run_command("--maintenance {each("aggregator:1h-2h", "2:2h-1h", "0:1h-2h", "2")}")
