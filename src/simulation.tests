@@ -323,7 +323,8 @@ fn Plan.has_stop(self, line: Size, time: Time) -> Bool {
 // The timeline declares a line missing just once for each silence, agrees with each closed shift on
 // who is missing, and has every correction. It calls each shift worked final, in order, with the
 // time that the books give and the weight that the scales do. Once a line has had a stop, a shift
-// may leave it out though it's missing, and shifts may be final out of order.
+// may leave it out though it's missing, and shifts may be final out of order. During a stop, it's
+// declared missing only as a shift that was worked closes naming it.
 fn Outcome.expect_true_timeline(self, plan: Plan) {
   var missing = Set<Size>(), corrections = List<Correction>(), final_times = Map<Size, Time>()
   var stopped = Set<Size>()
@@ -332,7 +333,10 @@ fn Outcome.expect_true_timeline(self, plan: Plan) {
       :missing(line) => {
         expect not missing.has(line)
         expect not plan.has_stop(line, time) or @history.any(((at, other)) => {
-          at == time and other is :closed(_, closed) and closed.missing_lines.has(line)
+          at == time
+            and other is :closed(shift, closed)
+            and shift < plan.shift_count
+            and closed.missing_lines.has(line)
         })
 
         missing.add(line)
@@ -522,6 +526,23 @@ test "on any network, a line in maintenance goes on trying until its last report
       }
     }
   }
+}
+
+type ShiftCount = u32 where 1 <= it <= 3
+
+test "the timeline is true if no last report arrives, whether the stop is in the work or after it" (
+  shift_count: ShiftCount,
+  stops: [PlannedStop; 3],
+  is_crash: Bool,
+) {
+  set_time_limit(120s)
+  var plan = Plan { ..calm, shift_count }
+  plan.add_stops(stops)
+  trouble: Trouble = if is_crash { :crash } else { :cut }
+  plan.outages += plan.outages.map(stop => Outage { ..stop, trouble })
+  outcome = run(plan)
+  expect audit.findings(plan, outcome) == []
+  outcome.expect_true_timeline(plan)
 }
 
 test "a last report brings in a backlog of many batches" {
