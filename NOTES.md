@@ -74,7 +74,7 @@ None.
   line nor waits for it, however late it closes. So it can be final before an earlier one is.
 - A line in maintenance isn't declared missing, and isn't named by a shift that it has accounted
   for. If it holds up another shift and has been silent too long, it's declared missing as that
-  shift closes.
+  shift closes, but only if that shift was worked.
 - A line's silence starts again at each UNTIL, even if it was missing. The timeline doesn't declare
   it missing a second time unless it has been heard from in between.
 - A shift that ends at UNTIL or later treats the line as usual.

@@ -247,8 +247,8 @@ fn Simulation.wake_aggregator(edit self) {
   for shift in first_open..@aggregator.records.ledger.closed.size {
     closed = @aggregator.records.ledger.closed[shift]
 
-    // A line in maintenance is only missing if a shift has to close without its bales.
-    @declare_missing(closed.missing_lines)
+    // A line in maintenance is only missing if a shift that was worked has to close without it.
+    if shift < @plan.shift_count { @declare_missing(closed.missing_lines) }
     @history.push((@now, :closed(shift, closed)))
     @closings.push(Closing { time: @now, contacts: @contacts })
   }

@@ -342,11 +342,14 @@ fn Outcome.expect_true_timeline(self, plan: Plan) {
         missing.add(line)
       }
       :back(line) => expect missing.swap_remove(line)
-      :closed(_, closed) => expect closed.missing_lines
-        == missing
-          .filter(line => not stopped.has(line) or closed.missing_lines.has(line))
-          .keys()
-          .sorted()
+      :closed(shift, closed) => {
+        named = closed.missing_lines.filter(line => {
+          shift < plan.shift_count or missing.has(line) or not plan.has_stop(line, time)
+        })
+
+        expect named
+          == missing.filter(line => not stopped.has(line) or named.has(line)).keys().sorted()
+      }
       :corrected(correction) => corrections.push(correction)
       :final(shift, figures) => {
         weighed = @scales.filter(bale => bale.weighed_at / plan.shift_length == shift)
