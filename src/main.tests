@@ -785,6 +785,48 @@ test "nor is it if its last report never arrives" with scenarios {
     """)
 }
 
+test "a line that restarts during its stop is said to be still in maintenance" with scenarios {
+  options = "{no_faults} --lines 2 --shifts 2 --shift-length 1h --bale-interval 10m"
+    + " --silence-limit 10m --maintenance 2:30m-5h --crash 2:25m-40m7s --crash 2:1h10m-1h20m"
+    + " --crash 2:4h-5h --timeline --as-of 6h"
+  expect_output(options, """
+    00:25:00  line 2 crashes
+    00:30:00  line 2 goes into maintenance
+    00:40:07  line 2 restarts, but is still in maintenance
+    01:00:40  shift 1 is closed with no line missing
+    01:00:40  shift 1 is final: 3,880 kg, including 0 kg of corrections
+    01:10:00  line 2 crashes
+    01:20:00  line 2 restarts, but is still in maintenance
+    02:00:40  shift 2 is closed with no line missing
+    02:00:40  shift 2 is final: 2,560 kg, including 0 kg of corrections
+    04:00:00  line 2 crashes
+    05:00:00  line 2 restarts
+    05:00:00  line 2 comes out of maintenance
+
+    Books as of 06:00:00
+
+    Shift 1, 00:00:00 to 01:00:00, closed with no line missing, final at 01:00:40
+      kg         total  corrections    sum
+      paper        497            0    497
+      cardboard      0            0      0
+      plastic      685            0    685
+      aluminum       0            0      0
+      steel      2,698            0  2,698
+      all        3,880            0  3,880
+
+    Shift 2, 01:00:00 to 02:00:00, closed with no line missing, final at 02:00:40
+      kg         total  corrections    sum
+      paper          0            0      0
+      cardboard    937            0    937
+      plastic        0            0      0
+      aluminum     579            0    579
+      steel      1,044            0  1,044
+      all        2,560            0  2,560
+
+    Audit passed: the books match the scales.
+    """)
+}
+
 test "maintenance of the aggregator, or of a line that isn't there, is refused" with scenarios {
   with_tool(() => {
     expect run_command("--maintenance {each("aggregator:1h-2h", "2:2h-1h", "0:1h-2h", "2")}")
