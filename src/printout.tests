@@ -1,5 +1,6 @@
 import ./helpers { calm, minute }
 import ./network { Traffic }
+import ./outages { Outage }
 import ./simulation { Figures }
 
 const one_shift = Plan { ..calm, shift_count: 1 }
@@ -55,6 +56,42 @@ test "the timeline" {
     "100:00:00  shift 1 is corrected: 800 kg of steel, line 2's bale 1, weighed at 00:01:01",
     "100:00:00  shift 1 is final: 1,850 kg, including 800 kg of corrections",
   ]
+}
+
+// These are few enough that outages often begin and end at each other's edges.
+type Minutes = Int where 0 <= it <= 4
+type LineId = Int where 0 <= it <= 1
+data Spell { line: LineId, trouble: Trouble, from: Minutes, extra_length: Minutes }
+
+fn Spell.outage(self) -> Outage {
+  (from, until) = (@from * minute, (@from + @extra_length + 1) * minute)
+  Outage { node: :line(@line), trouble: @trouble, from, until }
+}
+
+fn Plan.has_trouble(self, line: Size, trouble: Trouble, time: Time) -> Bool {
+  @outages.any(
+    it => it.node == :line(line) and it.trouble == trouble and it.from <= time < it.until
+  )
+}
+
+test "each restart says whether the line is in maintenance both before and after it" (
+  spells: [Spell; 8],
+) {
+  plan = Plan { ..one_shift, outages: spells.map(spell => spell.outage()) }
+  var expected = List<Text>()
+  for time in minute..(10 * minute) by minute {
+    for line in 0..2 {
+      if plan.has_trouble(line, :crash, time - 1) and not plan.has_trouble(line, :crash, time) {
+        stays_out = [time - 1, time].all(at => plan.has_trouble(line, :maintenance, at))
+        caveat = if stays_out { ", but is still in maintenance" } else { "" }
+        expected.push("{clock(time)}  line {line + 1} restarts{caveat}")
+      }
+    }
+  }
+
+  text = timeline(plan, simulation.run(plan))
+  said = text.lines().filter(it => it.contains("restarts") or it.contains("still"))
+  expect said.sorted().join("\n") == expected.join("\n")
 }
 
 test "the books don't call a shift final if it never was" {
