@@ -66,7 +66,9 @@ None.
   stop without that receipt, it sends the report at once, and the 30 seconds run from then. A crash
   or cut that begins or ends at the instant of FROM does so first.
 - With that receipt the line is silent, even after a crash. It goes back to work at UNTIL, unless a
-  crash has it down. The timeline shows a crash during a stop as usual, with "restarts" at its end.
+  crash has it down.
+- For a crash that ends after FROM and before UNTIL, the timeline says "restarts, but is still in
+  maintenance". For one that ends at either instant, it says just "restarts".
 - Until the report arrives, the shift that the stop interrupts and any earlier one that the line
   hasn't accounted for treat it as if it had crashed, so that no short total is final (rules 6, 8).
 - A line has accounted for a shift that ends at FROM or later, but before UNTIL, if the shift began

@@ -10,13 +10,23 @@ import ./simulation { News, Outcome, Snapshot }
 
 // One line for each piece of news, in order of time, up to and at `until` if that's given.
 pub fn timeline(plan: Plan, outcome: Outcome, until: Time? = none) -> Text {
+  schedules = plan.schedules()
   var text = ""
   for (time, news) in outcome.history {
     if until is some(end) and time > end { break }
 
     // The aggregator goes on closing empty shifts while the network recovers.
     if news is :closed(shift, _) and shift >= plan.shift_count { continue }
-    text.add("{clock(time)}  {headline(news)}\n")
+    text.add("{clock(time)}  {headline(news)}")
+
+    // A crash that ends as a stop begins is over first.
+    if news is :ended(:line(id), :crash)
+        and schedules[id].stop_at(time) is some(stop)
+        and stop.from < time {
+      text.add(", but is still in maintenance")
+    }
+
+    text.add("\n")
   }
 
   text
