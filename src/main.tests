@@ -86,6 +86,32 @@ test "a dead line can't hold a shift open while the aggregator keeps restarting"
   })
 }
 
+test "a run goes on until a missing line is heard from again" with scenarios {
+  options = "{no_faults} --lines 2 --shifts 1 --shift-length 1h --bale-interval 10m"
+    + " --crash 2:2h-3h --timeline --as-of 4h"
+  expect_output(options, """
+    01:00:40  shift 1 is closed with no line missing
+    01:00:40  shift 1 is final: 5,958 kg, including 0 kg of corrections
+    02:00:00  line 2 crashes
+    02:04:40  line 2 is declared missing
+    03:00:00  line 2 restarts
+    03:00:00  line 2 is heard from again
+
+    Books as of 04:00:00
+
+    Shift 1, 00:00:00 to 01:00:00, closed with no line missing, final at 01:00:40
+      kg         total  corrections    sum
+      paper        497            0    497
+      cardboard  1,052            0  1,052
+      plastic    1,711            0  1,711
+      aluminum       0            0      0
+      steel      2,698            0  2,698
+      all        5,958            0  5,958
+
+    Audit passed: the books match the scales.
+    """)
+}
+
 test "the timeline and the books say when each shift is final" with scenarios {
   options = "{no_faults} --lines 2 --shifts 2 --cut 2:7h30m-9h --timeline"
   expect_output(options, """
