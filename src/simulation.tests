@@ -364,6 +364,8 @@ fn Outcome.expect_true_timeline(self, plan: Plan) {
     }
   }
 
+  // Every line is well by the end, so only a limit that names healthy lines can leave one missing.
+  expect missing.is_empty() or plan.silence_limit <= report_interval
   expect corrections == @corrections
   expect final_times == @final_times.filter((shift, _) => shift < plan.shift_count)
 }
@@ -546,6 +548,33 @@ test "the timeline is true if no last report arrives, whether the stop is in the
   outcome = run(plan)
   expect audit.findings(plan, outcome) == []
   outcome.expect_true_timeline(plan)
+}
+
+test "after a late outage, a run ends within one report, and has heard from each missing line" (
+  mishaps: [Mishap; 2],
+  silence_limit: Second,
+) {
+  outages = mishaps.map(mishap => {
+    early = mishap.outage()
+    Outage { ..early, from: early.from + 2 * minute, until: early.until + 2 * minute }
+  })
+
+  plan = Plan {
+    ..calm,
+    shift_count: 1,
+    shift_length: minute,
+    silence_limit: silence_limit * 1000,
+    outages,
+  }
+
+  var simulation = Simulation.new(plan)
+  while not simulation.is_over() { simulation.step() }
+  for id in simulation.missing_lines {
+    expect simulation.contacts[id].heard_at >= plan.recovers_at()
+  }
+
+  expect simulation.now < plan.recovers_at() + report_interval + 1000
+  outcome_of(simulation).expect_true_timeline(plan)
 }
 
 test "a last report brings in a backlog of many batches" {
