@@ -102,6 +102,8 @@ None.
   it sends then is lost, and it's heard 30 seconds later.
 - The network recovers when the last shift and the last outage are both over. Messages that it had
   already delayed still arrive late. The empty shifts that close meanwhile aren't printed.
+- A run goes on while a line that's declared missing hasn't been heard from since the network
+  recovered. It doesn't wait for one that a very short silence limit has made missing again.
 - The counts of messages are of those that reached the network. "Lost" is the random loss alone,
   without those that came to a node that was down or cut off.
 - The options that give a length of time take 1 second or more, and the clock counts milliseconds.

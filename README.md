@@ -2,8 +2,8 @@
 
 Simulates a recycling plant. Sorting lines weigh bales, and an aggregator totals the weights by
 material and shift, over a network that loses, delays and repeats messages while nodes crash and
-restart. After the last shift the network recovers, the run goes on until every shift is final, and
-the books are audited.
+restart. After the last shift the network recovers, the run goes on until every shift is final and
+every missing line has been heard from, and the books are audited.
 
     stet build
     tmp/main                 # four lines, three shifts and random faults

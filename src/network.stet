@@ -15,7 +15,7 @@ pub data Traffic { sent: Int = 0, lost: Int = 0, repeated: Int = 0, delayed: Int
 pub type Network {
   faults: Faults,
   rng: random.Rng,
-  recovers_at: Time,
+  pub readonly recovers_at: Time,
   // When the network will have recovered, and delivered every message that it delayed.
   pub readonly settles_at: Time,
   pub readonly traffic: Traffic = Traffic {},

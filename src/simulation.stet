@@ -82,6 +82,9 @@ type Simulation {
   backlogged_lines: Set<Size> = Set(),
   // The lines that the history shows as missing.
   missing_lines: Set<Size> = Set(),
+  // Those of them that haven't been heard from since the network recovered. The run can't wait for
+  // the rest, since a short silence limit may always have some line missing.
+  unheard_lines: Set<Size> = Set(),
   // The weight of the corrections that the history shows, by shift.
   corrected_kilograms: Map<Int, Int> = Map(),
   // How many of the shifts worked the history shows as final.
@@ -186,7 +189,9 @@ fn Simulation.is_over(self) -> Bool {
   // long, and the run stops to let the audit say what's wrong.
   if @now > @network.settles_at + (@scales.size + 3) * report_interval { return true }
 
-  @final_shift_count >= @plan.shift_count and @backlogged_lines.is_empty()
+  @final_shift_count >= @plan.shift_count
+    and @backlogged_lines.is_empty()
+    and @unheard_lines.is_empty()
 }
 
 fn Simulation.has_event_by(self, time: Time) -> Bool {
@@ -260,6 +265,7 @@ fn Simulation.declare_missing(edit self, lines: [Size]) {
   for id in lines {
     if not @missing_lines.has(id) {
       @missing_lines.add(id)
+      if @contacts[id].heard_at < @network.recovers_at { @unheard_lines.add(id) }
       @history.push((@now, :missing(id)))
     }
   }
@@ -294,6 +300,7 @@ fn Simulation.deliver_report(edit self, report: Report) {
 
   edit aggregator = @aggregator
   if @missing_lines.swap_remove(report.line) { @history.push((@now, :back(report.line))) }
+  _ = @unheard_lines.swap_remove(report.line)
 
   earlier_count = aggregator.records.ledger.corrections.size
   final_count = aggregator.records.final_times.size
