@@ -50,3 +50,21 @@ test "each option reaches its own part of the plan" {
   expect outages.map(outage => outage.until - outage.from).max() is some(longest)
     and 11_000 < longest <= 12_000
 }
+
+// Why a command line is refused, or none if it's accepted. Nothing is run.
+fn refusal_of(command_line: Str) -> Text? {
+  args = command_line.words().map(word => "{word}")
+  _ = cli.parse<Options>("baletally", args) catch e { return "{e}" }
+  none
+}
+
+test "an absurd size is refused, by the option's name" {
+  (command_line, option) = each(
+    ("--lines 4000000000", "--lines"),
+    ("--random-crashes 4000000000", "--random-crashes"),
+    ("--cut 1:0s-30000y", "--cut"),
+    ("--shift-length 1s --crash 2:1s-60d", "--crash"),
+  )
+
+  expect refusal_of(command_line) is some(message) and message.contains(option)
+}
