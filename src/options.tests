@@ -68,3 +68,42 @@ test "an absurd size is refused, by the option's name" {
 
   expect refusal_of(command_line) is some(message) and message.contains(option)
 }
+
+fn expect_limit(option: Str, at_limit: Str, over_limit: Str) {
+  expect refusal_of(at_limit) is none
+  expect refusal_of(over_limit) is some(message) and message.contains(option)
+}
+
+test "each count may be a million, and no more" (excess: u32) {
+  option = each("--lines", "--random-crashes", "--random-cuts")
+  expect_limit(option, "{option} 1000000", "{option} {1_000_001 + Int(excess)}")
+}
+
+// The two limits cross at shifts of 315,360 ms.
+type ShiftMilliseconds = Int where 1000 <= it <= 700_000
+
+test "each time may be 10 years or a million shifts, whichever is less, and no more" (
+  shift_length: ShiftMilliseconds,
+  excess: u32,
+) {
+  limit = min(87_600 * 3_600_000, 1_000_000 * shift_length)
+  for (option, prefix) in [
+    ("--crash", "1:0s-1s --crash aggregator:1s-"),
+    ("--cut", "1:0s-1s --cut 2:1s-"),
+    ("--maintenance", "1:0s-1s --maintenance 2:1s-"),
+    ("--max-delay", ""),
+    ("--max-outage", ""),
+  ] {
+    start = "--shift-length {shift_length}ms {option} {prefix}"
+    expect_limit(option, "{start}{limit}ms", "{start}{limit + 1 + excess}ms")
+  }
+
+  (start, count) = ("--shift-length {shift_length}ms --shifts", limit / shift_length)
+  expect_limit("--shifts", "{start} {count}", "{start} {count + 1 + excess}")
+}
+
+test "one shift may last 10 years, and the times that don't lengthen a run have no such limit" {
+  start = "--shifts 1 --shift-length"
+  expect_limit("--shifts", "{start} 10y", "{start} {each("87600h1ms", "30000y")}")
+  expect refusal_of("--bale-interval 30000y --silence-limit 30000y --as-of 30000y") is none
+}
