@@ -63,8 +63,15 @@ below).
     50:00:00  line 2 comes out of maintenance
 
 The command exits with 1 if the audit fails, 2 for a bad option, and 3 if the output couldn't be
-written. A year of 50 lines takes about 20 seconds and 180 MB. A run goes on until its last outage
-and delay are over, so one that lasts for centuries takes minutes, however few the shifts.
+written. A year of 50 lines takes about 20 seconds and 180 MB.
+
+These are bad options, though exactly the limit is allowed:
+- `--lines`, `--random-crashes` or `--random-cuts` over 1,000,000.
+- Any UNTIL, `--max-delay`, `--max-outage`, or length of all the shifts together, that's over 10y
+  (87600h) or over 1,000,000 shift lengths.
+
+A run near these limits can still be long or large, and one that's near several may not fit in
+memory. It goes on until its last outage and delay are over, however few the shifts.
 
 ## The nodes' rules
 - **Watermarks.** A line numbers its bales. A watermark is a time and a count, and says that every

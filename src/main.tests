@@ -368,7 +368,7 @@ test "a time for the books that makes no sense is refused" with scenarios {
 
 test "options that make no sense are refused" with scenarios {
   with_tool(() => {
-    expect run_command("--lines 0") == refusal("--lines must be at least 1")
+    expect run_command("--lines 0") == refusal("--lines must be 1 to 1000000")
     expect run_command("--loss 101") == refusal("--loss must be 0 to 100")
     expect run_command("--shift-length 0s") == refusal("--shift-length: must be at least 1s")
     expect run_command("--cut 5:1h-2h") == refusal("--cut names a line that the plant doesn't have")
@@ -376,8 +376,18 @@ test "options that make no sense are refused" with scenarios {
       == refusal("--crash names a line that the plant doesn't have")
     expect run_command("--cut 2:2h-1h")
       == refusal("--cut must be a node, a start and a later end, as in 2:7h-9h or aggregator:0s-5m")
+  })
+}
+
+test "sizes over the limits are refused" with scenarios {
+  with_tool(() => {
+    expect run_command("--lines 1000001") == refusal("--lines must be 1 to 1000000")
+    expect run_command("--cut 1:0s-87600h1s")
+      == refusal("--cut must end within 10y, and within 1,000,000 shift lengths")
+    expect run_command("--shift-length 1s --crash 2:1s-1000001s")
+      == refusal("--crash must end within 10y, and within 1,000,000 shift lengths")
     expect run_command("--shifts 4000000000 --shift-length 1000h")
-      == refusal("the shifts last too long for the clock")
+      == refusal("--shifts must last at most 10y in all, and at most 1,000,000 shift lengths")
   })
 }
 

@@ -5,37 +5,51 @@ import ./network { Faults, Percent }
 import ./outages { Node, Outage, Trouble }
 import ./plan { Count, Plan }
 
-// The range of a Duration, in milliseconds. A few such times can be added up without overflow.
-const max_time = (1 << 60) / 1000
+// These limits keep a slip of the keyboard from exhausting memory, or seeming to hang.
+const max_count = 1_000_000
+const max_time = 87600h
 
+type LineCount = Int where 1 <= it <= max_count
+type OutageCount = Int where 0 <= it <= max_count
 type Length = Duration where it >= 1s, "must be at least 1s"
 type Elapsed = Duration where it >= 0s, "must be at least 0s"
 
 // Simulates a recycling plant's sorting lines and their aggregator on a faulty network, and prints
 // each shift's totals and corrections.
 pub data Options {
-  seed: Int = 1,                // decides the bales and the faults
-  lines: Count = 4,             // how many sorting lines there are
-  shifts: Count = 3,            // how many shifts they work
-  shift_length: Length = 8h,    // how long each shift lasts
-  bale_interval: Length = 15m,  // the average time between a line's bales
-  silence_limit: Length = 5m,   // a line that's silent for longer is declared missing
-  loss: Percent = 20,           // the percentage of messages that are lost
-  repeat: Percent = 10,         // the percentage that arrive twice
-  delay: Percent = 10,          // the percentage that are delayed
-  max_delay: Length = 10m,      // the longest delay
-  random_crashes: u32 = 4,      // how many crashes strike at random
-  random_cuts: u32 = 8,         // how many times a node is cut off at random
-  max_outage: Length = 3h,      // the longest random crash or cut
-  crash: List<Window>,          // also crash a node, as in 2:7h-9h or aggregator:7h-9h
-  cut: List<Window>,            // also cut a node off from the network, in the same form
+  seed: Int = 1,                    // decides the bales and the faults
+  lines: LineCount = 4,             // how many sorting lines there are
+  shifts: Count = 3,                // how many shifts they work
+  shift_length: Length = 8h,        // how long each shift lasts
+  bale_interval: Length = 15m,      // the average time between a line's bales
+  silence_limit: Length = 5m,       // a line that's silent for longer is declared missing
+  loss: Percent = 20,               // the percentage of messages that are lost
+  repeat: Percent = 10,             // the percentage that arrive twice
+  delay: Percent = 10,              // the percentage that are delayed
+  max_delay: Length = 10m,          // the longest delay
+  random_crashes: OutageCount = 4,  // how many crashes strike at random
+  random_cuts: OutageCount = 8,     // how many times a node is cut off at random
+  max_outage: Length = 3h,          // the longest random crash or cut
+  crash: List<Window>,              // also crash a node, as in 2:7h-9h or aggregator:7h-9h
+  cut: List<Window>,                // also cut a node off from the network, in the same form
   // switch a line off as planned, as in 2:10h-50h. Until its last report arrives, a shift that
   // began before FROM can still wait for it. After that, none that ends during the stop does
   maintenance: List<LineWindow>,
   timeline: Bool,   // first print each outage, closing and correction as it happened
   as_of: Elapsed?,  // print the books as the aggregator had them at this time
 }
-  where shifts <= max_time / shift_length.ms(), "the shifts last too long for the clock",
+  where is_within_limits(shift_length * shifts, shift_length),
+    "--shifts must last at most 10y in all, and at most 1,000,000 shift lengths",
+    is_within_limits(max_delay, shift_length),
+    "--max-delay must be at most 10y, and at most 1,000,000 shift lengths",
+    is_within_limits(max_outage, shift_length),
+    "--max-outage must be at most 10y, and at most 1,000,000 shift lengths",
+    crash.all(window => is_within_limits(window.until, shift_length)),
+    "--crash must end within 10y, and within 1,000,000 shift lengths",
+    cut.all(window => is_within_limits(window.until, shift_length)),
+    "--cut must end within 10y, and within 1,000,000 shift lengths",
+    maintenance.all(stop => is_within_limits(stop.window.until, shift_length)),
+    "--maintenance must end within 10y, and within 1,000,000 shift lengths",
     has_lines(lines, crash), "--crash names a line that the plant doesn't have",
     has_lines(lines, cut), "--cut names a line that the plant doesn't have",
     has_lines(lines, maintenance.map(stop => stop.window)),
@@ -50,7 +64,7 @@ pub Options is cli.Cli {
 pub fn Options.plan(self) -> Plan {
   var plan = Plan {
     seed: @seed,
-    line_count: @lines,
+    line_count: u32(@lines),
     shift_count: @shifts,
     shift_length: @shift_length.ms(),
     bale_interval: @bale_interval.ms(),
@@ -61,8 +75,8 @@ pub fn Options.plan(self) -> Plan {
       + @maintenance.map(stop => stop.window.outage(:maintenance)),
   }
 
-  plan.add_random_outages(:crash, @random_crashes, @max_outage.ms())
-  plan.add_random_outages(:cut, @random_cuts, @max_outage.ms())
+  plan.add_random_outages(:crash, u32(@random_crashes), @max_outage.ms())
+  plan.add_random_outages(:cut, u32(@random_cuts), @max_outage.ms())
   plan
 }
 
@@ -112,6 +126,10 @@ fn Window.outage(self, trouble: Trouble) -> Outage {
 // The simulation's clock counts whole milliseconds.
 fn is_in_order(from: Duration, until: Duration) -> Bool { from >= 0s and from.ms() < until.ms() }
 
+fn is_within_limits(length: Duration, shift_length: Duration) -> Bool {
+  length <= max_time and length <= shift_length * max_count
+}
+
 fn parse_node(name: Str) -> Node? {
   if name == "aggregator" { return :aggregator }
   number = try name.to_int()
@@ -119,7 +137,7 @@ fn parse_node(name: Str) -> Node? {
   :line(try Size.of(number - 1))
 }
 
-fn has_lines(line_count: Count, windows: [Window]) -> Bool {
+fn has_lines(line_count: LineCount, windows: [Window]) -> Bool {
   not windows.any(window => window.node is :line(id) and id >= line_count)
 }
 
