@@ -48,6 +48,12 @@ pub spec fn Inbox.accounts_for(self, shift: Int, shift_length: Span) -> Bool {
   }
 }
 
+// Whether the watermark that counts is from `now`, or from a stop that's under way then.
+pub spec fn Inbox.is_up_to_date(self, now: Int) -> Bool {
+  @watermark.time >= now
+    or any stop in @schedule.stops { stop.covers(now) and stop.from <= @watermark.time }
+}
+
 // No progress is undone: no bale or watermark is forgotten.
 pub spec fn Inbox.is_kept_by(self, later: Inbox) -> Bool {
   later.watermark.time >= @watermark.time

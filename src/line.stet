@@ -131,6 +131,7 @@ pub fn Line.weigh(edit self, material: Material, kilograms: Kilograms, now: Time
   }
 
   claim @journal.confirmed_count == old @journal.confirmed_count
+  claim @journal.confirmed_time == old @journal.confirmed_time
 
   // A busy line never puts off its retries.
   claim @next_report_at == old @next_report_at
@@ -176,6 +177,7 @@ pub fn Line.tick(edit self, now: Time) -> Frozen<Report>? {
 
   claim @journal.weighed == old @journal.weighed
   claim @journal.confirmed_count == old @journal.confirmed_count
+  claim @journal.confirmed_time == old @journal.confirmed_time
 
   // A report that's further off than the interval is due too, since the clock has been set back.
   if 0 < @next_report_at - now <= report_interval { return none }
@@ -183,15 +185,23 @@ pub fn Line.tick(edit self, now: Time) -> Frozen<Report>? {
   @journal.clock = max(@journal.clock, now)
   stop = @journal.current_stop(now) else return @journal.backlog_report(batch_size)
   if @journal.has_signed_off(now) { return none }
-  if @journal.last_report is some(report) and report.watermark.time >= stop.from { return report }
-  @journal.last_report = @journal.backlog_report(@journal.unconfirmed.size)
-  @journal.last_report
+  if @journal.last_report is some(saved) and saved.watermark.time >= stop.from { return saved }
+  report = @journal.backlog_report(@journal.unconfirmed.size)
+
+  // This says where the report has each bale.
+  prove every number in @journal.confirmed_count..@journal.weighed.size {
+    report.bales[number - @journal.confirmed_count] == @journal.weighed[number]
+  }
+
+  @journal.last_report = report
+  report
 }
 
 // Forgets the bales that a receipt covers. An old or repeated receipt changes nothing.
 pub fn Line.receive(edit self, receipt: Receipt) {
   require receipt.line == @journal.line and receipt.bale_count <= @journal.bale_count()
   claim @journal.confirmed_count == max(old @journal.confirmed_count, receipt.bale_count)
+  claim @journal.confirmed_time == max((old @journal.confirmed_time) else 0, receipt.watermark_time)
   claim @journal.weighed == old @journal.weighed and @next_report_at == old @next_report_at
 
   @journal.confirmed_time = max(@journal.confirmed_time else 0, receipt.watermark_time)

@@ -42,6 +42,7 @@ pub type Plant {
   claim every receipt in @receipts {
     receipt.line < @lines.size
       and receipt.bale_count <= @aggregator.records.inboxes[receipt.line].first_gap
+      and receipt.watermark_time <= @aggregator.records.inboxes[receipt.line].watermark.time
   }
   // No bale is made up or altered.
   claim every bale in @aggregator.records.ledger.entered {
@@ -53,6 +54,10 @@ pub type Plant {
     journal.confirmed_count <= inbox.first_gap and every held: Watermark {
       if inbox.holds(held) { journal.keeps_promise(held) }
     }
+  }
+  // A line never takes a watermark to count before it does.
+  claim every id, inbox in @aggregator.records.inboxes {
+    if @lines[id].journal.confirmed_time is some(time) { time <= inbox.watermark.time }
   }
   // No watermark that has arrived is forgotten, even in a crash.
   claim every report in @delivered {
@@ -190,9 +195,9 @@ pub fn Plant.exchange(edit self, id: Size, now: Time) {
   // none.
   claim @lines[id].journal.unconfirmed.size <= max(old @lines[id].journal.unconfirmed.size - 1, 0)
 
-  // If it then has none, the watermark that it has just sent counts.
+  // If it then has none, the watermark that it has just sent counts, or in a stop its last one.
   claim if @lines[id].journal.unconfirmed.is_empty() {
-    @aggregator.records.inboxes[id].watermark.time >= now
+    @aggregator.records.inboxes[id].is_up_to_date(now)
   }
 
   claim @lines[id].next_report_at == now + report_interval
@@ -205,13 +210,45 @@ pub fn Plant.exchange(edit self, id: Size, now: Time) {
   has_signed_off = @lines[id].journal.has_signed_off(now)
   @tick_line(id, now)
   if has_signed_off { return }
-  @deliver_report(@reports.size - 1, now)
+
+  // Either kind of report has the oldest bale that has no receipt.
+  spec journal = @lines[id].journal
+  prove journal.unconfirmed.is_empty()
+    or @reports[@reports.size - 1].bales.has(journal.weighed[journal.confirmed_count])
+  @answer(@reports.size - 1, now)
+}
+
+// A report gets through, and so does its receipt.
+fn Plant.answer(edit self, index: Size, now: Time) {
+  require index < @reports.size
+
+  spec report = (old @reports)[index]
+  spec id = report.line
+  spec sender = (old @lines)[id]
+  claim @lines.size == old @lines.size and @scales == old @scales
+  claim @lines[id].journal.weighed == sender.journal.weighed
+  claim @lines[id].next_report_at == sender.next_report_at
+  claim @lines[id].journal.confirmed_count >= sender.journal.confirmed_count
+  claim every bale in report.bales { bale.number != @lines[id].journal.confirmed_count }
+  claim if report.watermark.bale_count <= @lines[id].journal.confirmed_count {
+    @aggregator.records.inboxes[id].watermark.time >= report.watermark.time
+  }
+
+  claim every other, line in @lines { other == id or identical(line, (old @lines)[other]) }
+  claim every other, inbox in @aggregator.records.inboxes {
+    (old @aggregator.records.inboxes)[other].is_kept_by(inbox)
+  }
+
+  @deliver_report(index, now)
   @deliver_receipt(@receipts.size - 1)
 }
 
-// A line is switched off at `now`, and its last report gets through at `arrival`.
+// A line in a stop sends its last report at `now`, for the first time or again, and that copy gets
+// through at `arrival`.
 pub fn Plant.stop_cleanly(edit self, id: Size, now: Time, arrival: Time) {
-  require id < @lines.size
+  require id < @lines.size and now >= @lines[id].next_report_at
+  require @lines[id].journal.current_stop(now) is not none
+  require not @lines[id].journal.has_signed_off(now)
 
   // Whatever its backlog, the line has then accounted for every shift that ends during a stop that
   // had begun by `now`.
@@ -225,7 +262,6 @@ pub fn Plant.stop_cleanly(edit self, id: Size, now: Time, arrival: Time) {
     }
   }
 
-  @restart_line(id, now)
   @tick_line(id, now)
   spec report = @reports[@reports.size - 1]
   @deliver_report(@reports.size - 1, arrival)
@@ -257,7 +293,7 @@ fn Plant.exchange_all(edit self, now: Time) {
       backlog = @lines[done].journal.unconfirmed.size
       @lines[done].next_report_at == now + report_interval
         and backlog <= max((old @lines)[done].journal.unconfirmed.size - 1, 0)
-        and (backlog > 0 or @aggregator.records.inboxes[done].watermark.time >= now)
+        and (backlog > 0 or @aggregator.records.inboxes[done].is_up_to_date(now))
     }
 
     @exchange(id, now)
@@ -382,6 +418,17 @@ pub proof fn shift_is_final_once_it_waits_for_no_line(plant: Plant, shift: Size)
   claim records.final_times.has(shift)
     == (shift < records.ledger.closed.size
       and every inbox in records.inboxes { inbox.accounts_for(shift, records.ledger.shift_length) })
+}
+
+// A line only goes silent once it has accounted for every shift that ends during its stop.
+pub proof fn no_shift_waits_for_a_signed_off_line(plant: Plant, id: Size, now: Time, shift: Size) {
+  require id < plant.lines.size and plant.lines[id].journal.has_signed_off(now)
+
+  spec inbox = plant.aggregator.records.inboxes[id]
+  spec length = plant.aggregator.records.ledger.shift_length
+  claim inbox.schedule.covers(now) and every stop in inbox.schedule.stops {
+    if stop.covers(now) and stop.covers((shift + 1) * length) { inbox.accounts_for(shift, length) }
+  }
 }
 
 // No bale is ever weighed by a line that the aggregator takes to be in maintenance.
