@@ -163,9 +163,10 @@ for it. The nodes' rules, above, say how it can tell.
 
 ### Maintenance
 - A line has accounted for any shift that begins and ends during one of its stops, with no report.
-- Once a line's last report arrives, it has accounted for every shift that ends during that stop,
-  whatever its backlog. That's proved if nothing else happens in the plant while the report is on
-  its way, and otherwise only tested.
+- Once any copy of a line's last report arrives, it has accounted for every shift that ends during
+  that stop, whatever its backlog, and whatever happened while the copy was on its way.
+- A line goes silent only during a stop, and only once it has accounted for every shift that ends
+  during it. That the receipt for its last report does silence it is only tested.
 - A shift that closes while a line is in maintenance doesn't name it, if the line has accounted for
   that shift. If it hasn't, it can still be named and declared missing (see the limits above). When
   the timeline declares a line missing is only tested.
@@ -181,11 +182,12 @@ for it. The nodes' rules, above, say how it can tell.
   report puts it off. Just after a start it's due sooner: the wait is at most the time since the
   start, or a millisecond if that's more.
 - A line whose timer goes off either reports, or has its next report due within 30 seconds, even if
-  its clock was set back. No weighing or receipt puts that off.
+  its clock was set back. No weighing or receipt puts that off. The one exception is a line that has
+  gone silent in a stop, as above.
 - Whatever came before, once the network recovers every bale gets in, and every shift that was over
   closes and is final. That takes one round of reports and receipts, or at most one for each bale of
-  the longest backlog. It's proved for rounds in which every line is on and gets through, the clocks
-  agree, nothing crashes and no more bales are weighed.
+  the longest backlog. It's proved for rounds in which every line is up and gets through, the clocks
+  agree, nothing crashes and no more bales are weighed. Lines may be in maintenance.
 
 ### The command
 - It never exits with 0 after an audit that found something.
@@ -207,7 +209,8 @@ It doesn't check how soon a shift closed or became final.
 
 ## What's only tested
 The proofs stop at the nodes. So it's only tested that the simulator stops and restarts them as they
-assume, switches a line off and on for maintenance and has it send its last report, fires their
-timers on time, and runs until the network has recovered and every shift is final. So are its faults
-and its timeline, the audit itself, the options and the printout. That the snapshot for `--as-of` is
-taken at the right instant, and so has nothing that arrived later, is only tested too.
+assume, has a line report as its stop begins and ends, fires their timers on time, and runs until
+the network has recovered, every shift is final and every missing line has been heard from. So are its
+faults and its timeline, the audit itself, the options with their limits, and the printout. That the
+snapshot for `--as-of` is taken at the right instant, and so has nothing that arrived later, is only
+tested too.

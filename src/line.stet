@@ -57,10 +57,17 @@ pub spec fn Journal.bears_out(self, report: Report) -> Bool {
     and every bale in report.bales { @has_weighed(bale) }
 }
 
-// The report has every bale that has no receipt, and its watermark covers them all.
+// The report has every bale that its watermark covers, apart from those that have a receipt.
+pub spec fn Journal.is_enough(self, report: Report) -> Bool {
+  report.watermark.bale_count <= @weighed.size
+    and every number in @confirmed_count..report.watermark.bale_count {
+      report.bales.has(@weighed[number])
+    }
+}
+
+// The same, and its watermark covers every bale so far.
 pub spec fn Journal.is_covered_by(self, report: Report) -> Bool {
-  report.watermark.bale_count == @weighed.size
-    and every number in @confirmed_count..@weighed.size { report.bales.has(@weighed[number]) }
+  @is_enough(report) and report.watermark.bale_count == @weighed.size
 }
 
 fn Journal.bale_count(self) -> Size { @confirmed_count + @unconfirmed.size }

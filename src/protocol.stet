@@ -6,9 +6,11 @@ import ./bales { Bale, Kilograms, Material, Span, Time, shift_at }
 import ./inbox { remembered_watermark_counts }
 import ./ledger { corrected_weight, weight }
 import ./line { Journal, Line, report_interval }
-import ./maintenance { Schedule }
+import ./maintenance { Schedule, Stop }
 import ./messages { Receipt, Report, Watermark }
 import ./records { Records, times_listed }
+
+data LastReport { stop: Stop, report: Report }
 
 pub type Plant {
   lines: List<Line>,
@@ -21,6 +23,8 @@ pub type Plant {
   latest_times: ProofOnly<List<Int>>,
   // Every report that has reached the aggregator.
   delivered: ProofOnly<List<Report>> = proof_only([]),
+  // Every report that a line has sent during a stop.
+  last_reports: ProofOnly<List<LastReport>> = proof_only([]),
 }
   claim @lines.size == @aggregator.records.inboxes.size
   claim every id, line in @lines { line.journal.line == id }
@@ -58,6 +62,12 @@ pub type Plant {
   // A line never takes a watermark to count before it does.
   claim every id, inbox in @aggregator.records.inboxes {
     if @lines[id].journal.confirmed_time is some(time) { time <= inbox.watermark.time }
+  }
+  // However old a last report is, it has every bale that its watermark might wait for.
+  claim every last in @last_reports {
+    last.report.line < @lines.size
+      and last.report.watermark.time >= last.stop.from
+      and @lines[last.report.line].journal.is_enough(last.report)
   }
   // No watermark that has arrived is forgotten, even in a crash.
   claim every report in @delivered {
@@ -117,7 +127,12 @@ pub fn Plant.tick_line(edit self, id: Size, now: Time) {
   require id < @lines.size
 
   @note_time(id, now)
-  if @lines[id].tick(now) is some(report) { @reports.push(report.value) }
+  current_stop = @lines[id].journal.current_stop(now)
+  report = @lines[id].tick(now) else return
+  @reports.push(report.value)
+  if current_stop is some(stop) {
+    @last_reports = proof_only(@last_reports + [LastReport { stop, report: report.value }])
+  }
 }
 
 fn Plant.note_time(edit self, id: Size, now: Time) {
@@ -243,31 +258,24 @@ fn Plant.answer(edit self, index: Size, now: Time) {
   @deliver_receipt(@receipts.size - 1)
 }
 
-// A line in a stop sends its last report at `now`, for the first time or again, and that copy gets
-// through at `arrival`.
-pub fn Plant.stop_cleanly(edit self, id: Size, now: Time, arrival: Time) {
-  require id < @lines.size and now >= @lines[id].next_report_at
-  require @lines[id].journal.current_stop(now) is not none
-  require not @lines[id].journal.has_signed_off(now)
+// A copy of a line's last report gets through, whatever has happened since it was sent.
+pub fn Plant.deliver_last_report(edit self, index: Size, stop: Stop, now: Time) {
+  proved require index < @reports.size
+  proved require @last_reports.has(LastReport { stop, report: @reports[index] })
+  proved require @lines[@reports[index].line].journal.schedule.stops.has(stop)
 
-  // Whatever its backlog, the line has then accounted for every shift that ends during a stop that
-  // had begun by `now`.
+  // Whatever its backlog, the line has then accounted for every shift that ends during that stop.
   claim every shift: Size {
-    inbox = @aggregator.records.inboxes[id]
+    inbox = @aggregator.records.inboxes[(old @reports)[index].line]
     length = @aggregator.records.ledger.shift_length
-    every stop in inbox.schedule.stops {
-      if stop.from <= now and stop.covers((shift + 1) * length) {
-        inbox.accounts_for(shift, length)
-      }
-    }
+    if stop.covers((shift + 1) * length) { inbox.accounts_for(shift, length) }
   }
 
-  @tick_line(id, now)
-  spec report = @reports[@reports.size - 1]
-  @deliver_report(@reports.size - 1, arrival)
+  spec report = @reports[index]
+  @deliver_report(index, now)
 
   // The report has every bale that its watermark covers and the aggregator might lack.
-  proof remembered_watermark_counts(@aggregator.records.inboxes[id], report.watermark)
+  proof remembered_watermark_counts(@aggregator.records.inboxes[report.line], report.watermark)
 }
 
 // A round for every line, and then the aggregator's check.

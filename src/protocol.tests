@@ -1,5 +1,3 @@
-import ./maintenance { Stop }
-
 type LineId = Int where 0 <= it <= 1
 type Weight = Int where 1 <= it <= 1000
 
