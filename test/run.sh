@@ -86,3 +86,10 @@ quickly $backlog --cut 1:0s-240h --maintenance 1:240h-1y --repeat 100 --delay 10
 
 # Fifty lines for a week.
 audited --lines 50 --shifts 21 --random-crashes 200 --random-cuts 200
+
+# Exactly the limits.
+audited --random-crashes 1000000 --random-cuts 1000000
+audited --shift-length 1s --shifts 1000000 --crash 2:1s-1000000s --as-of 0s
+audited --lines 1 --maintenance 1:1h-10y
+audited --lines 1000000 --shifts 1 --shift-length 1s --loss 0 --repeat 0 --delay 0 \
+  --random-crashes 0 --random-cuts 0
