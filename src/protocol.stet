@@ -170,9 +170,10 @@ proof fn accounted_bale_has_arrived(plant: Plant, bale: Bale) {
 
   claim plant.is_in_unless_awaited(bale)
 
-  // The line weighed nothing during a stop, so its watermark is later than the bale, and covers it.
   spec inbox = plant.aggregator.records.inboxes[bale.line]
   spec length = plant.aggregator.records.ledger.shift_length
+
+  // The line weighed nothing during a stop, so its watermark is later than the bale, and covers it.
   prove if inbox.accounts_for(shift_at(bale.weighed_at, length), length) {
     bale.weighed_at < inbox.watermark.time and bale.number < inbox.watermark.bale_count
   }
@@ -402,7 +403,6 @@ pub proof fn closed_total_is_complete(plant: Plant, bale: Bale) {
   claim every correction in ledger.corrections { correction.bale != bale }
 
   arrival_is_entered(plant, bale)
-  accounted_bale_has_arrived(plant, bale)
 }
 
 // At every moment, a watermark that has arrived counts if the bales that it covers are in the
@@ -476,7 +476,11 @@ pub proof fn final_shift_matches_the_scales(plant: Plant, shift: Size, material:
 
   // The ledger and the scales have the same bales of this shift, and may differ only in others.
   prove is_permutation(entered, weighed)
+
+  // Those others add nothing to the ledger's weight for this shift.
   other_shifts_add_no_weight(ledger.entered, ledger.shift_length, shift, material)
+
+  // Nor do they add to that of the scales.
   other_shifts_add_no_weight(plant.scales, ledger.shift_length, shift, material)
 }
 

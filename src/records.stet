@@ -203,7 +203,6 @@ pub fn Records.add_report(edit self, report: Report) {
     }
 
     invariant every done in report.bales[..at] { @inboxes[report.line].has_arrived(done.number) }
-    invariant every line, inbox in @inboxes { (old @inboxes)[line].is_kept_by(inbox) }
 
     // The rest have all arrived, so a repeat of a long report doesn't cost a look at each.
     if report.watermark.bale_count <= @inboxes[report.line].first_gap { break }
