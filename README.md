@@ -210,7 +210,7 @@ It doesn't check how soon a shift closed or became final.
 ## What's only tested
 The proofs stop at the nodes. So it's only tested that the simulator stops and restarts them as they
 assume, has a line report as its stop begins and ends, fires their timers on time, and runs until
-the network has recovered, every shift is final and every missing line has been heard from. So are its
-faults and its timeline, the audit itself, the options with their limits, and the printout. That the
-snapshot for `--as-of` is taken at the right instant, and so has nothing that arrived later, is only
-tested too.
+the network has recovered, every shift is final and every missing line has been heard from. So are
+its faults and its timeline, the audit itself, the options with their limits, and the printout. That
+the snapshot for `--as-of` is taken at the right instant, and so has nothing that arrived later, is
+only tested too.

@@ -795,7 +795,7 @@ test "a line in maintenance isn't declared missing once the work is final" with 
   })
 }
 
-test "nor is it if its last report never arrives" with scenarios {
+test "a stop after the work makes no line missing, even if no last report arrives" with scenarios {
   options = "{no_faults} --lines 2 --shifts 1 --shift-length 1h --bale-interval 10m"
     + " --maintenance 2:1h10m-4h --cut 2:1h9m-4h1s --timeline --as-of 5h"
   expect_output(options, """
