@@ -5,6 +5,13 @@ import ./helpers { calm }
 
 fn with_tool(scene: fn()) { scenarios.run(main, autostart: false, scene) }
 
+// Runs the command. The tests in command/ reach the private `main` through this.
+pub fn run_tool(options: Str) -> CommandResult {
+  var result = CommandResult {}
+  scenarios.run(main, autostart: false, () => { result = run_command(options) })
+  result
+}
+
 const no_random_outages = "--lines 2 --shifts 2 --random-crashes 0 --random-cuts 0"
 
 fn refusal(message: Str) -> CommandResult {
@@ -386,6 +393,8 @@ test "sizes over the limits are refused" with scenarios {
       == refusal("--cut must end within 10y, and within 1,000,000 shift lengths")
     expect run_command("--shift-length 1s --crash 2:1s-1000001s")
       == refusal("--crash must end within 10y, and within 1,000,000 shift lengths")
+    expect run_command("--shifts 10951")
+      == refusal("--shifts must last at most 10y in all, and at most 1,000,000 shift lengths")
     expect run_command("--shifts 4000000000 --shift-length 1000h")
       == refusal("--shifts must last at most 10y in all, and at most 1,000,000 shift lengths")
   })
