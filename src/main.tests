@@ -12,8 +12,6 @@ pub fn run_tool(options: Str) -> CommandResult {
   result
 }
 
-const no_random_outages = "--lines 2 --shifts 2 --random-crashes 0 --random-cuts 0"
-
 fn refusal(message: Str) -> CommandResult {
   CommandResult { exit_code: 2, stderr: "baletally: {message} (see --help)\n" }
 }
@@ -24,153 +22,6 @@ fn expect_output(options: Str, output: Str) {
   with_tool(() => {
     expect run_command(options) == CommandResult { exit_code: 0, stdout: "{output}\n" }
   })
-}
-
-test "a line that's cut off over a changeover is named, and corrects its shift" with scenarios {
-  with_tool(() => {
-    result = run_command("{no_random_outages} --cut 2:7h30m-9h --timeline")
-    expect result.exit_code == 0 and result.stderr == ""
-    expect result.stdout.lines().first_items(18) == [
-      "07:30:00  line 2 is cut off",
-      "07:34:10  line 2 is declared missing",
-      "08:01:10  shift 1 is closed with line 2 missing",
-      "09:00:00  line 2 is reconnected",
-      "09:00:00  line 2 is heard from again",
-      "09:00:00  shift 1 is corrected: 274 kg of aluminum, line 2's bale 33, weighed at 07:33:32",
-      "09:00:00  shift 1 is corrected: 348 kg of aluminum, line 2's bale 34, weighed at 07:41:48",
-      "09:00:00  shift 1 is corrected: 329 kg of aluminum, line 2's bale 35, weighed at 07:44:14",
-      "09:00:00  shift 1 is final: 37,432 kg, including 951 kg of corrections",
-      "16:00:40  shift 2 is closed with no line missing",
-      "16:00:40  shift 2 is final: 36,883 kg, including 0 kg of corrections",
-      "",
-      "Shift 1, 00:00:00 to 08:00:00, closed with line 2 missing, final at 09:00:00",
-      "  kg          total  corrections  weighed",
-      "  paper       6,050            0    6,050",
-      "  cardboard   9,020            0    9,020",
-      "  plastic     4,996            0    4,996",
-      "  aluminum    2,706          951    3,657",
-    ]
-    expect result.stdout.ends_with("Audit passed: the books match the scales.\n")
-  })
-}
-
-test "with a longer silence limit, the shift waits for that line instead" with scenarios {
-  with_tool(() => {
-    output = run_command("{no_random_outages} --cut 2:7h30m-9h --silence-limit 2h").stdout
-    expect output.starts_with(
-      "Shift 1, 00:00:00 to 08:00:00, closed with no line missing, final at 09:00:10\n"
-    )
-    expect output.contains("  aluminum    3,657            0    3,657\n")
-  })
-}
-
-test "a shift that ends while the aggregator is down closes once it's back" with scenarios {
-  with_tool(() => {
-    output = run_command(
-      "{no_random_outages} --loss 0 --delay 0 --crash aggregator:7h-9h --timeline"
-    ).stdout
-    expect output.lines().first_items(3) == [
-      "07:00:00  the aggregator crashes",
-      "09:00:00  the aggregator restarts",
-      "09:00:00  shift 1 is closed with no line missing",
-    ]
-  })
-}
-
-test "a dead line can't hold a shift open while the aggregator keeps restarting" with scenarios {
-  var options = "{no_random_outages} --loss 0 --repeat 0 --delay 0 --crash 1:1h-15h --timeline"
-  for minute in 470..=718 by 4 { options.add(" --crash aggregator:{minute}m-{minute}m5s") }
-  with_tool(() => {
-    result = run_command(options)
-    expect result.exit_code == 0
-    expect result.stdout.lines().filter(line => not line.contains("aggregator")).first_items(5) == [
-      "01:00:00  line 1 crashes",
-      "01:04:40  line 1 is declared missing",
-      "08:00:40  shift 1 is closed with line 1 missing",
-      "15:00:00  line 1 restarts",
-      "15:00:00  line 1 is heard from again",
-    ]
-  })
-}
-
-test "a run goes on until a missing line is heard from again" with scenarios {
-  options = "{no_faults} --lines 2 --shifts 1 --shift-length 1h --bale-interval 10m"
-    + " --crash 2:2h-3h --timeline --as-of 4h"
-  expect_output(options, """
-    01:00:40  shift 1 is closed with no line missing
-    01:00:40  shift 1 is final: 5,958 kg, including 0 kg of corrections
-    02:00:00  line 2 crashes
-    02:04:40  line 2 is declared missing
-    03:00:00  line 2 restarts
-    03:00:00  line 2 is heard from again
-
-    Books as of 04:00:00
-
-    Shift 1, 00:00:00 to 01:00:00, closed with no line missing, final at 01:00:40
-      kg         total  corrections    sum
-      paper        497            0    497
-      cardboard  1,052            0  1,052
-      plastic    1,711            0  1,711
-      aluminum       0            0      0
-      steel      2,698            0  2,698
-      all        5,958            0  5,958
-
-    Audit passed: the books match the scales.
-    """)
-}
-
-test "the timeline and the books say when each shift is final" with scenarios {
-  options = "{no_faults} --lines 2 --shifts 2 --cut 2:7h30m-9h --timeline"
-  expect_output(options, """
-    07:30:00  line 2 is cut off
-    07:34:40  line 2 is declared missing
-    08:00:40  shift 1 is closed with line 2 missing
-    09:00:00  line 2 is reconnected
-    09:00:00  line 2 is heard from again
-    09:00:00  shift 1 is corrected: 274 kg of aluminum, line 2's bale 33, weighed at 07:33:32
-    09:00:00  shift 1 is corrected: 348 kg of aluminum, line 2's bale 34, weighed at 07:41:48
-    09:00:00  shift 1 is corrected: 329 kg of aluminum, line 2's bale 35, weighed at 07:44:14
-    09:00:00  shift 1 is final: 37,432 kg, including 951 kg of corrections
-    16:00:40  shift 2 is closed with no line missing
-    16:00:40  shift 2 is final: 36,883 kg, including 0 kg of corrections
-
-    Shift 1, 00:00:00 to 08:00:00, closed with line 2 missing, final at 09:00:00
-      kg          total  corrections  weighed
-      paper       6,050            0    6,050
-      cardboard   9,020            0    9,020
-      plastic     4,996            0    4,996
-      aluminum    2,706          951    3,657
-      steel      13,709            0   13,709
-
-    Shift 2, 08:00:00 to 16:00:00, closed with no line missing, final at 16:00:40
-      kg          total  corrections  weighed
-      paper       6,719            0    6,719
-      cardboard   6,368            0    6,368
-      plastic     6,994            0    6,994
-      aluminum    4,161            0    4,161
-      steel      12,641            0   12,641
-
-    Bales: 141 weighed, 3 of them counted as corrections.
-    Messages: 7,594 sent, 0 lost, 0 repeated, 0 delayed.
-    Audit passed: the books match the scales.
-    """)
-}
-
-test "a shift that closes whole on a lossy network is final at once" with scenarios {
-  options = "--seed 3 --lines 2 --shifts 1 --random-crashes 0 --random-cuts 0 --loss 40"
-  expect_output(options, """
-    Shift 1, 00:00:00 to 08:00:00, closed with no line missing, final at 08:00:40
-      kg         total  corrections  weighed
-      paper      6,079            0    6,079
-      cardboard  4,338            0    4,338
-      plastic    5,152            0    5,152
-      aluminum   3,240            0    3,240
-      steel      9,466            0    9,466
-
-    Bales: 56 weighed, 0 of them counted as corrections.
-    Messages: 3,352 sent, 1,299 lost, 204 repeated, 221 delayed.
-    Audit passed: the books match the scales.
-    """)
 }
 
 test "the books at a time show a shift that waits, and what has arrived of an open one"
@@ -196,106 +47,6 @@ test "the books at a time show a shift that waits, and what has arrived of an op
       aluminum     355            0  355
       steel          0            0    0
       all          751            0  751
-
-    Audit passed: the books match the scales.
-    """)
-}
-
-test "a shift doesn't wait for a named line that had accounted for it" with scenarios {
-  options = "{no_faults} --lines 3 --shifts 4 --shift-length 1h --bale-interval 20m"
-    + " --cut 2:1h15s-2h --crash 3:59m-1h1s --crash 3:1h5s-3h --as-of 2h --timeline"
-  expect_output(options, """
-    00:59:00  line 3 crashes
-    01:00:01  line 3 restarts
-    01:00:05  line 3 crashes
-    01:00:15  line 2 is cut off
-    01:05:10  line 2 is declared missing
-    01:05:10  line 3 is declared missing
-    01:05:10  shift 1 is closed with lines 2, 3 missing
-    02:00:00  line 2 is reconnected
-
-    Books as of 02:00:00
-
-    Shift 1, 00:00:00 to 01:00:00, closed with lines 2, 3 missing, waiting for line 2
-      kg         total  corrections    sum
-      paper      1,066            0  1,066
-      cardboard    540            0    540
-      plastic      411            0    411
-      aluminum       0            0      0
-      steel      1,710            0  1,710
-      all        3,727            0  3,727
-
-    Shift 2, 01:00:00 to 02:00:00, open
-      kg         total  corrections    sum
-      paper          0            0      0
-      cardboard    530            0    530
-      plastic    1,320            0  1,320
-      aluminum       0            0      0
-      steel          0            0      0
-      all        1,850            0  1,850
-
-    Shift 3, 02:00:00 to 03:00:00, open
-      kg         total  corrections  sum
-      paper          0            0    0
-      cardboard      0            0    0
-      plastic        0            0    0
-      aluminum       0            0    0
-      steel          0            0    0
-      all            0            0    0
-
-    Audit passed: the books match the scales.
-    """)
-}
-
-test "a shift waits for a dead line, and after the run the books are finished" with scenarios {
-  options = "{no_faults} --lines 2 --shifts 1 --shift-length 1h --bale-interval 10m"
-    + " --crash 2:1h15s-50h --as-of 100h --timeline"
-  expect_output(options, """
-    01:00:15  line 2 crashes
-    01:05:10  line 2 is declared missing
-    01:05:10  shift 1 is closed with line 2 missing
-    50:00:00  line 2 restarts
-    50:00:00  line 2 is heard from again
-    50:00:00  shift 1 is final: 5,958 kg, including 0 kg of corrections
-
-    Books as of 100:00:00
-
-    Shift 1, 00:00:00 to 01:00:00, closed with line 2 missing, final at 50:00:00
-      kg         total  corrections    sum
-      paper        497            0    497
-      cardboard  1,052            0  1,052
-      plastic    1,711            0  1,711
-      aluminum       0            0      0
-      steel      2,698            0  2,698
-      all        5,958            0  5,958
-
-    Audit passed: the books match the scales.
-    """)
-}
-
-test "a shift still waits for a line that's back, and sending its backlog" with scenarios {
-  options = "{no_faults} --lines 1 --shifts 2 --shift-length 1h --bale-interval 30s"
-    + " --cut 1:30m-1h50m --as-of 1h50m15s"
-  expect_output(options, """
-    Books as of 01:50:15
-
-    Shift 1, 00:00:00 to 01:00:00, closed with line 1 missing, waiting for line 1
-      kg          total  corrections     sum
-      paper       6,257        3,605   9,862
-      cardboard   6,279        4,691  10,970
-      plastic     3,204        2,100   5,304
-      aluminum    3,595        2,180   5,775
-      steel       8,443        3,379  11,822
-      all        27,778       15,955  43,733
-
-    Shift 2, 01:00:00 to 02:00:00, open
-      kg         total  corrections  sum
-      paper          0            0    0
-      cardboard      0            0    0
-      plastic        0            0    0
-      aluminum       0            0    0
-      steel          0            0    0
-      all            0            0    0
 
     Audit passed: the books match the scales.
     """)

@@ -1,8 +1,80 @@
 // Crashes and cuts: who is declared missing, and when each shift closes.
 import server/scenarios
-import ./tool { expected_books, no_faults, printout_of, short_shifts }
+import ./tool { expected_books, no_faults, no_random_outages, printout_of, short_shifts }
 
 with scenarios
+
+test "a line that's cut off over a changeover is named, and corrects its shift" {
+  printout = printout_of("{no_random_outages} --lines 2 --shifts 2 --cut 2:7h30m-9h --timeline")
+  expect printout.timeline == """
+    07:30:00  line 2 is cut off
+    07:34:10  line 2 is declared missing
+    08:01:10  shift 1 is closed with line 2 missing
+    09:00:00  line 2 is reconnected
+    09:00:00  line 2 is heard from again
+    09:00:00  shift 1 is corrected: 274 kg of aluminum, line 2's bale 33, weighed at 07:33:32
+    09:00:00  shift 1 is corrected: 348 kg of aluminum, line 2's bale 34, weighed at 07:41:48
+    09:00:00  shift 1 is corrected: 329 kg of aluminum, line 2's bale 35, weighed at 07:44:14
+    09:00:00  shift 1 is final: 37,432 kg, including 951 kg of corrections
+    16:00:40  shift 2 is closed with no line missing
+    16:00:40  shift 2 is final: 36,883 kg, including 0 kg of corrections
+    """
+  expect printout.books.lines().first_items(6) == [
+    "Shift 1, 00:00:00 to 08:00:00, closed with line 2 missing, final at 09:00:00",
+    "  kg          total  corrections  weighed",
+    "  paper       6,050            0    6,050",
+    "  cardboard   9,020            0    9,020",
+    "  plastic     4,996            0    4,996",
+    "  aluminum    2,706          951    3,657",
+  ]
+  expect printout.books.ends_with("Audit passed: the books match the scales.\n")
+}
+
+test "with a longer silence limit, the shift waits for that line instead" {
+  options = "{no_random_outages} --lines 2 --shifts 2 --cut 2:7h30m-9h --silence-limit 2h"
+  books = printout_of(options).books
+  expect books.lines()[0]
+    == "Shift 1, 00:00:00 to 08:00:00, closed with no line missing, final at 09:00:10"
+  expect books.contains("  aluminum    3,657            0    3,657\n")
+}
+
+test "a shift that ends while the aggregator is down closes once it's back" {
+  options = "{no_random_outages} --lines 2 --shifts 2 --loss 0 --delay 0"
+    + " --crash aggregator:7h-9h --timeline"
+  expect printout_of(options).timeline.lines().first_items(3) == [
+    "07:00:00  the aggregator crashes",
+    "09:00:00  the aggregator restarts",
+    "09:00:00  shift 1 is closed with no line missing",
+  ]
+}
+
+test "a dead line can't hold a shift open while the aggregator keeps restarting" {
+  var options = "{no_faults} --lines 2 --shifts 2 --crash 1:1h-15h --timeline"
+  for minute in 470..=718 by 4 { options.add(" --crash aggregator:{minute}m-{minute}m5s") }
+  timeline = printout_of(options).timeline
+  expect timeline.lines().filter(line => not line.contains("aggregator")).first_items(5) == [
+    "01:00:00  line 1 crashes",
+    "01:04:40  line 1 is declared missing",
+    "08:00:40  shift 1 is closed with line 1 missing",
+    "15:00:00  line 1 restarts",
+    "15:00:00  line 1 is heard from again",
+  ]
+}
+
+test "a run goes on until a missing line is heard from again" {
+  options =
+    "{no_faults} {short_shifts} --lines 2 --shifts 1" + " --crash 2:2h-3h --timeline --as-of 4h"
+  printout = printout_of(options)
+  expect printout.timeline == """
+    01:00:40  shift 1 is closed with no line missing
+    01:00:40  shift 1 is final: 5,958 kg, including 0 kg of corrections
+    02:00:00  line 2 crashes
+    02:04:40  line 2 is declared missing
+    03:00:00  line 2 restarts
+    03:00:00  line 2 is heard from again
+    """
+  expect printout.books == expected_books("heard_after_the_work")
+}
 
 test "a line whose crash and cut end together restarts first, and is heard 30 seconds later" {
   options = "{no_faults} {short_shifts} --lines 2 --shifts 2"

@@ -9,6 +9,11 @@ pub const short_shifts = "--shift-length 1h --bale-interval 10m"
 // All that a run printed. `books` is what follows the timeline, down to the audit's verdict.
 pub data Printout { timeline: Text, books: Text }
 
+// The line above each shift's table.
+pub fn Printout.headings(self) -> List<Str> {
+  @books.lines().filter(line => line.starts_with("Shift"))
+}
+
 // Runs the command, which has to succeed.
 pub fn printout_of(options: Str) -> Printout {
   result = run_tool(options)
