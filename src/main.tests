@@ -12,142 +12,11 @@ pub fn run_tool(options: Str) -> CommandResult {
   result
 }
 
-fn refusal(message: Str) -> CommandResult {
-  CommandResult { exit_code: 2, stderr: "baletally: {message} (see --help)\n" }
-}
-
 const no_faults = "--loss 0 --repeat 0 --delay 0 --random-crashes 0 --random-cuts 0"
 
 fn expect_output(options: Str, output: Str) {
   with_tool(() => {
     expect run_command(options) == CommandResult { exit_code: 0, stdout: "{output}\n" }
-  })
-}
-
-test "the books at a time show a shift that waits, and what has arrived of an open one"
-    with scenarios {
-  options = "{no_faults} --lines 2 --shifts 2 --cut 2:7h30m-9h --as-of 8h30m"
-  expect_output(options, """
-    Books as of 08:30:00
-
-    Shift 1, 00:00:00 to 08:00:00, closed with line 2 missing, waiting for line 2
-      kg          total  corrections     sum
-      paper       6,050            0   6,050
-      cardboard   9,020            0   9,020
-      plastic     4,996            0   4,996
-      aluminum    2,706            0   2,706
-      steel      13,709            0  13,709
-      all        36,481            0  36,481
-
-    Shift 2, 08:00:00 to 16:00:00, open
-      kg         total  corrections  sum
-      paper          0            0    0
-      cardboard      0            0    0
-      plastic      396            0  396
-      aluminum     355            0  355
-      steel          0            0    0
-      all          751            0  751
-
-    Audit passed: the books match the scales.
-    """)
-}
-
-test "while the aggregator is down, the books are as it last saved them" with scenarios {
-  options = "{no_faults} --lines 1 --shifts 3 --shift-length 1h --bale-interval 30m"
-    + " --cut 1:40m-55m --crash aggregator:50m-2h10m --crash aggregator:2h11m-2h12m"
-    + " --crash aggregator:2h20m-2h50m --as-of 2h40m --timeline"
-  expect_output(options, """
-    00:40:00  line 1 is cut off
-    00:44:40  line 1 is declared missing
-    00:50:00  the aggregator crashes
-    00:55:00  line 1 is reconnected
-    02:10:00  the aggregator restarts
-    02:10:00  shift 1 is closed with line 1 missing
-    02:10:00  shift 2 is closed with line 1 missing
-    02:10:00  line 1 is heard from again
-    02:10:00  shift 1 is corrected: 360 kg of plastic, line 1's bale 1, weighed at 00:42:10
-    02:10:00  shift 2 is corrected: 257 kg of aluminum, line 1's bale 2, weighed at 01:05:39
-    02:10:00  shift 2 is corrected: 574 kg of cardboard, line 1's bale 3, weighed at 01:09:55
-    02:10:00  shift 2 is corrected: 1065 kg of steel, line 1's bale 4, weighed at 01:43:01
-    02:10:00  shift 1 is final: 360 kg, including 360 kg of corrections
-    02:10:00  shift 2 is final: 1,896 kg, including 1,896 kg of corrections
-    02:11:00  the aggregator crashes
-    02:12:00  the aggregator restarts
-    02:20:00  the aggregator crashes
-
-    Books as of 02:40:00
-
-    Shift 1, 00:00:00 to 01:00:00, closed with line 1 missing, final at 02:10:00
-      kg         total  corrections  sum
-      paper          0            0    0
-      cardboard      0            0    0
-      plastic        0          360  360
-      aluminum       0            0    0
-      steel          0            0    0
-      all            0          360  360
-
-    Shift 2, 01:00:00 to 02:00:00, closed with line 1 missing, final at 02:10:00
-      kg         total  corrections    sum
-      paper          0            0      0
-      cardboard      0          574    574
-      plastic        0            0      0
-      aluminum       0          257    257
-      steel          0        1,065  1,065
-      all            0        1,896  1,896
-
-    Shift 3, 02:00:00 to 03:00:00, open
-      kg         total  corrections  sum
-      paper          0            0    0
-      cardboard      0            0    0
-      plastic        0            0    0
-      aluminum       0            0    0
-      steel          0            0    0
-      all            0            0    0
-
-    Audit passed: the books match the scales.
-    """)
-}
-
-test "the books at 0s have just the first shift, and it's open" with scenarios {
-  with_tool(() => {
-    lines = run_command("--as-of 0s").stdout.lines()
-    expect lines.first_items(3)
-      == ["Books as of 00:00:00", "", "Shift 1, 00:00:00 to 08:00:00, open"]
-    expect lines.count(line => line.starts_with("Shift")) == 1
-  })
-}
-
-test "a time for the books that makes no sense is refused" with scenarios {
-  with_tool(() => {
-    expect run_command("--as-of {each("soon", "90", "37000y", "-1h", "-1ns")}")
-      == refusal("--as-of has to be a length of time, such as 250ms, 30s or 1h30m")
-  })
-}
-
-test "options that make no sense are refused" with scenarios {
-  with_tool(() => {
-    expect run_command("--lines 0") == refusal("--lines must be 1 to 1000000")
-    expect run_command("--loss 101") == refusal("--loss must be 0 to 100")
-    expect run_command("--shift-length 0s") == refusal("--shift-length: must be at least 1s")
-    expect run_command("--cut 5:1h-2h") == refusal("--cut names a line that the plant doesn't have")
-    expect run_command("--lines 1 --crash 2:1h-2h")
-      == refusal("--crash names a line that the plant doesn't have")
-    expect run_command("--cut 2:2h-1h")
-      == refusal("--cut must be a node, a start and a later end, as in 2:7h-9h or aggregator:0s-5m")
-  })
-}
-
-test "sizes over the limits are refused" with scenarios {
-  with_tool(() => {
-    expect run_command("--lines 1000001") == refusal("--lines must be 1 to 1000000")
-    expect run_command("--cut 1:0s-87600h1s")
-      == refusal("--cut must end within 10y, and within 1,000,000 shift lengths")
-    expect run_command("--shift-length 1s --crash 2:1s-1000001s")
-      == refusal("--crash must end within 10y, and within 1,000,000 shift lengths")
-    expect run_command("--shifts 10951")
-      == refusal("--shifts must last at most 10y in all, and at most 1,000,000 shift lengths")
-    expect run_command("--shifts 4000000000 --shift-length 1000h")
-      == refusal("--shifts must last at most 10y in all, and at most 1,000,000 shift lengths")
   })
 }
 
@@ -621,23 +490,6 @@ test "a line that restarts during its stop is said to be still in maintenance" w
 
     Audit passed: the books match the scales.
     """)
-}
-
-test "maintenance of the aggregator, or of a line that isn't there, is refused" with scenarios {
-  with_tool(() => {
-    expect run_command("--maintenance {each("aggregator:1h-2h", "2:2h-1h", "0:1h-2h", "2")}")
-      == refusal("--maintenance must be a line, a start and a later end, as in 2:10h-50h")
-    expect run_command("--lines 2 --maintenance 3:1h-2h")
-      == refusal("--maintenance names a line that the plant doesn't have")
-  })
-}
-
-test "the help describes maintenance, with its limit" with scenarios {
-  with_tool(() => {
-    help = run_command("--help").stdout
-    expect help.contains("--maintenance LINE:FROM-UNTIL  switch a line off")
-    expect help.contains("Until its last report arrives")
-  })
 }
 
 // No options make the audit fail, so this spoils a run between the simulation and the audit.

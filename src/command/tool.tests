@@ -14,6 +14,11 @@ pub fn Printout.headings(self) -> List<Str> {
   @books.lines().filter(line => line.starts_with("Shift"))
 }
 
+// The weight of all materials in each shift, which only the books as of a time give.
+pub fn Printout.sums(self) -> List<Str> {
+  @books.lines().filter(line => line.starts_with("  all ")).filter_map(row => row.words().last())
+}
+
 // Runs the command, which has to succeed.
 pub fn printout_of(options: Str) -> Printout {
   result = run_tool(options)
