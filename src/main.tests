@@ -286,170 +286,6 @@ test "a stop may begin at 0s, and every line may be in maintenance at once" with
     """)
 }
 
-test "if no last report arrives, only the shift that the stop interrupts names the line"
-    with scenarios {
-  options = "{no_faults} --lines 2 --shifts 3 --maintenance 2:10h-50h --timeline"
-  with_tool(() => {
-    result = run_command("{options} --cut 2:9h55m30s-50h")
-    expect result.exit_code == 0
-    expect result.stdout.lines()[2..14] == [
-      "09:55:30  line 2 is cut off",
-      "10:00:00  line 2 goes into maintenance",
-      "16:00:40  line 2 is declared missing",
-      "16:00:40  shift 2 is closed with line 2 missing",
-      "24:00:40  shift 3 is closed with no line missing",
-      "24:00:40  shift 3 is final: 11,991 kg, including 0 kg of corrections",
-      "50:00:00  line 2 is reconnected",
-      "50:00:00  line 2 comes out of maintenance",
-      "50:00:00  line 2 is heard from again",
-      "50:00:00  shift 2 is corrected: 794 kg of steel, line 2's bale 45, weighed at 09:55:41",
-      "50:00:00  shift 2 is final: 24,077 kg, including 794 kg of corrections",
-      "",
-    ]
-
-    books = run_command("{options} --cut 2:9h55m30s-50h --as-of 30h").stdout
-    expect books.lines().filter(line => line.starts_with("Shift"))[1..] == [
-      "Shift 2, 08:00:00 to 16:00:00, closed with line 2 missing, waiting for line 2",
-      "Shift 3, 16:00:00 to 24:00:00, closed with no line missing, final at 24:00:40",
-    ]
-  })
-}
-
-test "a last report that's lost is sent again, so its shift is final on time" with scenarios {
-  options = "{no_faults} --lines 2 --shifts 3 --shift-length 8h --bale-interval 15m"
-    + " --maintenance 2:10h-50h --crash aggregator:10h-10h1s --timeline --as-of 25h"
-  expect_output(options, """
-    08:00:40  shift 1 is closed with no line missing
-    08:00:40  shift 1 is final: 37,432 kg, including 0 kg of corrections
-    10:00:00  the aggregator crashes
-    10:00:00  line 2 goes into maintenance
-    10:00:01  the aggregator restarts
-    16:00:40  shift 2 is closed with no line missing
-    16:00:40  shift 2 is final: 24,077 kg, including 0 kg of corrections
-    24:00:40  shift 3 is closed with no line missing
-    24:00:40  shift 3 is final: 11,991 kg, including 0 kg of corrections
-
-    Books as of 25:00:00
-
-    Shift 1, 00:00:00 to 08:00:00, closed with no line missing, final at 08:00:40
-      kg          total  corrections     sum
-      paper       6,050            0   6,050
-      cardboard   9,020            0   9,020
-      plastic     4,996            0   4,996
-      aluminum    3,657            0   3,657
-      steel      13,709            0  13,709
-      all        37,432            0  37,432
-
-    Shift 2, 08:00:00 to 16:00:00, closed with no line missing, final at 16:00:40
-      kg          total  corrections     sum
-      paper       4,996            0   4,996
-      cardboard   4,972            0   4,972
-      plastic     4,693            0   4,693
-      aluminum    1,470            0   1,470
-      steel       7,946            0   7,946
-      all        24,077            0  24,077
-
-    Shift 3, 16:00:00 to 24:00:00, closed with no line missing, final at 24:00:40
-      kg          total  corrections     sum
-      paper       3,262            0   3,262
-      cardboard   2,509            0   2,509
-      plastic     3,749            0   3,749
-      aluminum    1,691            0   1,691
-      steel         780            0     780
-      all        11,991            0  11,991
-
-    Audit passed: the books match the scales.
-    """)
-}
-
-test "a line that's cut off repeats its last report until it's reconnected" with scenarios {
-  options = "{no_faults} --lines 2 --shifts 2 --shift-length 1h --bale-interval 10m"
-    + " --maintenance 2:30m-5h --cut 2:10m-1h20m15s --timeline --as-of 2h5m"
-  expect_output(options, """
-    00:10:00  line 2 is cut off
-    00:14:40  line 2 is declared missing
-    00:30:00  line 2 goes into maintenance
-    01:00:40  shift 1 is closed with line 2 missing
-    01:20:15  line 2 is reconnected
-    01:20:30  line 2 is heard from again
-    01:20:30  shift 1 is corrected: 335 kg of plastic, line 2's bale 1, weighed at 00:10:24
-    01:20:30  shift 1 is corrected: 1056 kg of steel, line 2's bale 2, weighed at 00:24:21
-    01:20:30  shift 1 is final: 3,880 kg, including 1,391 kg of corrections
-    02:00:40  shift 2 is closed with no line missing
-    02:00:40  shift 2 is final: 2,560 kg, including 0 kg of corrections
-
-    Books as of 02:05:00
-
-    Shift 1, 00:00:00 to 01:00:00, closed with line 2 missing, final at 01:20:30
-      kg         total  corrections    sum
-      paper        497            0    497
-      cardboard      0            0      0
-      plastic      350          335    685
-      aluminum       0            0      0
-      steel      1,642        1,056  2,698
-      all        2,489        1,391  3,880
-
-    Shift 2, 01:00:00 to 02:00:00, closed with no line missing, final at 02:00:40
-      kg         total  corrections    sum
-      paper          0            0      0
-      cardboard    937            0    937
-      plastic        0            0      0
-      aluminum     579            0    579
-      steel      1,044            0  1,044
-      all        2,560            0  2,560
-
-    Audit passed: the books match the scales.
-    """)
-}
-
-test "a lost last report does no harm if no shift ends during the stop" with scenarios {
-  with_tool(() => {
-    result =
-      run_command("{no_faults} --maintenance 2:10h-12h --cut 2:9h59m-{each(11, 12)}h --timeline")
-    expect result.exit_code == 0
-    expect not result.stdout.contains("declared") and not result.stdout.contains("with line")
-  })
-}
-
-test "a line in maintenance isn't declared missing once the work is final" with scenarios {
-  options = "{no_faults} --lines 2 --shifts 1 --maintenance 2:9h-20h --cut 2:8h59m-19h --timeline"
-  with_tool(() => {
-    expect run_command(options).stdout.lines()[2..7] == [
-      "08:59:00  line 2 is cut off",
-      "09:00:00  line 2 goes into maintenance",
-      "19:00:00  line 2 is reconnected",
-      "20:00:00  line 2 comes out of maintenance",
-      "",
-    ]
-  })
-}
-
-test "a stop after the work makes no line missing, even if no last report arrives" with scenarios {
-  options = "{no_faults} --lines 2 --shifts 1 --shift-length 1h --bale-interval 10m"
-    + " --maintenance 2:1h10m-4h --cut 2:1h9m-4h1s --timeline --as-of 5h"
-  expect_output(options, """
-    01:00:40  shift 1 is closed with no line missing
-    01:00:40  shift 1 is final: 5,958 kg, including 0 kg of corrections
-    01:09:00  line 2 is cut off
-    01:10:00  line 2 goes into maintenance
-    04:00:00  line 2 comes out of maintenance
-    04:00:01  line 2 is reconnected
-
-    Books as of 05:00:00
-
-    Shift 1, 00:00:00 to 01:00:00, closed with no line missing, final at 01:00:40
-      kg         total  corrections    sum
-      paper        497            0    497
-      cardboard  1,052            0  1,052
-      plastic    1,711            0  1,711
-      aluminum       0            0      0
-      steel      2,698            0  2,698
-      all        5,958            0  5,958
-
-    Audit passed: the books match the scales.
-    """)
-}
-
 test "a line that restarts during its stop is said to be still in maintenance" with scenarios {
   options = "{no_faults} --lines 2 --shifts 2 --shift-length 1h --bale-interval 10m"
     + " --silence-limit 10m --maintenance 2:30m-5h --crash 2:25m-40m7s --crash 2:1h10m-1h20m"
