@@ -157,7 +157,7 @@ fn bad_finals(plan: Plan, outcome: Outcome) -> List<Finding> {
         if (absent_kilograms.get(shift) else 0) > 0 { found.push(:final_before_bales(shift)) }
         final_shifts.add(shift)
       }
-      :began(_, _) | :ended(_, _) | :missing(_) | :back(_) => {}
+      :began(_, _) | :ended(_, _) | :restarted_in_stop(_) | :missing(_) | :back(_) => {}
     }
   }
 

@@ -10,23 +10,13 @@ import ./simulation { News, Outcome, Snapshot }
 
 // One line for each piece of news, in order of time, up to and at `until` if that's given.
 pub fn timeline(plan: Plan, outcome: Outcome, until: Time? = none) -> Text {
-  schedules = plan.schedules()
   var text = ""
   for (time, news) in outcome.history {
     if until is some(end) and time > end { break }
 
     // The aggregator goes on closing empty shifts while the network recovers.
     if news is :closed(shift, _) and shift >= plan.shift_count { continue }
-    text.add("{clock(time)}  {headline(news)}")
-
-    // A crash that ends as a stop begins is over first.
-    if news is :ended(:line(id), :crash)
-        and schedules[id].stop_at(time) is some(stop)
-        and stop.from < time {
-      text.add(", but is still in maintenance")
-    }
-
-    text.add("\n")
+    text.add("{clock(time)}  {headline(news)}\n")
   }
 
   text
@@ -131,6 +121,7 @@ fn headline(news: News) -> Text {
   match news {
     :began(node, trouble) => "{node_name(node)} {onset(trouble)}"
     :ended(node, trouble) => "{node_name(node)} {recovery(trouble)}"
+    :restarted_in_stop(line) => "line {line + 1} restarts, but is still in maintenance"
     :missing(line) => "line {line + 1} is declared missing"
     :back(line) => "line {line + 1} is heard from again"
     :closed(shift, closed) => "shift {shift + 1} is {attendance(closed)}"

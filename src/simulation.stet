@@ -5,6 +5,7 @@ import ./aggregator { Aggregator }
 import ./bales { Bale, Kilograms, Material, Time }
 import ./ledger { ClosedShift, Correction }
 import ./line { Journal, Line, report_interval }
+import ./maintenance { Stop }
 import ./messages { Receipt, Report }
 import ./network { Network, Traffic }
 import ./outages { Node, Outage, Trouble, Troubles }
@@ -15,6 +16,8 @@ import ./records { Records }
 pub type News =
   | began(Node, Trouble)
   | ended(Node, Trouble)
+  // This takes the place of `ended` for a crash that ends inside one of the line's stops.
+  | restarted_in_stop(line: Size)
   | missing(line: Size)
   | back(line: Size)
   | closed(shift: Size, ClosedShift)
@@ -223,13 +226,11 @@ fn Simulation.press(edit self, id: Size) {
   typical = typical_kilograms(material)
   kilograms = @bale_rng.between(typical - typical / 5, typical + typical / 5)
   @schedule_bale(id)
-  if @is_down(:line(id)) or @troubles.has(:line(id), :maintenance) { return }
+  if @is_down(:line(id)) or not @lines[id].can_weigh(@now) { return }
 
   @scales.push(Bale { line: id, number: @bale_counts[id], material, kilograms, weighed_at: @now })
   @bale_counts[id] += 1
   @backlogged_lines.add(id)
-
-  // allow(slow-guard): the check that the line isn't in maintenance is one binary search.
   @send(:report(Frozen.of(@lines[id].weigh(material, kilograms, @now))))
 }
 
@@ -336,16 +337,29 @@ fn Simulation.begin(edit self, outage: Outage) {
 
 fn Simulation.end(edit self, outage: Outage) {
   if not @troubles.end(outage) { return }
+  if outage.trouble is :crash { return @end_crash(outage.node) }
   @history.push((@now, :ended(outage.node, outage.trouble)))
-  if outage.trouble is :cut or @is_down(outage.node) { return }
-
-  // If a crash and a stop end together, the line restarts just once.
-  if not @is_stop_about_to_end(outage.node) { @restart(outage.node) }
+  if outage.trouble is :maintenance and not @is_down(outage.node) { @restart(outage.node) }
 }
 
-fn Simulation.is_stop_about_to_end(self, node: Node) -> Bool {
-  :line(id) = node else return false
-  @troubles.has(node, :maintenance) and @lines[id].journal.current_stop(@now) is none
+fn Simulation.end_crash(edit self, node: Node) {
+  // A stop that begins or ends at this instant has yet to do so.
+  if node is :line(id) and @lines[id].journal.schedule.stop_at(@now - 1) is some(stop) {
+    return @end_crash_in_stop(id, stop)
+  }
+
+  @history.push((@now, :ended(node, :crash)))
+  @restart(node)
+}
+
+fn Simulation.end_crash_in_stop(edit self, id: Size, stop: Stop) {
+  if stop.until == @now {
+    // The stop's end is about to restart the line, and once is enough.
+    @history.push((@now, :ended(:line(id), :crash)))
+  } else {
+    @history.push((@now, :restarted_in_stop(id)))
+    @restart(:line(id))
+  }
 }
 
 fn Simulation.restart(edit self, node: Node) {

@@ -360,7 +360,7 @@ fn Outcome.expect_true_timeline(self, plan: Plan) {
         final_times[shift] = time
       }
       :began(:line(line), :maintenance) => stopped.add(line)
-      :began(_, _) | :ended(_, _) => {}
+      :began(_, _) | :ended(_, _) | :restarted_in_stop(_) => {}
     }
   }
 
