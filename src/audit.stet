@@ -1,9 +1,9 @@
 // Checks a finished run's books and final shifts against the scales, and its closings against what
 // the network delivered. It shares no logic with the nodes.
 import ./bales { Bale, Material, Time }
-import ./outages { Node, Trouble }
 import ./plan { Plan }
 import ./simulation { Outcome }
+import ./timetable { Interruption }
 
 // The most of its uptime that the aggregator may forget in a crash, in milliseconds.
 const max_forgotten = 10_000
@@ -100,8 +100,8 @@ fn bad_corrections(plan: Plan, outcome: Outcome) -> List<Finding> {
 
 fn bad_closings(plan: Plan, outcome: Outcome) -> List<Finding> {
   var found = List<Finding>()
-  crashes = downtimes(outcome, :crash).get(:aggregator) else []
-  stops_by_line = downtimes(outcome, :maintenance)
+  periods = downtimes(outcome)
+  crashes = periods.get(:outage(:aggregator, :crash)) else []
   for shift, closing in outcome.closings {
     closed = outcome.closed.get(shift) else break
     end = (shift + 1) * plan.shift_length
@@ -109,7 +109,7 @@ fn bad_closings(plan: Plan, outcome: Outcome) -> List<Finding> {
 
     var unseen = Set.of(closed.missing_lines)
     for line, contact in closing.contacts {
-      stops = stops_by_line.get(:line(line)) else []
+      stops = periods.get(:stop(line)) else []
       latest_end = stops[..ended_count(stops, closing.time)].last()?.until else 0
       silence = silence_between(max(contact.heard_at, latest_end), closing.time, crashes)
       off_since = stop_at(stops, end)?.from
@@ -157,7 +157,7 @@ fn bad_finals(plan: Plan, outcome: Outcome) -> List<Finding> {
         if (absent_kilograms.get(shift) else 0) > 0 { found.push(:final_before_bales(shift)) }
         final_shifts.add(shift)
       }
-      :began(_, _) | :ended(_, _) | :restarted_in_stop(_) | :missing(_) | :back(_) => {}
+      :began(_) | :ended(_) | :restarted_in_stop(_) | :missing(_) | :back(_) => {}
     }
   }
 
@@ -171,17 +171,21 @@ fn bad_finals(plan: Plan, outcome: Outcome) -> List<Finding> {
 
 data Downtime { from: Time, until: Time }
 
-// When each node had one kind of trouble. A node's are in order of time, and don't overlap.
-fn downtimes(outcome: Outcome, trouble: Trouble) -> Map<Node, List<Downtime>> {
-  var found = Map<Node, List<Downtime>>(), starts = Map<Node, Time>()
+// The aggregator's crashes and each line's stops. Each list is in order of time, with no overlaps.
+fn downtimes(outcome: Outcome) -> Map<Interruption, List<Downtime>> {
+  var found = Map<Interruption, List<Downtime>>(), starts = Map<Interruption, Time>()
   for (time, news) in outcome.history {
-    if news is :began(node, kind) and kind == trouble { starts[node] = time }
-    if news is :ended(node, kind) and kind == trouble {
-      found.get_or_insert(node, []).push(Downtime { from: starts[node], until: time })
+    if news is :began(what) and bears_on_silence(what) { starts[what] = time }
+    if news is :ended(what) and bears_on_silence(what) {
+      found.get_or_insert(what, []).push(Downtime { from: starts[what], until: time })
     }
   }
 
   found
+}
+
+fn bears_on_silence(interruption: Interruption) -> Bool {
+  interruption is :outage(:aggregator, :crash) | :stop(_)
 }
 
 fn ended_count(periods: [Downtime], time: Time) -> Size {

@@ -1,5 +1,5 @@
 // Each test spoils a good run in one way, to show that the audit would notice.
-import ./helpers { calm, minute }
+import ./helpers { calm, minute, stop }
 import ./network { Faults }
 import ./outages { Outage }
 
@@ -151,23 +151,18 @@ test "silence that starts during a crash is counted from the restart" {
   expect silence_between(4000, 9000, crashes) == Silence { real: 4000, least_counted: 4000 }
 }
 
-// Line 1 has one stop.
-fn with_stop(plan: Plan, from: Time, until: Time) -> Plan {
-  Plan { ..plan, outages: [Outage { node: :line(1), trouble: :maintenance, from, until }] }
-}
-
 test "silence is counted from the end of a stop" {
-  plan = with_stop(blackout, minute, 18 * minute)
+  plan = Plan { ..blackout, stops: [stop(1, 1m, 18m)] }
   var outcome = simulation.run(plan)
   expect outcome.closings[0].time == 20 * minute + 10_000 and findings(plan, outcome) == []
 
-  at = outcome.history.find((18 * minute, :ended(:line(1), :maintenance))) else panic("it ends")
+  at = outcome.history.find((18 * minute, :ended(:stop(1)))) else panic("it ends")
   outcome.history[at].0 += 10_000
   expect findings(plan, outcome) == [:wrongly_named(0, 1)]
 }
 
 test "a shift that a stop interrupts needs a watermark from the stop's start" {
-  plan = with_stop(calm, 10 * minute, 45 * minute)
+  plan = Plan { ..calm, stops: [stop(1, 10m, 45m)] }
   var outcome = simulation.run(plan)
   expect findings(plan, outcome) == []
 
@@ -177,7 +172,7 @@ test "a shift that a stop interrupts needs a watermark from the stop's start" {
 }
 
 test "a shift that names a line that was in maintenance throughout" {
-  plan = with_stop(calm, 20 * minute, 45 * minute)
+  plan = Plan { ..calm, stops: [stop(1, 20m, 45m)] }
   var outcome = simulation.run(plan)
   outcome.closed[1].missing_lines.push(1)
   expect findings(plan, outcome) == [:changed(1), :named_in_maintenance(1, 1)]

@@ -1,10 +1,14 @@
-import ./maintenance { Schedule }
+import ./maintenance { Schedule, Stop }
 import ./network { Faults }
-import ./plan { Plan }
+import ./plan { Plan, PlannedStop }
 
 pub const minute = 60_000
 
 pub fn no_stops(line_count: Size) -> List<Schedule> { List.filled(line_count, Schedule.new()) }
+
+pub fn stop(line: Size, from: Duration, until: Duration) -> PlannedStop {
+  PlannedStop { line, stop: Stop { from: from.ms(), until: until.ms() } }
+}
 
 // Three lines work three shifts of 20 minutes, and nothing goes wrong.
 pub const calm = Plan {

@@ -1,9 +1,10 @@
 // The command line, and the plan that it asks for.
 import cli
 import time
+import ./maintenance { Stop }
 import ./network { Faults, Percent }
 import ./outages { Node, Outage, Trouble }
-import ./plan { Count, Plan }
+import ./plan { Count, Plan, PlannedStop }
 
 // These limits keep a slip of the keyboard from exhausting memory, or seeming to hang.
 const max_count = 1_000_000
@@ -48,11 +49,11 @@ pub data Options {
     "--crash must end within 10y, and within 1,000,000 shift lengths",
     cut.all(window => is_within_limits(window.until, shift_length)),
     "--cut must end within 10y, and within 1,000,000 shift lengths",
-    maintenance.all(stop => is_within_limits(stop.window.until, shift_length)),
+    maintenance.all(stop => is_within_limits(stop.until, shift_length)),
     "--maintenance must end within 10y, and within 1,000,000 shift lengths",
     has_lines(lines, crash), "--crash names a line that the plant doesn't have",
     has_lines(lines, cut), "--cut names a line that the plant doesn't have",
-    has_lines(lines, maintenance.map(stop => stop.window)),
+    has_lines(lines, maintenance.map(stop => stop.window())),
     "--maintenance names a line that the plant doesn't have"
 
 pub Options is cli.Cli {
@@ -61,6 +62,8 @@ pub Options is cli.Cli {
   maintenance as "--maintenance LINE:FROM-UNTIL"
 }
 
+// Outages that begin or end at the same instant do so in the order that they're listed here: those
+// of --crash and then of --cut, each as it was given, and then the random crashes and cuts.
 pub fn Options.plan(self) -> Plan {
   var plan = Plan {
     seed: @seed,
@@ -70,9 +73,8 @@ pub fn Options.plan(self) -> Plan {
     bale_interval: @bale_interval.ms(),
     silence_limit: @silence_limit.ms(),
     faults: Faults { loss: @loss, repeat: @repeat, delay: @delay, max_delay: @max_delay.ms() },
-    outages: @crash.map(window => window.outage(:crash))
-      + @cut.map(window => window.outage(:cut))
-      + @maintenance.map(stop => stop.window.outage(:maintenance)),
+    outages: @crash.map(window => window.outage(:crash)) + @cut.map(window => window.outage(:cut)),
+    stops: @maintenance.map(window => window.planned_stop()),
   }
 
   plan.add_random_outages(:crash, u32(@random_crashes), @max_outage.ms())
@@ -104,10 +106,10 @@ pub Window is FromText {
 }
 
 // The same, written as LINE:FROM-UNTIL, where the node can't be the aggregator.
-pub data LineWindow { window: Window } where window.node is :line(_)
+pub data LineWindow { line: Size, from: Duration, until: Duration } where is_in_order(from, until)
 
 pub LineWindow is Shown {
-  fn text(self) -> Text { "{@window}" }
+  fn text(self) -> Text { "{@window()}" }
 }
 
 pub LineWindow is FromText {
@@ -115,12 +117,19 @@ pub LineWindow is FromText {
 
   fn read(text: Str) -> LineWindow? {
     window = try Window.read(text)
-    if window.node is :line(_) { LineWindow { window } } else { none }
+    :line(line) = window.node else return none
+    LineWindow { line, from: window.from, until: window.until }
   }
 }
 
 fn Window.outage(self, trouble: Trouble) -> Outage {
   Outage { node: @node, trouble, from: @from.ms(), until: @until.ms() }
+}
+
+fn LineWindow.window(self) -> Window { Window { node: :line(@line), from: @from, until: @until } }
+
+fn LineWindow.planned_stop(self) -> PlannedStop {
+  PlannedStop { line: @line, stop: Stop { from: @from.ms(), until: @until.ms() } }
 }
 
 // The simulation's clock counts whole milliseconds.

@@ -1,3 +1,5 @@
+import ./helpers { stop }
+
 test "each option reaches its own part of the plan" {
   options = Options {
     seed: 2,
@@ -15,13 +17,13 @@ test "each option reaches its own part of the plan" {
     max_outage: 12s,
     crash: [Window { node: :aggregator, from: 13s, until: 14s }],
     cut: [Window { node: :line(2), from: 15s, until: 16s }],
-    maintenance: [LineWindow { window: Window { node: :line(1), from: 18s, until: 19s } }],
+    maintenance: [LineWindow { line: 1, from: 18s, until: 19s }],
     timeline: false,
     as_of: 17s,
   }
 
   var plan = options.plan()
-  random = plan.outages.split_off(3)
+  random = plan.outages.split_off(2)
   expect plan == Plan {
     seed: 2,
     line_count: 3,
@@ -33,8 +35,8 @@ test "each option reaches its own part of the plan" {
     outages: [
       Outage { node: :aggregator, trouble: :crash, from: 13_000, until: 14_000 },
       Outage { node: :line(2), trouble: :cut, from: 15_000, until: 16_000 },
-      Outage { node: :line(1), trouble: :maintenance, from: 18_000, until: 19_000 },
     ],
+    stops: [stop(1, 18s, 19s)],
   }
 
   // Crashes and cuts are drawn apart.

@@ -7,6 +7,8 @@ import ./outages { Outage, Trouble }
 
 pub type Count = u32 where it >= 1
 
+pub data PlannedStop { line: Size, stop: Stop }
+
 pub data Plan {
   seed: Int,
   line_count: Count,
@@ -16,7 +18,9 @@ pub data Plan {
   bale_interval: Span,
   silence_limit: Span,
   faults: Faults,
+  // These may overlap. Their order matters only within an instant, as timetable.stet says.
   outages: List<Outage> = [],
+  stops: List<PlannedStop> = [],
 }
 
 // Each source of chance has its own numbers, so that a change to the faults leaves the bales alone.
@@ -27,20 +31,17 @@ pub fn Plan.rng(self, chance: Chance) -> random.Rng { random.stream(@seed, Int(c
 // When the last shift ends, and the lines stop pressing bales.
 pub fn Plan.work_ends_at(self) -> Time { Int(@shift_count) * @shift_length }
 
-// When the faults stop, which is once the work and every outage are over.
+// When the faults stop, which is once the work, every outage and every stop are over.
 pub fn Plan.recovers_at(self) -> Time {
-  max(@work_ends_at(), @outages.map(outage => outage.until).max() else 0)
+  last_outage_end = @outages.map(outage => outage.until).max() else 0
+  last_stop_end = @stops.map(planned => planned.stop.until).max() else 0
+  max(@work_ends_at(), max(last_outage_end, last_stop_end))
 }
 
 // Each line's maintenance, as the nodes know it.
 pub fn Plan.schedules(self) -> List<Schedule> {
   var stops = List.filled(@line_count, List<Stop>())
-  for outage in @outages {
-    if outage.trouble is :maintenance and outage.node is :line(id) {
-      stops[id].push(Stop { from: outage.from, until: outage.until })
-    }
-  }
-
+  for planned in @stops { stops[planned.line].push(planned.stop) }
   stops.map(planned => Schedule.of(planned))
 }
 
@@ -48,7 +49,6 @@ pub fn Plan.add_random_outages(edit self, trouble: Trouble, count: u32, max_leng
   var rng = @rng(match trouble {
     :crash => :crashes
     :cut => :cuts
-    :maintenance => panic("maintenance is never random")
   })
 
   for _ in 0..count {

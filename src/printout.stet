@@ -3,7 +3,7 @@ import unicode
 import ./audit { Finding }
 import ./bales { Bale, Material, Time, shift_at }
 import ./ledger { ClosedShift, Ledger }
-import ./outages { Node, Trouble }
+import ./outages { Node }
 import ./plan { Plan }
 import ./records { Records }
 import ./simulation { News, Outcome, Snapshot }
@@ -119,8 +119,12 @@ fn kilograms_of(material: Material, bales: [Bale]) -> Int {
 
 fn headline(news: News) -> Text {
   match news {
-    :began(node, trouble) => "{node_name(node)} {onset(trouble)}"
-    :ended(node, trouble) => "{node_name(node)} {recovery(trouble)}"
+    :began(:outage(node, :crash)) => "{node_name(node)} crashes"
+    :began(:outage(node, :cut)) => "{node_name(node)} is cut off"
+    :began(:stop(line)) => "line {line + 1} goes into maintenance"
+    :ended(:outage(node, :crash)) => "{node_name(node)} restarts"
+    :ended(:outage(node, :cut)) => "{node_name(node)} is reconnected"
+    :ended(:stop(line)) => "line {line + 1} comes out of maintenance"
     :restarted_in_stop(line) => "line {line + 1} restarts, but is still in maintenance"
     :missing(line) => "line {line + 1} is declared missing"
     :back(line) => "line {line + 1} is heard from again"
@@ -131,18 +135,6 @@ fn headline(news: News) -> Text {
       "shift {shift + 1} is final: {(figures.total + figures.corrections).with_commas()} kg, "
         + "including {figures.corrections.with_commas()} kg of corrections"
   }
-}
-
-table onset(trouble: Trouble) -> Str {
-  :crash       => "crashes"
-  :cut         => "is cut off"
-  :maintenance => "goes into maintenance"
-}
-
-table recovery(trouble: Trouble) -> Str {
-  :crash       => "restarts"
-  :cut         => "is reconnected"
-  :maintenance => "comes out of maintenance"
 }
 
 fn complaint(finding: Finding) -> Text {

@@ -1,6 +1,6 @@
-import ./helpers { calm, minute }
+import ./helpers { calm, minute, stop }
 import ./network { Traffic }
-import ./outages { Outage }
+import ./outages { Outage, Trouble }
 import ./simulation { Figures }
 
 const one_shift = Plan { ..calm, shift_count: 1 }
@@ -20,11 +20,11 @@ fn outcome() -> Outcome {
     corrections: ledger.corrections,
     final_times: Map.of_pairs([(0, 6000 * minute), (1, 6000 * minute)]),
     history: [
-      (minute, :began(:line(1), :cut)),
+      (minute, :began(:outage(:line(1), :cut))),
       (3 * minute, :missing(1)),
       (21 * minute, :closed(0, ledger.closed[0])),
       (41 * minute, :closed(1, ledger.closed[1])),
-      (50 * minute, :ended(:aggregator, :crash)),
+      (50 * minute, :ended(:outage(:aggregator, :crash))),
       (6000 * minute, :back(1)),
       (6000 * minute, :corrected(ledger.corrections[0])),
       (6000 * minute, :final(0, Figures { total: 1050, corrections: 800 })),
@@ -61,11 +61,18 @@ test "the timeline" {
 // These are few enough that outages often begin and end at each other's edges.
 type Minutes = Int where 0 <= it <= 4
 type LineId = Int where 0 <= it <= 1
-data Spell { line: LineId, trouble: Trouble, from: Minutes, extra_length: Minutes }
 
-fn Spell.outage(self) -> Outage {
-  (from, until) = (@from * minute, (@from + @extra_length + 1) * minute)
-  Outage { node: :line(@line), trouble: @trouble, from, until }
+// With no trouble, it's a stop.
+data Spell { line: LineId, trouble: Trouble?, from: Minutes, extra_length: Minutes }
+
+fn Plan.add(edit self, spell: Spell) {
+  (from, until) = (1m * spell.from, 1m * (spell.from + spell.extra_length + 1))
+  trouble = spell.trouble else return @stops.push(stop(spell.line, from, until))
+  @outages.push(Outage { node: :line(spell.line), trouble, from: from.ms(), until: until.ms() })
+}
+
+fn Plan.has_stop(self, line: Size, time: Time) -> Bool {
+  @stops.any(it => it.line == line and it.stop.from <= time < it.stop.until)
 }
 
 fn Plan.has_trouble(self, line: Size, trouble: Trouble, time: Time) -> Bool {
@@ -77,12 +84,13 @@ fn Plan.has_trouble(self, line: Size, trouble: Trouble, time: Time) -> Bool {
 test "each restart says whether the line is in maintenance both before and after it" (
   spells: [Spell; 8],
 ) {
-  plan = Plan { ..one_shift, outages: spells.map(spell => spell.outage()) }
+  var plan = copy one_shift
+  for spell in spells { plan.add(spell) }
   var expected = List<Text>()
   for time in minute..(10 * minute) by minute {
     for line in 0..2 {
       if plan.has_trouble(line, :crash, time - 1) and not plan.has_trouble(line, :crash, time) {
-        stays_out = [time - 1, time].all(at => plan.has_trouble(line, :maintenance, at))
+        stays_out = [time - 1, time].all(at => plan.has_stop(line, at))
         caveat = if stays_out { ", but is still in maintenance" } else { "" }
         expected.push("{clock(time)}  line {line + 1} restarts{caveat}")
       }

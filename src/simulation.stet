@@ -8,14 +8,15 @@ import ./line { Journal, Line, report_interval }
 import ./maintenance { Stop }
 import ./messages { Receipt, Report }
 import ./network { Network, Traffic }
-import ./outages { Node, Outage, Trouble, Troubles }
+import ./outages { Node, Trouble }
 import ./plan { Plan }
 import ./records { Records }
+import ./timetable { Change, Interruption }
 
 // What someone watching the plant would notice.
 pub type News =
-  | began(Node, Trouble)
-  | ended(Node, Trouble)
+  | began(Interruption)
+  | ended(Interruption)
   // This takes the place of `ended` for a crash that ends inside one of the line's stops.
   | restarted_in_stop(line: Size)
   | missing(line: Size)
@@ -63,8 +64,7 @@ type Event =
   | wake_line(line: Size)
   | wake_aggregator
   | arrive(Message)
-  | begin(Outage)
-  | end(Outage)
+  | change(Change)
 
 // A crashed node takes no steps, and then restarts with just what it saved. A crash between a
 // step's save and its send isn't simulated apart, since it looks the same as a lost message.
@@ -73,7 +73,8 @@ type Simulation {
   now: Time = 0,
   agenda: Agenda<Event>,
   network: Network,
-  troubles: Troubles,
+  // The outages that are under way. Whether a line is in a stop is for its schedule to say.
+  troubles: Set<(Node, Trouble)> = Set(),
   lines: List<Line>,
   aggregator: Aggregator,
   bale_rng: random.Rng,
@@ -158,7 +159,6 @@ fn Simulation.new(plan: Plan) -> Simulation {
     plan,
     agenda: Agenda.new(),
     network: Network.new(plan.faults, plan.recovers_at(), plan.rng(:network)),
-    troubles: Troubles.new(),
     lines: List.filled_by(plan.line_count, id => Line.start(Journal.new(id, schedules[id]), 0)),
     aggregator: Aggregator.start(records, plan.silence_limit, 0),
     bale_rng: plan.rng(:bales),
@@ -166,10 +166,8 @@ fn Simulation.new(plan: Plan) -> Simulation {
     contacts: List.filled(plan.line_count, Contact {}),
   }
 
-  // At any one instant the faults come first, so one that ends at a stop's start is over in time
-  // for the last report.
-  simulation.schedule_outages(plan.outages.filter(outage => outage.trouble is not :maintenance))
-  simulation.schedule_outages(plan.outages.filter(outage => outage.trouble is :maintenance))
+  // These go on the agenda first, so that they come before all else that's due at their instant.
+  for (time, change) in timetable.changes(plan) { simulation.agenda.add(time, :change(change)) }
   simulation.agenda.add(0, :wake_aggregator)
   for id in 0..simulation.lines.size {
     simulation.agenda.add(0, :wake_line(id))
@@ -177,12 +175,6 @@ fn Simulation.new(plan: Plan) -> Simulation {
   }
 
   simulation
-}
-
-// The starts come first, so that outages that touch count as one.
-fn Simulation.schedule_outages(edit self, outages: [Outage]) {
-  for outage in outages { @agenda.add(outage.from, :begin(outage)) }
-  for outage in outages { @agenda.add(outage.until, :end(outage)) }
 }
 
 fn Simulation.is_over(self) -> Bool {
@@ -209,12 +201,13 @@ fn Simulation.step(edit self) {
     :wake_line(id) => @wake_line(id)
     :wake_aggregator => @wake_aggregator()
     :arrive(message) => @deliver(message)
-    :begin(outage) => @begin(outage)
-    :end(outage) => @end(outage)
+    :change(:begin(interruption)) => @begin(interruption)
+    :change(:end(interruption)) => @end(interruption)
   }
 }
 
-fn Simulation.is_down(self, node: Node) -> Bool { @troubles.has(node, :crash) }
+fn Simulation.is_down(self, node: Node) -> Bool { @troubles.has((node, :crash)) }
+fn Simulation.is_cut_off(self, node: Node) -> Bool { @troubles.has((node, :cut)) }
 
 fn Simulation.schedule_bale(edit self, id: Size) {
   time = @now + @bale_rng.between(1, 2 * @plan.bale_interval - 1)
@@ -287,7 +280,7 @@ fn Simulation.announce_final_shifts(edit self, from: Size) {
 
 fn Simulation.deliver(edit self, message: Message) {
   (_, recipient) = message.route()
-  if @is_down(recipient) or @troubles.has(recipient, :cut) { return }
+  if @is_down(recipient) or @is_cut_off(recipient) { return }
   match message {
     :report(report) => @deliver_report(report.value)
     :receipt(receipt) => @deliver_receipt(receipt)
@@ -323,39 +316,53 @@ fn Simulation.deliver_receipt(edit self, receipt: Receipt) {
 
 fn Simulation.send(edit self, message: Message) {
   (sender, _) = message.route()
-  if @troubles.has(sender, :cut) { return }
+  if @is_cut_off(sender) { return }
   for time in @network.send(@now) { @agenda.add(time, :arrive(message)) }
 }
 
-fn Simulation.begin(edit self, outage: Outage) {
-  if not @troubles.begin(outage) { return }
-  @history.push((@now, :began(outage.node, outage.trouble)))
-
-  // This has the line send its last report at once.
-  if outage.trouble is :maintenance and not @is_down(outage.node) { @restart(outage.node) }
+fn Simulation.begin(edit self, interruption: Interruption) {
+  @history.push((@now, :began(interruption)))
+  match interruption {
+    :outage(node, trouble) => @troubles.add((node, trouble))
+    :stop(id) => @report_at_once(id)
+  }
 }
 
-fn Simulation.end(edit self, outage: Outage) {
-  if not @troubles.end(outage) { return }
-  if outage.trouble is :crash { return @end_crash(outage.node) }
-  @history.push((@now, :ended(outage.node, outage.trouble)))
-  if outage.trouble is :maintenance and not @is_down(outage.node) { @restart(outage.node) }
+fn Simulation.end(edit self, interruption: Interruption) {
+  match interruption {
+    :outage(node, :crash) => @end_crash(node)
+    :outage(node, :cut) => {
+      _ = @troubles.swap_remove((node, :cut))
+      @history.push((@now, :ended(interruption)))
+    }
+    :stop(id) => {
+      @history.push((@now, :ended(interruption)))
+      @report_at_once(id)
+    }
+  }
+}
+
+// A line sends its last report as a stop begins, and a regular one as it ends.
+fn Simulation.report_at_once(edit self, id: Size) {
+  if not @is_down(:line(id)) { @restart(:line(id)) }
 }
 
 fn Simulation.end_crash(edit self, node: Node) {
-  // A stop that begins or ends at this instant has yet to do so.
+  _ = @troubles.swap_remove((node, :crash))
+
+  // By the timetable's order, a stop that begins or ends at this instant has yet to do so.
   if node is :line(id) and @lines[id].journal.schedule.stop_at(@now - 1) is some(stop) {
     return @end_crash_in_stop(id, stop)
   }
 
-  @history.push((@now, :ended(node, :crash)))
+  @history.push((@now, :ended(:outage(node, :crash))))
   @restart(node)
 }
 
 fn Simulation.end_crash_in_stop(edit self, id: Size, stop: Stop) {
   if stop.until == @now {
     // The stop's end is about to restart the line, and once is enough.
-    @history.push((@now, :ended(:line(id), :crash)))
+    @history.push((@now, :ended(:outage(:line(id), :crash))))
   } else {
     @history.push((@now, :restarted_in_stop(id)))
     @restart(:line(id))

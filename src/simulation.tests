@@ -1,7 +1,9 @@
 import ./audit
-import ./helpers { calm, minute, stormy }
+import ./helpers { calm, minute, stop, stormy }
 import ./messages { Watermark }
 import ./network { Faults, Percent }
+import ./outages { Outage }
+import ./plan { PlannedStop }
 
 fn Outcome.weighed(self) -> Int { @scales.sum(bale => bale.kilograms) }
 
@@ -47,8 +49,8 @@ fn outage(node: Node, trouble: Trouble, from_minute: Int, until_minute: Int) -> 
   Outage { node, trouble, from: from_minute * minute, until: until_minute * minute }
 }
 
-fn audited_run(take outages: List<Outage>) -> Outcome {
-  plan = Plan { ..calm, outages }
+fn audited_run(take outages: List<Outage>, take stops: List<PlannedStop> = []) -> Outcome {
+  plan = Plan { ..calm, outages, stops }
   outcome = run(plan)
   expect audit.findings(plan, outcome) == []
   outcome.expect_true_timeline(plan)
@@ -131,8 +133,10 @@ test "outages that overlap or touch are one outage" {
     outage(:line(2), :crash, 1, 8),
     outage(:line(2), :crash, 2, 3),
   ])
-  expect outcome.history.filter(((_, news)) => news is :began(_, _) | :ended(_, _))
-    == [(minute, :began(:line(2), :crash)), (9 * minute, :ended(:line(2), :crash))]
+  expect outcome.history.filter(((_, news)) => news is :began(_) | :ended(_)) == [
+    (minute, :began(:outage(:line(2), :crash))),
+    (9 * minute, :ended(:outage(:line(2), :crash))),
+  ]
 }
 
 test "an outage may outlast the work" {
@@ -141,8 +145,9 @@ test "an outage may outlast the work" {
 }
 
 // The seconds in which line 0's reports arrived, in the first five minutes.
-fn report_times(take outages: List<Outage>) -> List<Int> {
-  var simulation = Simulation.new(Plan { ..calm, bale_interval: 1_000_000 * minute, outages })
+fn report_times(take stops: List<PlannedStop>, take outages: List<Outage> = []) -> List<Int> {
+  plan = Plan { ..calm, bale_interval: 1_000_000 * minute, outages, stops }
+  var simulation = Simulation.new(plan)
   var times = List<Int>()
   while simulation.now < 5 * minute {
     simulation.step()
@@ -157,32 +162,31 @@ fn seconds_out(trouble: Trouble, from: Int, until: Int) -> Outage {
 }
 
 test "a line sends one last report as a stop begins, and its next as the stop ends" {
-  expect report_times([seconds_out(:maintenance, 40, 250)]) == [0, 30, 40, 250, 280]
-  expect report_times([seconds_out(:maintenance, 100, 250), seconds_out(:maintenance, 40, 100)])
-    == [0, 30, 40, 250, 280]
+  expect report_times([stop(0, 40s, 250s)]) == [0, 30, 40, 250, 280]
+  expect report_times([stop(0, 100s, 250s), stop(0, 40s, 100s)]) == [0, 30, 40, 250, 280]
 }
 
 test "a last report that a crash holds up comes at the restart, and after a cut at the next repeat" {
-  (stop, from) = (seconds_out(:maintenance, 40, 250), each(35, 40))
-  expect report_times([stop, seconds_out(:crash, from, 50)]) == [0, 30, 50, 250, 280]
-  expect report_times([stop, seconds_out(:cut, from, 50)]) == [0, 30, 70, 250, 280]
-  expect report_times([stop, seconds_out(each(Trouble.crash, Trouble.cut), 35, 40)])
+  (stops, from) = ([stop(0, 40s, 250s)], each(35, 40))
+  expect report_times(stops, [seconds_out(:crash, from, 50)]) == [0, 30, 50, 250, 280]
+  expect report_times(stops, [seconds_out(:cut, from, 50)]) == [0, 30, 70, 250, 280]
+  expect report_times(stops, [seconds_out(each(Trouble.crash, Trouble.cut), 35, 40)])
     == [0, 30, 40, 250, 280]
 }
 
 test "a crash adds no message once a line has signed off, even if it ends with the stop" {
-  (stop, crash) = (seconds_out(:maintenance, 40, 250), seconds_out(:crash, 50, each(60, 250)))
-  expect audited_run([stop, crash]).traffic == audited_run([stop]).traffic
+  (stops, crash) = ([stop(0, 40s, 250s)], seconds_out(:crash, 50, each(60, 250)))
+  expect audited_run([crash], stops).traffic == audited_run([], stops).traffic
 }
 
 test "a line goes back to work only when both its stop and its crash are over" {
-  stop = seconds_out(:maintenance, 40, 250)
-  expect report_times([stop, seconds_out(:crash, 50, each(60, 250))]) == [0, 30, 40, 250, 280]
-  expect report_times([stop, seconds_out(:crash, each(50, 250), 260)]) == [0, 30, 40, 260, 290]
+  stops = [stop(0, 40s, 250s)]
+  expect report_times(stops, [seconds_out(:crash, 50, each(60, 250))]) == [0, 30, 40, 250, 280]
+  expect report_times(stops, [seconds_out(:crash, each(50, 250), 260)]) == [0, 30, 40, 260, 290]
 }
 
 test "a line weighs nothing during a stop, and the other bales are as they were" {
-  outcome = audited_run([outage(:line(1), :maintenance, 10, 45)])
+  outcome = audited_run([], [stop(1, 10m, 45m)])
   expect outcome.scales.map(bale => (bale.line, bale.weighed_at))
     == run(calm).scales
       .filter(bale => not (bale.line == 1 and 10 <= bale.weighed_at / minute < 45))
@@ -190,8 +194,7 @@ test "a line weighs nothing during a stop, and the other bales are as they were"
 }
 
 test "the network doesn't recover until a stop is over" {
-  expect Plan { ..calm, outages: [outage(:line(0), :maintenance, 50, 90)] }.recovers_at()
-    == 90 * minute
+  expect Plan { ..calm, stops: [stop(0, 50m, 90m)] }.recovers_at() == 90 * minute
 }
 
 // Line 0 has weighed a bale, and nothing else has happened or is due.
@@ -206,22 +209,33 @@ test "a message reaches its recipient unless that node is down or cut off" {
   node = each(Node.aggregator, Node.line(0), Node.line(1))
   var simulation = one_bale_weighed()
   report = simulation.lines[0].tick(0) else panic("a report is due")
-  trouble = each(Trouble.all)
-  if node is :aggregator and trouble is :maintenance { return }  // There's no such outage.
-  simulation.begin(outage(node, trouble, 0, 1))
+  simulation.begin(:outage(node, each(Trouble.all)))
 
   simulation.deliver(:report(report))
   expect simulation.aggregator.records.inboxes[0].has_arrived(0) == (node != :aggregator)
   simulation.deliver(:receipt(Receipt { line: 0, bale_count: 1, watermark_time: 0 }))
+  expect simulation.lines[0].journal.unconfirmed.is_empty() == (node != :line(0))
+}
+
+test "a line in a stop still reaches the aggregator, and takes receipts" {
+  var simulation = Simulation.new(Plan { ..calm, stops: [stop(each(0, 1), 1s, 1m)] })
+  simulation.press(0)
+  simulation.agenda = Agenda.new()
+  report = simulation.lines[0].tick(0) else panic("a report is due")
+  simulation.now = 1000
+  simulation.begin(:stop(simulation.plan.stops[0].line))
+
+  simulation.deliver(:report(report))
+  expect simulation.aggregator.records.inboxes[0].has_arrived(0)
+  simulation.deliver(:receipt(Receipt { line: 0, bale_count: 1, watermark_time: 0 }))
   expect simulation.lines[0].journal.unconfirmed.is_empty()
-    == (node != :line(0) or trouble is :maintenance)
 }
 
 test "a message leaves its sender unless that node is cut off" {
   node = each(Node.aggregator, Node.line(0), Node.line(1))
   var simulation = one_bale_weighed()
   report = simulation.lines[0].tick(0) else panic("a report is due")
-  simulation.begin(outage(node, :cut, 0, 1))
+  simulation.begin(:outage(node, :cut))
 
   simulation.send(:report(report))
   expect (simulation.agenda.next() is none) == (node == :line(0))
@@ -309,15 +323,13 @@ test "a check that closes several shifts announces them all before it calls any 
 
 test "a run ends even if some bales can never get through" {
   var simulation = Simulation.new(calm)
-  simulation.begin(outage(:line(0), :cut, 0, 1))  // Its end isn't on the agenda.
+  simulation.begin(:outage(:line(0), :cut))  // Its end isn't on the agenda.
   while not simulation.is_over() and simulation.now < 600 * minute { simulation.step() }
   expect simulation.is_over() and not simulation.lines[0].journal.unconfirmed.is_empty()
 }
 
 fn Plan.has_stop(self, line: Size, time: Time) -> Bool {
-  @outages.any(it => {
-    it.trouble is :maintenance and it.node == :line(line) and it.from <= time < it.until
-  })
+  @stops.any(it => it.line == line and it.stop.from <= time < it.stop.until)
 }
 
 // The timeline declares a line missing just once for each silence, agrees with each closed shift on
@@ -359,8 +371,8 @@ fn Outcome.expect_true_timeline(self, plan: Plan) {
         expect shift == final_times.size or not stopped.is_empty()
         final_times[shift] = time
       }
-      :began(:line(line), :maintenance) => stopped.add(line)
-      :began(_, _) | :ended(_, _) | :restarted_in_stop(_) => {}
+      :began(:stop(line)) => stopped.add(line)
+      :began(_) | :ended(_) | :restarted_in_stop(_) => {}
     }
   }
 
@@ -413,14 +425,13 @@ test "the books are right whatever goes wrong" (
 // A stop's times are in quarters of a shift, so they often meet a changeover or each other.
 type LineId = Int where 0 <= it <= 2
 type Quarters = Int where 0 <= it <= 12
-data PlannedStop { line: LineId, from: Quarters, extra_length: Quarters }
+data DrawnStop { line: LineId, from: Quarters, extra_length: Quarters }
 
-fn Plan.add_stops(edit self, stops: [PlannedStop]) {
+fn Plan.add_stops(edit self, stops: [DrawnStop]) {
   quarter = @shift_length / 4
-  for stop in stops {
-    from = stop.from * quarter
-    until = from + (stop.extra_length + 1) * quarter
-    @outages.push(Outage { node: :line(stop.line), trouble: :maintenance, from, until })
+  for drawn in stops {
+    from = Duration.from_ms(drawn.from * quarter)
+    @stops.push(stop(drawn.line, from, from + Duration.from_ms((drawn.extra_length + 1) * quarter)))
   }
 }
 
@@ -429,7 +440,7 @@ test "with maintenance too, the books are right whatever goes wrong" (
   weather: Weather,
   shift_length: Seconds,
   silence_limit: Seconds,
-  stops: [PlannedStop; 3],
+  stops: [DrawnStop; 3],
 ) {
   set_time_limit(120s)
   var plan = weather.plan(seed, shift_length, silence_limit)
@@ -442,7 +453,7 @@ test "with maintenance too, the books are right whatever goes wrong" (
 
 test "with no faults, maintenance makes no line missing, and holds no shift up" (
   seed: Int,
-  stops: List<PlannedStop>,
+  stops: List<DrawnStop>,
 ) {
   set_time_limit(120s)
   var plan = Plan { ..calm, seed }
@@ -479,8 +490,9 @@ test "a line sends its last report every 30 seconds and at each restart, until o
   mishaps: [Mishap; 3],
 ) {
   until = from + 2 * length
-  outages = [seconds_out(:maintenance, from, until)] + mishaps.map(mishap => mishap.outage())
-  var simulation = Simulation.new(Plan { ..calm, line_count: 1, bale_interval: 1000, outages })
+  (outages, stops) = (mishaps.map(mishap => mishap.outage()), [stop(0, 1s * from, 1s * until)])
+  plan = Plan { ..calm, line_count: 1, bale_interval: 1000, outages, stops }
+  var simulation = Simulation.new(plan)
   var due = Int(from), has_arrived = false
   for second in from..until {
     under_way = mishaps.filter(it => it.from <= second < it.from + it.length)
@@ -516,7 +528,7 @@ test "a line sends its last report every 30 seconds and at each restart, until o
 test "on any network, a line in maintenance goes on trying until its last report has arrived" (
   seed: Int,
   weather: Weather,
-  stops: [PlannedStop; 3],
+  stops: [DrawnStop; 3],
 ) {
   set_time_limit(120s)
   var plan = weather.plan(seed, shift_length: 600, silence_limit: 120)
@@ -525,8 +537,8 @@ test "on any network, a line in maintenance goes on trying until its last report
   for time in 0..plan.recovers_at() by report_interval {
     simulation.run_through(time)
     for id, inbox in simulation.aggregator.records.inboxes {
-      stop = inbox.schedule.stop_at(time) else continue
-      if inbox.watermark.time < stop.from and not simulation.troubles.has(:line(id), :crash) {
+      current = inbox.schedule.stop_at(time) else continue
+      if inbox.watermark.time < current.from and not simulation.is_down(:line(id)) {
         expect time < simulation.lines[id].next_report_at <= time + report_interval
       }
     }
@@ -537,14 +549,17 @@ type ShiftCount = u32 where 1 <= it <= 3
 
 test "the timeline is true if no last report arrives, whether the stop is in the work or after it" (
   shift_count: ShiftCount,
-  stops: [PlannedStop; 3],
+  stops: [DrawnStop; 3],
   is_crash: Bool,
 ) {
   set_time_limit(120s)
   var plan = Plan { ..calm, shift_count }
   plan.add_stops(stops)
   trouble: Trouble = if is_crash { :crash } else { :cut }
-  plan.outages += plan.outages.map(stop => Outage { ..stop, trouble })
+  plan.outages += plan.stops.map(it => {
+    Outage { node: :line(it.line), trouble, from: it.stop.from, until: it.stop.until }
+  })
+
   outcome = run(plan)
   expect audit.findings(plan, outcome) == []
   outcome.expect_true_timeline(plan)
@@ -581,7 +596,8 @@ test "a last report brings in a backlog of many batches" {
   outcome = run(Plan {
     ..calm,
     bale_interval: 1000,
-    outages: [outage(:line(0), :cut, 1, 15), outage(:line(0), :maintenance, 15, 50)],
+    outages: [outage(:line(0), :cut, 1, 15)],
+    stops: [stop(0, 15m, 50m)],
   })
 
   expect outcome.missing_lines() == [[], [], []] and outcome.final_times[0] < 21 * minute
