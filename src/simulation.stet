@@ -12,6 +12,7 @@ import ./outages { Node, Trouble }
 import ./plan { Plan }
 import ./records { Records }
 import ./timetable { Change, Interruption }
+import ./witness { Closing, Witness }
 
 // What someone watching the plant would notice.
 pub type News =
@@ -27,13 +28,6 @@ pub type News =
 
 // A shift's closed total and its corrections, in kilograms of all materials.
 pub data Figures { total: Int, corrections: Int }
-
-// When the network last delivered a report from a line, and the furthest watermark that it has
-// delivered. Both are 0 until there's a report.
-pub data Contact { heard_at: Time = 0, watermark_time: Time = 0 }
-
-// When a shift closed, and how things stood with each line.
-pub data Closing { time: Time, contacts: List<Contact> }
 
 // What the aggregator had saved, after all that happened up to and at `time`.
 pub data Snapshot { time: Time, records: Records }
@@ -78,10 +72,7 @@ type Simulation {
   lines: List<Line>,
   aggregator: Aggregator,
   bale_rng: random.Rng,
-  bale_counts: List<Size>,
-  scales: List<Bale> = [],
-  contacts: List<Contact>,
-  closings: List<Closing> = [],
+  witness: Witness,
   // The lines that hold bales with no receipt.
   backlogged_lines: Set<Size> = Set(),
   // The lines that the history shows as missing.
@@ -142,8 +133,8 @@ fn Simulation.snapshot(self, time: Time) -> Snapshot {
 fn outcome_of(take simulation: Simulation) -> Outcome {
   ledger = simulation.aggregator.records.ledger
   Outcome {
-    scales: simulation.scales,
-    closings: simulation.closings,
+    scales: simulation.witness.scales,
+    closings: simulation.witness.closings,
     closed: ledger.closed,
     corrections: ledger.corrections,
     final_times: simulation.aggregator.records.final_times,
@@ -162,8 +153,7 @@ fn Simulation.new(plan: Plan) -> Simulation {
     lines: List.filled_by(plan.line_count, id => Line.start(Journal.new(id, schedules[id]), 0)),
     aggregator: Aggregator.start(records, plan.silence_limit, 0),
     bale_rng: plan.rng(:bales),
-    bale_counts: List.filled(plan.line_count, 0),
-    contacts: List.filled(plan.line_count, Contact {}),
+    witness: Witness.new(plan.line_count),
   }
 
   // These go on the agenda first, so that they come before all else that's due at their instant.
@@ -182,7 +172,7 @@ fn Simulation.is_over(self) -> Bool {
 
   // Each round of reports now delivers at least one bale. So only faulty rules could take this
   // long, and the run stops to let the audit say what's wrong.
-  if @now > @network.settles_at + (@scales.size + 3) * report_interval { return true }
+  if @now > @network.settles_at + (@witness.scales.size + 3) * report_interval { return true }
 
   @final_shift_count >= @plan.shift_count
     and @backlogged_lines.is_empty()
@@ -221,8 +211,7 @@ fn Simulation.press(edit self, id: Size) {
   @schedule_bale(id)
   if @is_down(:line(id)) or not @lines[id].can_weigh(@now) { return }
 
-  @scales.push(Bale { line: id, number: @bale_counts[id], material, kilograms, weighed_at: @now })
-  @bale_counts[id] += 1
+  @witness.see_bale(id, material, kilograms, @now)
   @backlogged_lines.add(id)
   @send(:report(Frozen.of(@lines[id].weigh(material, kilograms, @now))))
 }
@@ -242,6 +231,7 @@ fn Simulation.wake_aggregator(edit self) {
   final_count = @aggregator.records.final_times.size
   @aggregator.tick(@now)
   @agenda.add(@aggregator.next_check_at, :wake_aggregator)
+  @witness.see_closings(@aggregator.records.ledger.closed, @now)
   @declare_missing(@aggregator.missing_lines())
   for shift in first_open..@aggregator.records.ledger.closed.size {
     closed = @aggregator.records.ledger.closed[shift]
@@ -249,7 +239,6 @@ fn Simulation.wake_aggregator(edit self) {
     // A line in maintenance is only missing if a shift that was worked has to close without it.
     if shift < @plan.shift_count { @declare_missing(closed.missing_lines) }
     @history.push((@now, :closed(shift, closed)))
-    @closings.push(Closing { time: @now, contacts: @contacts })
   }
 
   @announce_final_shifts(from: final_count)
@@ -259,7 +248,7 @@ fn Simulation.declare_missing(edit self, lines: [Size]) {
   for id in lines {
     if not @missing_lines.has(id) {
       @missing_lines.add(id)
-      if @contacts[id].heard_at < @network.recovers_at { @unheard_lines.add(id) }
+      if @witness.contacts[id].heard_at < @network.recovers_at { @unheard_lines.add(id) }
       @history.push((@now, :missing(id)))
     }
   }
@@ -288,9 +277,7 @@ fn Simulation.deliver(edit self, message: Message) {
 }
 
 fn Simulation.deliver_report(edit self, report: Report) {
-  edit contact = @contacts[report.line]
-  contact.heard_at = @now
-  contact.watermark_time = max(contact.watermark_time, report.watermark.time)
+  @witness.see_report(report, @now)
 
   edit aggregator = @aggregator
   if @missing_lines.swap_remove(report.line) { @history.push((@now, :back(report.line))) }

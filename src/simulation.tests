@@ -4,6 +4,7 @@ import ./messages { Watermark }
 import ./network { Faults, Percent }
 import ./outages { Outage }
 import ./plan { PlannedStop }
+import ./witness { Contact }
 
 fn Outcome.weighed(self) -> Int { @scales.sum(bale => bale.kilograms) }
 
@@ -151,7 +152,7 @@ fn report_times(take stops: List<PlannedStop>, take outages: List<Outage> = []) 
   var times = List<Int>()
   while simulation.now < 5 * minute {
     simulation.step()
-    times.push_unique(simulation.contacts[0].heard_at / 1000)
+    times.push_unique(simulation.witness.contacts[0].heard_at / 1000)
   }
 
   times
@@ -276,7 +277,7 @@ test "a late report counts as contact, but doesn't set the watermark back" {
     simulation.deliver_report(Report { line: 0, bales: [], watermark })
   }
 
-  expect simulation.contacts[0] == Contact { heard_at: 900, watermark_time: 500 }
+  expect simulation.witness.contacts[0] == Contact { heard_at: 900, watermark_time: 500 }
 }
 
 test "a run lasts until every delayed message has arrived" {
@@ -585,7 +586,7 @@ test "after a late outage, a run ends within one report, and has heard from each
   var simulation = Simulation.new(plan)
   while not simulation.is_over() { simulation.step() }
   for id in simulation.missing_lines {
-    expect simulation.contacts[id].heard_at >= plan.recovers_at()
+    expect simulation.witness.contacts[id].heard_at >= plan.recovers_at()
   }
 
   expect simulation.now < plan.recovers_at() + report_interval + 1000
@@ -639,7 +640,7 @@ test "an open shift has a bale from the instant that it arrives, and not as it's
     simulation.step()
   }
 
-  bale = simulation.scales[0]
+  bale = simulation.witness.scales[0]
   expect bale.weighed_at < simulation.now
   expect records_at(calm, simulation.now - 1).ledger.total(0, bale.material) == 0
   expect records_at(calm, simulation.now).ledger.total(0, bale.material) == bale.kilograms
