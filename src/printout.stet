@@ -2,11 +2,12 @@
 import unicode
 import ./audit { Finding }
 import ./bales { Bale, Material, Time, shift_at }
+import ./history { News }
 import ./ledger { ClosedShift, Ledger }
 import ./outages { Node }
 import ./plan { Plan }
 import ./records { Records }
-import ./simulation { News, Outcome, Snapshot }
+import ./simulation { Outcome, Snapshot }
 
 // One line for each piece of news, in order of time, up to and at `until` if that's given.
 pub fn timeline(plan: Plan, outcome: Outcome, until: Time? = none) -> Text {

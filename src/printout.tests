@@ -1,7 +1,7 @@
 import ./helpers { calm, minute, stop }
+import ./history { Figures }
 import ./network { Traffic }
 import ./outages { Outage, Trouble }
-import ./simulation { Figures }
 
 const one_shift = Plan { ..calm, shift_count: 1 }
 const prompt = Bale { line: 0, number: 0, material: :steel, kilograms: 1050, weighed_at: 5000 }

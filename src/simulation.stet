@@ -3,6 +3,7 @@ import random
 import ./agenda { Agenda }
 import ./aggregator { Aggregator }
 import ./bales { Bale, Kilograms, Material, Time }
+import ./history { History, News }
 import ./ledger { ClosedShift, Correction }
 import ./line { Journal, Line, report_interval }
 import ./maintenance { Stop }
@@ -13,21 +14,6 @@ import ./plan { Plan }
 import ./records { Records }
 import ./timetable { Change, Interruption }
 import ./witness { Closing, Witness }
-
-// What someone watching the plant would notice.
-pub type News =
-  | began(Interruption)
-  | ended(Interruption)
-  // This takes the place of `ended` for a crash that ends inside one of the line's stops.
-  | restarted_in_stop(line: Size)
-  | missing(line: Size)
-  | back(line: Size)
-  | closed(shift: Size, ClosedShift)
-  | corrected(Correction)
-  | final(shift: Size, Figures)
-
-// A shift's closed total and its corrections, in kilograms of all materials.
-pub data Figures { total: Int, corrections: Int }
 
 // What the aggregator had saved, after all that happened up to and at `time`.
 pub data Snapshot { time: Time, records: Records }
@@ -72,19 +58,11 @@ type Simulation {
   lines: List<Line>,
   aggregator: Aggregator,
   bale_rng: random.Rng,
-  witness: Witness,
   // The lines that hold bales with no receipt.
   backlogged_lines: Set<Size> = Set(),
-  // The lines that the history shows as missing.
-  missing_lines: Set<Size> = Set(),
-  // Those of them that haven't been heard from since the network recovered. The run can't wait for
-  // the rest, since a short silence limit may always have some line missing.
-  unheard_lines: Set<Size> = Set(),
-  // The weight of the corrections that the history shows, by shift.
-  corrected_kilograms: Map<Int, Int> = Map(),
-  // How many of the shifts worked the history shows as final.
-  final_shift_count: Size = 0,
-  history: List<(Time, News)> = [],
+  // These two only look on. They decide nothing but when the run is over.
+  witness: Witness,
+  history: History,
 }
 
 table typical_kilograms(material: Material) -> Kilograms {
@@ -138,7 +116,7 @@ fn outcome_of(take simulation: Simulation) -> Outcome {
     closed: ledger.closed,
     corrections: ledger.corrections,
     final_times: simulation.aggregator.records.final_times,
-    history: simulation.history,
+    history: simulation.history.entries,
     traffic: simulation.network.traffic,
   }
 }
@@ -154,6 +132,7 @@ fn Simulation.new(plan: Plan) -> Simulation {
     aggregator: Aggregator.start(records, plan.silence_limit, 0),
     bale_rng: plan.rng(:bales),
     witness: Witness.new(plan.line_count),
+    history: History.new(plan),
   }
 
   // These go on the agenda first, so that they come before all else that's due at their instant.
@@ -174,9 +153,7 @@ fn Simulation.is_over(self) -> Bool {
   // long, and the run stops to let the audit say what's wrong.
   if @now > @network.settles_at + (@witness.scales.size + 3) * report_interval { return true }
 
-  @final_shift_count >= @plan.shift_count
-    and @backlogged_lines.is_empty()
-    and @unheard_lines.is_empty()
+  @backlogged_lines.is_empty() and @history.is_complete(@plan)
 }
 
 fn Simulation.has_event_by(self, time: Time) -> Bool {
@@ -227,44 +204,10 @@ fn Simulation.wake_line(edit self, id: Size) {
 fn Simulation.wake_aggregator(edit self) {
   // A timer that was set before a crash may go off early.
   if @is_down(:aggregator) or @now < @aggregator.next_check_at { return }
-  first_open = @aggregator.records.ledger.closed.size
-  final_count = @aggregator.records.final_times.size
   @aggregator.tick(@now)
   @agenda.add(@aggregator.next_check_at, :wake_aggregator)
   @witness.see_closings(@aggregator.records.ledger.closed, @now)
-  @declare_missing(@aggregator.missing_lines())
-  for shift in first_open..@aggregator.records.ledger.closed.size {
-    closed = @aggregator.records.ledger.closed[shift]
-
-    // A line in maintenance is only missing if a shift that was worked has to close without it.
-    if shift < @plan.shift_count { @declare_missing(closed.missing_lines) }
-    @history.push((@now, :closed(shift, closed)))
-  }
-
-  @announce_final_shifts(from: final_count)
-}
-
-fn Simulation.declare_missing(edit self, lines: [Size]) {
-  for id in lines {
-    if not @missing_lines.has(id) {
-      @missing_lines.add(id)
-      if @witness.contacts[id].heard_at < @network.recovers_at { @unheard_lines.add(id) }
-      @history.push((@now, :missing(id)))
-    }
-  }
-}
-
-// It leaves out the empty shifts that follow the work.
-fn Simulation.announce_final_shifts(edit self, from: Size) {
-  records = @aggregator.records
-  for at in from..records.final_times.size {
-    shift = records.final_times.key_at(at)
-    if shift >= @plan.shift_count { continue }
-    @final_shift_count += 1
-    total = records.ledger.whole_total(shift)
-    corrections = @corrected_kilograms.get(shift) else 0
-    @history.push((@now, :final(shift, Figures { total, corrections })))
-  }
+  @history.note_check(@plan, @aggregator, @now)
 }
 
 fn Simulation.deliver(edit self, message: Message) {
@@ -277,21 +220,9 @@ fn Simulation.deliver(edit self, message: Message) {
 }
 
 fn Simulation.deliver_report(edit self, report: Report) {
+  receipt = @aggregator.receive(report, @now)
   @witness.see_report(report, @now)
-
-  edit aggregator = @aggregator
-  if @missing_lines.swap_remove(report.line) { @history.push((@now, :back(report.line))) }
-  _ = @unheard_lines.swap_remove(report.line)
-
-  earlier_count = aggregator.records.ledger.corrections.size
-  final_count = aggregator.records.final_times.size
-  receipt = aggregator.receive(report, @now)
-  for correction in aggregator.records.ledger.corrections[earlier_count..] {
-    @history.push((@now, :corrected(correction)))
-    @corrected_kilograms.get_or_insert(correction.shift, 0) += correction.bale.kilograms
-  }
-
-  @announce_final_shifts(from: final_count)
+  @history.note_report(@plan, report.line, @aggregator.records, @now)
   @send(:receipt(receipt))
 }
 
@@ -308,7 +239,7 @@ fn Simulation.send(edit self, message: Message) {
 }
 
 fn Simulation.begin(edit self, interruption: Interruption) {
-  @history.push((@now, :began(interruption)))
+  @history.add(:began(interruption), @now)
   match interruption {
     :outage(node, trouble) => @troubles.add((node, trouble))
     :stop(id) => @report_at_once(id)
@@ -320,10 +251,10 @@ fn Simulation.end(edit self, interruption: Interruption) {
     :outage(node, :crash) => @end_crash(node)
     :outage(node, :cut) => {
       _ = @troubles.swap_remove((node, :cut))
-      @history.push((@now, :ended(interruption)))
+      @history.add(:ended(interruption), @now)
     }
     :stop(id) => {
-      @history.push((@now, :ended(interruption)))
+      @history.add(:ended(interruption), @now)
       @report_at_once(id)
     }
   }
@@ -342,16 +273,16 @@ fn Simulation.end_crash(edit self, node: Node) {
     return @end_crash_in_stop(id, stop)
   }
 
-  @history.push((@now, :ended(:outage(node, :crash))))
+  @history.add(:ended(:outage(node, :crash)), @now)
   @restart(node)
 }
 
 fn Simulation.end_crash_in_stop(edit self, id: Size, stop: Stop) {
   if stop.until == @now {
     // The stop's end is about to restart the line, and once is enough.
-    @history.push((@now, :ended(:outage(:line(id), :crash))))
+    @history.add(:ended(:outage(:line(id), :crash)), @now)
   } else {
-    @history.push((@now, :restarted_in_stop(id)))
+    @history.add(:restarted_in_stop(id), @now)
     @restart(:line(id))
   }
 }

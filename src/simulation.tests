@@ -318,7 +318,7 @@ test "a check that closes several shifts announces them all before it calls any 
   watermark = Watermark { time: simulation.now, bale_count: 0 }
   simulation.deliver_report(Report { line: 0, bales: [], watermark })
   simulation.wake_aggregator()
-  expect simulation.history.map(((_, news)) => news)
+  expect simulation.history.entries.map(((_, news)) => news)
     is [:closed(0, _), :closed(1, _), :final(0, _), :final(1, _)]
 }
 
@@ -585,7 +585,7 @@ test "after a late outage, a run ends within one report, and has heard from each
 
   var simulation = Simulation.new(plan)
   while not simulation.is_over() { simulation.step() }
-  for id in simulation.missing_lines {
+  for id in simulation.history.declared_lines {
     expect simulation.witness.contacts[id].heard_at >= plan.recovers_at()
   }
 
