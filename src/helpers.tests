@@ -1,6 +1,8 @@
+import ./bales { Time }
 import ./maintenance { Schedule, Stop }
 import ./network { Faults }
 import ./plan { Plan, PlannedStop }
+import ./timetable { Interruption }
 
 pub const minute = 60_000
 
@@ -26,4 +28,14 @@ pub const stormy = Plan {
   ..calm,
   silence_limit: 40_000,
   faults: Faults { loss: 60, repeat: 30, delay: 50, max_delay: 10 * minute },
+}
+
+// A slow model, which merges nothing and goes by the plan's own lists.
+pub fn is_under_way(plan: Plan, interruption: Interruption, time: Time) -> Bool {
+  match interruption {
+    :outage(node, trouble) => plan.outages.any(
+      it => it.node == node and it.trouble == trouble and it.from <= time < it.until
+    )
+    :stop(line) => plan.stops.any(it => it.line == line and it.stop.from <= time < it.stop.until)
+  }
 }

@@ -1,7 +1,8 @@
-import ./helpers { calm, minute, stop }
+import ./helpers { calm, is_under_way, minute, stop }
 import ./history { Figures }
 import ./network { Traffic }
 import ./outages { Outage, Trouble }
+import ./timetable { Interruption }
 
 const one_shift = Plan { ..calm, shift_count: 1 }
 const prompt = Bale { line: 0, number: 0, material: :steel, kilograms: 1050, weighed_at: 5000 }
@@ -71,16 +72,6 @@ fn Plan.add(edit self, spell: Spell) {
   @outages.push(Outage { node: :line(spell.line), trouble, from: from.ms(), until: until.ms() })
 }
 
-fn Plan.has_stop(self, line: Size, time: Time) -> Bool {
-  @stops.any(it => it.line == line and it.stop.from <= time < it.stop.until)
-}
-
-fn Plan.has_trouble(self, line: Size, trouble: Trouble, time: Time) -> Bool {
-  @outages.any(
-    it => it.node == :line(line) and it.trouble == trouble and it.from <= time < it.until
-  )
-}
-
 test "each restart says whether the line is in maintenance both before and after it" (
   spells: [Spell; 8],
 ) {
@@ -89,8 +80,9 @@ test "each restart says whether the line is in maintenance both before and after
   var expected = List<Text>()
   for time in minute..(10 * minute) by minute {
     for line in 0..2 {
-      if plan.has_trouble(line, :crash, time - 1) and not plan.has_trouble(line, :crash, time) {
-        stays_out = [time - 1, time].all(at => plan.has_stop(line, at))
+      crash = Interruption.outage(:line(line), :crash)
+      if is_under_way(plan, crash, time - 1) and not is_under_way(plan, crash, time) {
+        stays_out = [time - 1, time].all(at => is_under_way(plan, :stop(line), at))
         caveat = if stays_out { ", but is still in maintenance" } else { "" }
         expected.push("{clock(time)}  line {line + 1} restarts{caveat}")
       }

@@ -1,5 +1,6 @@
 import ./audit
-import ./helpers { calm, minute, stop, stormy }
+import ./helpers { calm, is_under_way, minute, stop, stormy }
+import ./history { expect_true_timeline }
 import ./messages { Watermark }
 import ./network { Faults, Percent }
 import ./outages { Outage }
@@ -54,7 +55,7 @@ fn audited_run(take outages: List<Outage>, take stops: List<PlannedStop> = []) -
   plan = Plan { ..calm, outages, stops }
   outcome = run(plan)
   expect audit.findings(plan, outcome) == []
-  outcome.expect_true_timeline(plan)
+  expect_true_timeline(plan, outcome)
   outcome
 }
 
@@ -329,60 +330,6 @@ test "a run ends even if some bales can never get through" {
   expect simulation.is_over() and not simulation.lines[0].journal.unconfirmed.is_empty()
 }
 
-fn Plan.has_stop(self, line: Size, time: Time) -> Bool {
-  @stops.any(it => it.line == line and it.stop.from <= time < it.stop.until)
-}
-
-// The timeline declares a line missing just once for each silence, agrees with each closed shift on
-// who is missing, and has every correction. It calls each shift worked final, in order, with the
-// time that the books give and the weight that the scales do. Once a line has had a stop, a shift
-// may leave it out though it's missing, and shifts may be final out of order. During a stop, it's
-// declared missing only as a shift that was worked closes naming it.
-fn Outcome.expect_true_timeline(self, plan: Plan) {
-  var missing = Set<Size>(), corrections = List<Correction>(), final_times = Map<Size, Time>()
-  var stopped = Set<Size>()
-  for (time, news) in @history {
-    match news {
-      :missing(line) => {
-        expect not missing.has(line)
-        expect not plan.has_stop(line, time) or @history.any(((at, other)) => {
-          at == time
-            and other is :closed(shift, closed)
-            and shift < plan.shift_count
-            and closed.missing_lines.has(line)
-        })
-
-        missing.add(line)
-      }
-      :back(line) => expect missing.swap_remove(line)
-      :closed(shift, closed) => {
-        named = closed.missing_lines.filter(line => {
-          shift < plan.shift_count or missing.has(line) or not plan.has_stop(line, time)
-        })
-
-        expect named
-          == missing.filter(line => not stopped.has(line) or named.has(line)).keys().sorted()
-      }
-      :corrected(correction) => corrections.push(correction)
-      :final(shift, figures) => {
-        weighed = @scales.filter(bale => bale.weighed_at / plan.shift_length == shift)
-        late = corrections.filter(it => it.shift == shift)
-        expect figures.total + figures.corrections == weighed.sum(bale => bale.kilograms)
-        expect figures.corrections == late.sum(it => it.bale.kilograms)
-        expect shift == final_times.size or not stopped.is_empty()
-        final_times[shift] = time
-      }
-      :began(:stop(line)) => stopped.add(line)
-      :began(_) | :ended(_) | :restarted_in_stop(_) => {}
-    }
-  }
-
-  // Every line is well by the end, so only a limit that names healthy lines can leave one missing.
-  expect missing.is_empty() or plan.silence_limit <= report_interval
-  expect corrections == @corrections
-  expect final_times == @final_times.filter((shift, _) => shift < plan.shift_count)
-}
-
 type Few = u32 where it <= 6
 type Seconds = Int where 1 <= it <= 1800
 
@@ -420,7 +367,7 @@ test "the books are right whatever goes wrong" (
   plan = weather.plan(seed, shift_length, silence_limit)
   outcome = run(plan)
   expect audit.findings(plan, outcome) == []
-  outcome.expect_true_timeline(plan)
+  expect_true_timeline(plan, outcome)
 }
 
 // A stop's times are in quarters of a shift, so they often meet a changeover or each other.
@@ -448,8 +395,8 @@ test "with maintenance too, the books are right whatever goes wrong" (
   plan.add_stops(stops)
   outcome = run(plan)
   expect audit.findings(plan, outcome) == []
-  expect not outcome.scales.any(bale => plan.has_stop(bale.line, bale.weighed_at))
-  outcome.expect_true_timeline(plan)
+  expect not outcome.scales.any(bale => is_under_way(plan, :stop(bale.line), bale.weighed_at))
+  expect_true_timeline(plan, outcome)
 }
 
 test "with no faults, maintenance makes no line missing, and holds no shift up" (
@@ -563,7 +510,7 @@ test "the timeline is true if no last report arrives, whether the stop is in the
 
   outcome = run(plan)
   expect audit.findings(plan, outcome) == []
-  outcome.expect_true_timeline(plan)
+  expect_true_timeline(plan, outcome)
 }
 
 test "after a late outage, a run ends within one report, and has heard from each missing line" (
@@ -590,7 +537,7 @@ test "after a late outage, a run ends within one report, and has heard from each
   }
 
   expect simulation.now < plan.recovers_at() + report_interval + 1000
-  outcome_of(simulation).expect_true_timeline(plan)
+  expect_true_timeline(plan, outcome_of(simulation))
 }
 
 test "a last report brings in a backlog of many batches" {
