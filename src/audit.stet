@@ -10,7 +10,8 @@ const max_forgotten = 10_000
 
 pub type Finding =
   | never_closed(shift: Int)
-  // The closed total isn't the one that was announced, or it wasn't announced just once.
+  // The closed total isn't the one that was seen as it closed. Or the shift was worked, and the
+  // timeline didn't announce it just once, with the lines that it names.
   | changed(shift: Int)
   // The total plus the corrections isn't what was weighed.
   | miscounted(shift: Int, Material)
@@ -38,26 +39,29 @@ pub fn findings(plan: Plan, outcome: Outcome) -> List<Finding> {
   var found = List<Finding>()
   for shift in outcome.closed.size..Int(plan.shift_count) { found.push(:never_closed(shift)) }
   found
-    + changes(outcome)
+    + changes(plan, outcome)
     + miscounts(plan, outcome)
     + bad_corrections(plan, outcome)
     + bad_closings(plan, outcome)
     + bad_finals(plan, outcome)
 }
 
-fn changes(outcome: Outcome) -> List<Finding> {
-  var found = List<Finding>(), announced = Set<Int>()
+fn changes(plan: Plan, outcome: Outcome) -> List<Finding> {
+  var changed = Set<Int>(), is_announced = List.filled(outcome.closed.size, false)
   for (_, news) in outcome.history {
-    :closed(shift, closed) = news else continue
-    if announced.has(shift) or outcome.closed.get(shift) != closed { found.push(:changed(shift)) }
-    announced.add(shift)
+    :closed(shift, named_lines) = news else continue
+    is_right = outcome.closed.get(shift)?.missing_lines == named_lines and not is_announced[shift]
+    if is_right { is_announced[shift] = true } else { changed.add(shift) }
   }
 
-  for shift in 0..outcome.closed.size {
-    if not announced.has(shift) or shift >= outcome.closings.size { found.push(:changed(shift)) }
+  for shift in 0..max(outcome.closed.size, outcome.closings.size) {
+    is_right = outcome.closings.get(shift) is some(seen)
+      and outcome.closed.get(shift) == seen.closed
+      and (is_announced[shift] or shift >= plan.shift_count)
+    if not is_right { changed.add(shift) }
   }
 
-  found
+  changed.map(shift => Finding.changed(shift))
 }
 
 fn miscounts(plan: Plan, outcome: Outcome) -> List<Finding> {

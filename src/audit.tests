@@ -26,8 +26,31 @@ test "a closed total that was edited" {
     == [:changed(2), :wrongly_named(2, 0)]
 }
 
+test "a closed total whose weights aren't those that it closed with" {
+  expect findings_after(
+    (edit outcome) => outcome.closings[2].closed.totals = outcome.closed[0].totals
+  ) == [:changed(2)]
+}
+
+test "a shift that was announced with the wrong lines" {
+  expect findings_after((edit outcome) => {
+    at = outcome.history.find_where(((_, news)) => news is :closed(1, _)) else panic("it closes")
+    outcome.history[at].1 = :closed(1, [0])
+  }) == [:changed(1)]
+}
+
+test "a shift after the work that was edited, or went from the books" {
+  plan = Plan { ..calm, stops: [stop(1, 70m, 90m)] }
+  var outcome = simulation.run(plan)
+  expect outcome.closed.size == 4 and findings(plan, outcome) == []
+  outcome.closed[3].missing_lines.push(0)
+  expect findings(plan, outcome) == [:changed(3), :wrongly_named(3, 0)]
+  outcome.closed.truncate(3)
+  expect findings(plan, outcome) == [:changed(3)]
+}
+
 test "a shift that was announced twice" {
-  expect findings_after((edit outcome) => outcome.history.push((0, :closed(1, outcome.closed[1]))))
+  expect findings_after((edit outcome) => outcome.history.push((0, :closed(1, [0, 1, 2]))))
     == [:changed(1)]
 }
 

@@ -1,7 +1,7 @@
-// The news of a run, in order, which is what the timeline prints.
+// The news of a run, in order, which is what the timeline prints. It has only the shifts worked.
 import ./aggregator { Aggregator }
 import ./bales { Time }
-import ./ledger { ClosedShift, Correction }
+import ./ledger { Correction }
 import ./plan { Plan }
 import ./records { Records }
 import ./timetable { Interruption }
@@ -14,7 +14,7 @@ pub type News =
   | restarted_in_stop(line: Size)
   | missing(line: Size)
   | back(line: Size)
-  | closed(shift: Size, ClosedShift)
+  | closed(shift: Size, named_lines: List<Size>)
   | corrected(Correction)
   | final(shift: Size, Figures)
 
@@ -85,11 +85,12 @@ fn History.declare_missing(edit self, lines: [Size], now: Time) {
 
 fn History.note_closings(edit self, plan: Plan, records: Records, now: Time) {
   for shift in @progress.closed_count..records.ledger.closed.size {
-    closed = records.ledger.closed[shift]
+    if not plan.is_worked(shift) { break }
+    named_lines = records.ledger.closed[shift].missing_lines
 
-    // A line in maintenance is only missing if a shift that was worked has to close without it.
-    if shift < plan.shift_count { @declare_missing(closed.missing_lines, now) }
-    @add(:closed(shift, closed), now)
+    // A line in maintenance isn't declared missing until a shift has to close without it.
+    @declare_missing(named_lines, now)
+    @add(:closed(shift, named_lines), now)
   }
 
   @progress.closed_count = records.ledger.closed.size
@@ -107,7 +108,7 @@ fn History.note_corrections(edit self, records: Records, now: Time) {
 fn History.note_final_shifts(edit self, plan: Plan, records: Records, now: Time) {
   for at in @progress.final_count..records.final_times.size {
     shift = records.final_times.key_at(at)
-    if shift >= plan.shift_count { continue }
+    if not plan.is_worked(shift) { continue }
     @final_shift_count += 1
     total = records.ledger.whole_total(shift)
     corrections = @corrected_kilograms.get(shift) else 0

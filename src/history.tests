@@ -1,12 +1,19 @@
-import ./helpers { is_under_way }
+import ./helpers { calm, is_under_way, stop }
 import ./line { report_interval }
 import ./simulation { Outcome }
 import ./witness { Closing }
 
+test "a shift that nobody worked closes and is final, but isn't news" {
+  outcome = simulation.run(Plan { ..calm, shift_count: 1, stops: [stop(1, 30m, 50m)] })
+  expect outcome.closings.size == 2 and outcome.final_times.size == 2
+  expect outcome.history.map(((_, news)) => news)
+    is [:closed(0, _), :final(0, _), :began(:stop(1)), :ended(:stop(1))]
+}
+
 // Checks each rule that the history of any run has to keep.
 pub fn expect_true_timeline(plan: Plan, outcome: Outcome) {
   expect_each_silence_declared_once(plan, outcome)
-  expect_named_lines_declared_first(outcome, plan.shift_count)
+  expect_named_lines_declared_first(outcome)
   expect_closings_to_agree_on_who_is_missing(plan, outcome)
   expect_stopped_lines_declared_only_when_named(plan, outcome)
   expect_every_correction(outcome)
@@ -29,10 +36,10 @@ fn expect_each_silence_declared_once(plan: Plan, outcome: Outcome) {
   expect declared.is_empty() or plan.silence_limit <= report_interval
 }
 
-fn expect_named_lines_declared_first(outcome: Outcome, worked_count: Size) {
+fn expect_named_lines_declared_first(outcome: Outcome) {
   for at, (_, news) in outcome.history {
-    if news is :closed(shift, closed) and shift < worked_count {
-      for line in closed.missing_lines { expect is_declared_missing(outcome.history[..at], line) }
+    if news is :closed(_, named_lines) {
+      for line in named_lines { expect is_declared_missing(outcome.history[..at], line) }
     }
   }
 }
@@ -76,15 +83,15 @@ fn expect_stopped_lines_declared_only_when_named(plan: Plan, outcome: Outcome) {
     if news is :missing(line) and is_under_way(plan, :stop(line), time) {
       expect outcome.history.any(((at, other)) => {
         at == time
-          and other is :closed(shift, closed)
+          and other is :closed(shift, named_lines)
           and shift < plan.shift_count
-          and closed.missing_lines.has(line)
+          and named_lines.has(line)
       })
     }
   }
 }
 
-fn corrections_in(history: [(Time, News)]) -> List<Correction> {
+pub fn corrections_in(history: [(Time, News)]) -> List<Correction> {
   history.filter_map(((_, news)) => if news is :corrected(correction) { correction } else { none })
 }
 

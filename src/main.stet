@@ -40,9 +40,7 @@ fn audit_and_print(
 ) -> u8 {
   findings = audit.findings(plan, outcome)
   io.with_stdout(add => {
-    if has_timeline {
-      add("{printout.timeline(plan, outcome, until: snapshot?.time)}\n")
-    }
+    if has_timeline { add("{printout.timeline(outcome, until: snapshot?.time)}\n") }
 
     if snapshot is some(saved) {
       add(printout.books_as_of(plan, saved))

@@ -31,6 +31,10 @@ pub fn Plan.rng(self, chance: Chance) -> random.Rng { random.stream(@seed, Int(c
 // When the last shift ends, and the lines stop pressing bales.
 pub fn Plan.work_ends_at(self) -> Time { Int(@shift_count) * @shift_length }
 
+// The aggregator goes on closing shifts after the work, while the network recovers. Those are
+// empty, and neither the timeline nor the books show them.
+pub fn Plan.is_worked(self, shift: Int) -> Bool { shift < @shift_count }
+
 // When the faults stop, which is once the work, every outage and every stop are over.
 pub fn Plan.recovers_at(self) -> Time {
   last_outage_end = @outages.map(outage => outage.until).max() else 0

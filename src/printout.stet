@@ -10,13 +10,10 @@ import ./records { Records }
 import ./simulation { Outcome, Snapshot }
 
 // One line for each piece of news, in order of time, up to and at `until` if that's given.
-pub fn timeline(plan: Plan, outcome: Outcome, until: Time? = none) -> Text {
+pub fn timeline(outcome: Outcome, until: Time? = none) -> Text {
   var text = ""
   for (time, news) in outcome.history {
     if until is some(end) and time > end { break }
-
-    // The aggregator goes on closing empty shifts while the network recovers.
-    if news is :closed(shift, _) and shift >= plan.shift_count { continue }
     text.add("{clock(time)}  {headline(news)}\n")
   }
 
@@ -28,8 +25,9 @@ pub fn books(plan: Plan, outcome: Outcome) -> Text {
   weighed = outcome.scales.group_by(bale => shift_at(bale.weighed_at, plan.shift_length))
   corrections = outcome.corrections.group_by(correction => correction.shift)
   var text = ""
-  for shift, closed in outcome.closed.first_items(plan.shift_count) {
-    text.add("{shift_title(plan, shift)}, {attendance(closed)}")
+  for shift, closed in outcome.closed {
+    if not plan.is_worked(shift) { break }
+    text.add("{shift_title(plan, shift)}, {attendance(closed.missing_lines)}")
     if outcome.final_times.get(shift) is some(time) { text.add(", final at {clock(time)}") }
     text.add("\n")
     stragglers = (corrections.get(shift) else []).map(correction => correction.bale)
@@ -43,9 +41,9 @@ pub fn books(plan: Plan, outcome: Outcome) -> Text {
 pub fn books_as_of(plan: Plan, snapshot: Snapshot) -> Text {
   ledger = snapshot.records.ledger
   corrections = ledger.corrections.group_by(correction => correction.shift)
-  last_shift = min(shift_at(snapshot.time, plan.shift_length), Int(plan.shift_count) - 1)
   var text = "Books as of {clock(snapshot.time)}\n\n"
-  for shift in 0..=last_shift {
+  for shift in 0..=shift_at(snapshot.time, plan.shift_length) {
+    if not plan.is_worked(shift) { break }
     text.add("{shift_title(plan, shift)}, {standing(snapshot.records, shift)}\n")
     stragglers = (corrections.get(shift) else []).map(correction => correction.bale)
     text.add("{sum_table(ledger, shift, stragglers)}\n")
@@ -78,9 +76,9 @@ fn shift_title(plan: Plan, shift: Int) -> Text {
 fn standing(records: Records, shift: Size) -> Text {
   closed = records.ledger.closed.get(shift) else return "open"
   if records.final_times.get(shift) is some(time) {
-    "{attendance(closed)}, final at {clock(time)}"
+    "{attendance(closed.missing_lines)}, final at {clock(time)}"
   } else {
-    "{attendance(closed)}, waiting for {line_list(records.awaited_lines(shift))}"
+    "{attendance(closed.missing_lines)}, waiting for {line_list(records.awaited_lines(shift))}"
   }
 }
 
@@ -129,7 +127,7 @@ fn headline(news: News) -> Text {
     :restarted_in_stop(line) => "line {line + 1} restarts, but is still in maintenance"
     :missing(line) => "line {line + 1} is declared missing"
     :back(line) => "line {line + 1} is heard from again"
-    :closed(shift, closed) => "shift {shift + 1} is {attendance(closed)}"
+    :closed(shift, named_lines) => "shift {shift + 1} is {attendance(named_lines)}"
     :corrected(correction) =>
       "shift {correction.shift + 1} is corrected: {describe(correction.bale)}"
     :final(shift, figures) =>
@@ -160,9 +158,9 @@ fn complaint(finding: Finding) -> Text {
   }
 }
 
-fn attendance(closed: ClosedShift) -> Text {
-  if closed.missing_lines.is_empty() { return "closed with no line missing" }
-  "closed with {line_list(closed.missing_lines)} missing"
+fn attendance(named_lines: [Size]) -> Text {
+  if named_lines.is_empty() { return "closed with no line missing" }
+  "closed with {line_list(named_lines)} missing"
 }
 
 fn line_list(lines: [Size]) -> Text {

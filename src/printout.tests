@@ -23,8 +23,7 @@ fn outcome() -> Outcome {
     history: [
       (minute, :began(:outage(:line(1), :cut))),
       (3 * minute, :missing(1)),
-      (21 * minute, :closed(0, ledger.closed[0])),
-      (41 * minute, :closed(1, ledger.closed[1])),
+      (21 * minute, :closed(0, [1, 2])),
       (50 * minute, :ended(:outage(:aggregator, :crash))),
       (6000 * minute, :back(1)),
       (6000 * minute, :corrected(ledger.corrections[0])),
@@ -48,7 +47,7 @@ test "the books keep a total and its corrections apart, and leave out unworked s
 }
 
 test "the timeline" {
-  expect timeline(one_shift, outcome()).lines() == [
+  expect timeline(outcome()).lines() == [
     "00:01:00  line 2 is cut off",
     "00:03:00  line 2 is declared missing",
     "00:21:00  shift 1 is closed with lines 2, 3 missing",
@@ -89,7 +88,7 @@ test "each restart says whether the line is in maintenance both before and after
     }
   }
 
-  text = timeline(plan, simulation.run(plan))
+  text = timeline(simulation.run(plan))
   said = text.lines().filter(it => it.contains("restarts") or it.contains("still"))
   expect said.sorted().join("\n") == expected.join("\n")
 }

@@ -1,6 +1,6 @@
 import ./audit
 import ./helpers { calm, is_under_way, minute, stop, stormy }
-import ./history { expect_true_timeline }
+import ./history { corrections_in, expect_true_timeline }
 import ./messages { Watermark }
 import ./network { Faults, Percent }
 import ./outages { Outage }
@@ -22,7 +22,7 @@ test "with no faults, each shift closes whole within 40 seconds of its end, and 
   expect outcome.history.size == 6
   for shift in 0..3 {
     (time, news) = outcome.history[2 * shift]
-    expect news is :closed(_, closed) and closed.missing_lines.is_empty()
+    expect news is :closed(_, named_lines) and named_lines.is_empty()
     expect outcome.history[2 * shift + 1] is (final_time, :final(_, _)) and final_time == time
     expect 0 < time - (shift + 1) * 20 * minute <= 40_000
   }
@@ -92,9 +92,7 @@ test "a crashed aggregator catches up, and blames no line" {
   expect outcome.history.all(((time, news)) => news is not :closed(_, _) or time > 50 * minute)
 }
 
-fn Outcome.closing_times(self) -> List<Time> {
-  @history.filter(((_, news)) => news is :closed(_, _)).map(((time, _)) => time)
-}
+fn Outcome.closing_times(self) -> List<Time> { @closings.map(closing => closing.time) }
 
 test "a line that dies between the aggregator's restarts is still declared missing" {
   var outages: List<Outage> = [outage(:line(0), :crash, 19, 50)]
@@ -553,7 +551,7 @@ test "a last report brings in a backlog of many batches" {
 
 fn records_at(plan: Plan, time: Time) -> Records { run_with_snapshot(plan, time).1.records }
 
-test "a snapshot changes nothing in the run, and has just what the history had by then" (
+test "a snapshot changes nothing in the run, and has just what had happened by then" (
   seed: Int,
   weather: Weather,
   shift_length: Seconds,
@@ -564,18 +562,15 @@ test "a snapshot changes nothing in the run, and has just what the history had b
   set_time_limit(120s)
   plan = weather.plan(seed, shift_length, silence_limit)
   outcome = run(plan)
-  (news_time, _) = outcome.history[pick % outcome.history.size]
+  times = outcome.history.map(((time, _)) => time) + outcome.closing_times()
+  news_time = times[pick % times.size]
   time = if is_just_before and news_time > 0 { news_time - 1 } else { news_time }
 
   (watched, snapshot) = run_with_snapshot(plan, time)
   expect watched == outcome and snapshot.time == time
 
-  var closed = List<ClosedShift>(), corrections = List<Correction>()
-  for (_, news) in outcome.history.filter(((at, _)) => at <= time) {
-    if news is :closed(_, shift) { closed.push(shift) }
-    if news is :corrected(correction) { corrections.push(correction) }
-  }
-
+  closed = outcome.closings.filter(it => it.time <= time).map(it => it.closed)
+  corrections = corrections_in(outcome.history.filter(((at, _)) => at <= time))
   records = snapshot.records
   expect records.ledger.closed == closed and records.ledger.corrections == corrections
   expect records.final_times == outcome.final_times.filter((_, at) => at <= time)

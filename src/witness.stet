@@ -7,14 +7,15 @@ import ./messages { Report }
 // delivered. Both are 0 until there's a report.
 pub data Contact { heard_at: Time = 0, watermark_time: Time = 0 }
 
-// When a shift closed, and how things stood with each line.
-pub data Closing { time: Time, contacts: List<Contact> }
+// When a shift closed, as what, and how things stood with each line.
+pub data Closing { time: Time, closed: ClosedShift, contacts: List<Contact> }
 
 pub type Witness {
   // Every bale that has been weighed. They're numbered here, and not taken from any line's word.
   pub readonly scales: List<Bale> = [],
   bale_counts: List<Size>,
   pub readonly contacts: List<Contact>,
+  // One for each shift, even after the work, since the nodes' rules still hold then.
   pub readonly closings: List<Closing> = [],
 }
 
@@ -42,7 +43,7 @@ pub fn Witness.see_report(edit self, report: Report, now: Time) {
 
 // It's shown all of the closed shifts after each of the aggregator's checks.
 pub fn Witness.see_closings(edit self, closed: [ClosedShift], now: Time) {
-  for _ in @closings.size..closed.size {
-    @closings.push(Closing { time: now, contacts: @contacts })
+  for shift in @closings.size..closed.size {
+    @closings.push(Closing { time: now, closed: closed[shift], contacts: @contacts })
   }
 }
