@@ -1,7 +1,6 @@
 // Each test spoils a good run in one way, to show that the audit would notice.
-import ./helpers { calm, minute, stop }
+import ./helpers { calm, crash, minute, stop }
 import ./network { Faults }
-import ./outages { Outage }
 
 // Every bale of the first two shifts is a correction, and none of the third's is.
 const blackout = Plan { ..calm, faults: Faults { ..calm.faults, loss: 100 } }
@@ -150,10 +149,7 @@ test "a line is to be named just if its silence is over the limit" {
 }
 
 test "the time that the aggregator was down isn't silence, and a crash may lose 10 seconds more" {
-  outages = [10, 19, 30].map(from => {
-    Outage { node: :aggregator, trouble: :crash, from: from * minute, until: (from + 1) * minute }
-  })
-
+  outages = [10m, 19m, 30m].map(from => crash(:aggregator, from, from + 1m))
   naming = Plan { ..blackout, outages }
   expect findings_if_silent(naming, 0, 3 * minute) == [:wrongly_named(0, 1)]
   expect findings_if_silent(naming, 0, 3 * minute + 1) == []

@@ -1,12 +1,21 @@
 import ./bales { Time }
 import ./maintenance { Schedule, Stop }
 import ./network { Faults }
+import ./outages { Node, Outage }
 import ./plan { Plan, PlannedStop }
 import ./timetable { Interruption }
 
 pub const minute = 60_000
 
 pub fn no_stops(line_count: Size) -> List<Schedule> { List.filled(line_count, Schedule.new()) }
+
+pub fn crash(node: Node, from: Duration, until: Duration) -> Outage {
+  Outage { node, trouble: :crash, from: from.ms(), until: until.ms() }
+}
+
+pub fn cut(node: Node, from: Duration, until: Duration) -> Outage {
+  Outage { ..crash(node, from, until), trouble: :cut }
+}
 
 pub fn stop(line: Size, from: Duration, until: Duration) -> PlannedStop {
   PlannedStop { line, stop: Stop { from: from.ms(), until: until.ms() } }
@@ -22,6 +31,9 @@ pub const calm = Plan {
   silence_limit: 2 * minute,
   faults: Faults { loss: 0, repeat: 0, delay: 0, max_delay: 1 },
 }
+
+// No bale is weighed.
+pub const idle = Plan { ..calm, bale_interval: 1_000_000 * minute }
 
 // The silence limit is short enough for lost messages alone to make lines go missing.
 pub const stormy = Plan {

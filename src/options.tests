@@ -1,4 +1,4 @@
-import ./helpers { stop }
+import ./helpers { crash, cut, stop }
 
 test "each option reaches its own part of the plan" {
   options = Options {
@@ -32,10 +32,7 @@ test "each option reaches its own part of the plan" {
     bale_interval: 6000,
     silence_limit: 7000,
     faults: Faults { loss: 8, repeat: 9, delay: 10, max_delay: 11_000 },
-    outages: [
-      Outage { node: :aggregator, trouble: :crash, from: 13_000, until: 14_000 },
-      Outage { node: :line(2), trouble: :cut, from: 15_000, until: 16_000 },
-    ],
+    outages: [crash(:aggregator, 13s, 14s), cut(:line(2), 15s, 16s)],
     stops: [stop(1, 18s, 19s)],
   }
 

@@ -1,7 +1,7 @@
-import ./helpers { calm, is_under_way, minute, stop }
+import ./generated { Grid, Spell, add_spells }
+import ./helpers { calm, is_under_way, minute }
 import ./history { Figures }
 import ./network { Traffic }
-import ./outages { Outage, Trouble }
 import ./timetable { Interruption }
 
 const one_shift = Plan { ..calm, shift_count: 1 }
@@ -58,24 +58,15 @@ test "the timeline" {
   ]
 }
 
-// These are few enough that outages often begin and end at each other's edges.
-type Minutes = Int where 0 <= it <= 4
-type LineId = Int where 0 <= it <= 1
-
-// With no trouble, it's a stop.
-data Spell { line: LineId, trouble: Trouble?, from: Minutes, extra_length: Minutes }
-
-fn Plan.add(edit self, spell: Spell) {
-  (from, until) = (1m * spell.from, 1m * (spell.from + spell.extra_length + 1))
-  trouble = spell.trouble else return @stops.push(stop(spell.line, from, until))
-  @outages.push(Outage { node: :line(spell.line), trouble, from: from.ms(), until: until.ms() })
-}
-
 test "each restart says whether the line is in maintenance both before and after it" (
   spells: [Spell; 8],
 ) {
   var plan = copy one_shift
-  for spell in spells { plan.add(spell) }
+  kinds = [0, 1].flat_map(line => {
+    [Interruption.stop(line), :outage(:line(line), :crash), :outage(:line(line), :cut)]
+  })
+
+  add_spells(edit plan, spells, kinds, Grid { step: 1m, step_count: 4 })
   var expected = List<Text>()
   for time in minute..(10 * minute) by minute {
     for line in 0..2 {

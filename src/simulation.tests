@@ -1,8 +1,9 @@
 import ./audit
-import ./helpers { calm, is_under_way, minute, stop, stormy }
+import ./generated { FewSeconds, Seconds, Spell, Weather, add_outages, add_stops, plan_in }
+import ./helpers { calm, crash, cut, idle, is_under_way, minute, stop, stormy }
 import ./history { corrections_in, expect_true_timeline }
 import ./messages { Watermark }
-import ./network { Faults, Percent }
+import ./network { Faults }
 import ./outages { Outage }
 import ./plan { PlannedStop }
 import ./witness { Contact }
@@ -47,10 +48,6 @@ test "the seed decides the run, and the network's faults don't change the bales"
   expect run(Plan { ..calm, seed: 2 }).scales != run(calm).scales
 }
 
-fn outage(node: Node, trouble: Trouble, from_minute: Int, until_minute: Int) -> Outage {
-  Outage { node, trouble, from: from_minute * minute, until: until_minute * minute }
-}
-
 fn audited_run(take outages: List<Outage>, take stops: List<PlannedStop> = []) -> Outcome {
   plan = Plan { ..calm, outages, stops }
   outcome = run(plan)
@@ -62,7 +59,7 @@ fn audited_run(take outages: List<Outage>, take stops: List<PlannedStop> = []) -
 fn Outcome.missing_lines(self) -> List<List<Size>> { @closed.map(closed => closed.missing_lines) }
 
 test "a line that's cut off is named, and what it weighed meanwhile comes in as corrections" {
-  outcome = audited_run([outage(:line(1), :cut, 10, 45)])
+  outcome = audited_run([cut(:line(1), 10m, 45m)])
   expect outcome.missing_lines() == [[1], [1], []]
   stragglers = outcome.scales.filter(bale => {
     bale.line == 1 and 10 * minute <= bale.weighed_at < 40 * minute
@@ -73,21 +70,20 @@ test "a line that's cut off is named, and what it weighed meanwhile comes in as 
 }
 
 test "a cut that's shorter than the silence limit only holds the shift up" {
-  outcome =
-    audited_run([Outage { node: :line(1), trouble: :cut, from: 1_190_000, until: 1_250_000 }])
+  outcome = audited_run([cut(:line(1), 1190s, 1250s)])
   expect outcome.missing_lines() == [[], [], []]
   expect outcome.history.any(((time, news)) => news is :closed(0, _) and time > 1_250_000)
 }
 
 test "a crashed line weighs nothing, and still has its unsent bales when it restarts" {
-  outcome = audited_run([outage(:line(0), :cut, 5, 15), outage(:line(0), :crash, 12, 30)])
+  outcome = audited_run([cut(:line(0), 5m, 15m), crash(:line(0), 12m, 30m)])
   expect outcome.missing_lines() == [[0], [], []]
   expect outcome.corrections.size > 0
   expect not outcome.scales.any(bale => bale.line == 0 and 12 <= bale.weighed_at / minute < 30)
 }
 
 test "a crashed aggregator catches up, and blames no line" {
-  outcome = audited_run([outage(:aggregator, :crash, 10, 50)])
+  outcome = audited_run([crash(:aggregator, 10m, 50m)])
   expect outcome.missing_lines() == [[], [], []]
   expect outcome.history.all(((time, news)) => news is not :closed(_, _) or time > 50 * minute)
 }
@@ -95,22 +91,20 @@ test "a crashed aggregator catches up, and blames no line" {
 fn Outcome.closing_times(self) -> List<Time> { @closings.map(closing => closing.time) }
 
 test "a line that dies between the aggregator's restarts is still declared missing" {
-  var outages: List<Outage> = [outage(:line(0), :crash, 19, 50)]
-  for from in 10..50 by 2 { outages.push(outage(:aggregator, :crash, from, from + 1)) }
+  var outages: List<Outage> = [crash(:line(0), 19m, 50m)]
+  for from in 10..50 by 2 { outages.push(crash(:aggregator, 1m * from, 1m * (from + 1))) }
   expect audited_run(outages).missing_lines() == [[0], [0], []]
 
   // The aggregator is up in the odd minutes. With no bales to take in, each crash costs it the 10
   // seconds since its last check. It last heard the line just after 17:30, so by 23:00 it has
   // counted nearly 20 + 50 + 50 seconds, and a quick check after that restart is over the limit.
-  idle = run(Plan { ..calm, bale_interval: 1_000_000 * minute, outages })
-  expect idle.scales.is_empty() and 23 * minute < idle.closing_times()[0] <= 23 * minute + 64
+  quiet = run(Plan { ..idle, outages })
+  expect quiet.scales.is_empty() and 23 * minute < quiet.closing_times()[0] <= 23 * minute + 64
 }
 
 test "a shift closes even if the only line is dead, and the aggregator is never up for long" {
-  var outages: List<Outage> = [outage(:line(0), :crash, 19, 50)]
-  for from in (10 * minute)..(50 * minute) by 10_000 {
-    outages.push(Outage { node: :aggregator, trouble: :crash, from, until: from + 1000 })
-  }
+  var outages: List<Outage> = [crash(:line(0), 19m, 50m)]
+  for from in 600..3000 by 10 { outages.push(crash(:aggregator, 1s * from, 1s * (from + 1))) }
 
   outcome = run(Plan { ..calm, line_count: 1, outages })
   expect outcome.missing_lines() == [[0], [0], []]
@@ -118,21 +112,17 @@ test "a shift closes even if the only line is dead, and the aggregator is never 
 }
 
 test "a line that's missing through a restart is announced once, and so is its return" {
-  outcome = audited_run([outage(:line(1), :cut, 1, 15), outage(:aggregator, :crash, 5, 6)])
+  outcome = audited_run([cut(:line(1), 1m, 15m), crash(:aggregator, 5m, 6m)])
   expect outcome.history.map(((_, news)) => news).filter(news => news is :missing(_) | :back(_))
     == [:missing(1), :back(1)]
 }
 
 test "an aggregator that's cut off takes every line for missing" {
-  expect audited_run([outage(:aggregator, :cut, 10, 30)]).missing_lines() == [[0, 1, 2], [], []]
+  expect audited_run([cut(:aggregator, 10m, 30m)]).missing_lines() == [[0, 1, 2], [], []]
 }
 
 test "outages that overlap or touch are one outage" {
-  outcome = audited_run([
-    outage(:line(2), :crash, 8, 9),
-    outage(:line(2), :crash, 1, 8),
-    outage(:line(2), :crash, 2, 3),
-  ])
+  outcome = audited_run([crash(:line(2), 8m, 9m), crash(:line(2), 1m, 8m), crash(:line(2), 2m, 3m)])
   expect outcome.history.filter(((_, news)) => news is :began(_) | :ended(_)) == [
     (minute, :began(:outage(:line(2), :crash))),
     (9 * minute, :ended(:outage(:line(2), :crash))),
@@ -140,14 +130,13 @@ test "outages that overlap or touch are one outage" {
 }
 
 test "an outage may outlast the work" {
-  outcome = audited_run([outage(:line(0), :cut, 0, 90)])
+  outcome = audited_run([cut(:line(0), 0s, 90m)])
   expect outcome.corrections.size == outcome.scales.count(bale => bale.line == 0)
 }
 
 // The seconds in which line 0's reports arrived, in the first five minutes.
 fn report_times(take stops: List<PlannedStop>, take outages: List<Outage> = []) -> List<Int> {
-  plan = Plan { ..calm, bale_interval: 1_000_000 * minute, outages, stops }
-  var simulation = Simulation.new(plan)
+  var simulation = Simulation.new(Plan { ..idle, outages, stops })
   var times = List<Int>()
   while simulation.now < 5 * minute {
     simulation.step()
@@ -157,32 +146,28 @@ fn report_times(take stops: List<PlannedStop>, take outages: List<Outage> = []) 
   times
 }
 
-fn seconds_out(trouble: Trouble, from: Int, until: Int) -> Outage {
-  Outage { node: :line(0), trouble, from: from * 1000, until: until * 1000 }
-}
-
 test "a line sends one last report as a stop begins, and its next as the stop ends" {
   expect report_times([stop(0, 40s, 250s)]) == [0, 30, 40, 250, 280]
   expect report_times([stop(0, 100s, 250s), stop(0, 40s, 100s)]) == [0, 30, 40, 250, 280]
 }
 
 test "a last report that a crash holds up comes at the restart, and after a cut at the next repeat" {
-  (stops, from) = ([stop(0, 40s, 250s)], each(35, 40))
-  expect report_times(stops, [seconds_out(:crash, from, 50)]) == [0, 30, 50, 250, 280]
-  expect report_times(stops, [seconds_out(:cut, from, 50)]) == [0, 30, 70, 250, 280]
-  expect report_times(stops, [seconds_out(each(Trouble.crash, Trouble.cut), 35, 40)])
+  (stops, from) = ([stop(0, 40s, 250s)], each(35s, 40s))
+  expect report_times(stops, [crash(:line(0), from, 50s)]) == [0, 30, 50, 250, 280]
+  expect report_times(stops, [cut(:line(0), from, 50s)]) == [0, 30, 70, 250, 280]
+  expect report_times(stops, [each(crash(:line(0), 35s, 40s), cut(:line(0), 35s, 40s))])
     == [0, 30, 40, 250, 280]
 }
 
 test "a crash adds no message once a line has signed off, even if it ends with the stop" {
-  (stops, crash) = ([stop(0, 40s, 250s)], seconds_out(:crash, 50, each(60, 250)))
-  expect audited_run([crash], stops).traffic == audited_run([], stops).traffic
+  (stops, outage) = ([stop(0, 40s, 250s)], crash(:line(0), 50s, each(60s, 250s)))
+  expect audited_run([outage], stops).traffic == audited_run([], stops).traffic
 }
 
 test "a line goes back to work only when both its stop and its crash are over" {
   stops = [stop(0, 40s, 250s)]
-  expect report_times(stops, [seconds_out(:crash, 50, each(60, 250))]) == [0, 30, 40, 250, 280]
-  expect report_times(stops, [seconds_out(:crash, each(50, 250), 260)]) == [0, 30, 40, 260, 290]
+  expect report_times(stops, [crash(:line(0), 50s, each(60s, 250s))]) == [0, 30, 40, 250, 280]
+  expect report_times(stops, [crash(:line(0), each(50s, 250s), 260s)]) == [0, 30, 40, 260, 290]
 }
 
 test "a line weighs nothing during a stop, and the other bales are as they were" {
@@ -244,7 +229,6 @@ test "a message leaves its sender unless that node is cut off" {
 }
 
 test "both copies of a repeated report arrive, and each gets a receipt" {
-  idle = Plan { ..calm, bale_interval: 1_000_000 * minute }
   repeating = Plan { ..idle, faults: Faults { ..calm.faults, repeat: 100 } }
 
   // Each of three lines reports 120 times during the work, and twice more after the recovery.
@@ -253,14 +237,11 @@ test "both copies of a repeated report arrive, and each gets a receipt" {
 }
 
 test "a restart leaves each node with one timer, which runs from the restart" {
-  from = each(1000, 21_000)
-  outages = [Node.aggregator, Node.line(0)].map(node => {
-    Outage { node, trouble: :crash, from, until: from + 1000 }
-  })
-
+  from = each(1s, 21s)
+  outages = [crash(:aggregator, from, from + 1s), crash(:line(0), from, from + 1s)]
   var simulation = Simulation.new(Plan { ..calm, outages })
   while simulation.now < minute { simulation.step() }
-  expect simulation.lines[0].next_report_at == from + 1000 + 2 * report_interval
+  expect simulation.lines[0].next_report_at == from.ms() + 1000 + 2 * report_interval
 
   var events = List<Event>()
   while simulation.agenda.next() is some((_, event)) { events.push(event) }
@@ -286,12 +267,7 @@ test "a run lasts until every delayed message has arrived" {
 }
 
 test "a run lasts until a backlog of many batches is in" {
-  plan = Plan {
-    ..calm,
-    line_count: 1,
-    bale_interval: 5000,
-    outages: [outage(:line(0), :cut, 0, 60)],
-  }
+  plan = Plan { ..calm, line_count: 1, bale_interval: 5000, outages: [cut(:line(0), 0s, 60m)] }
 
   outcome = run(plan)
   expect outcome.scales.size > 600 and audit.findings(plan, outcome) == []
@@ -299,13 +275,7 @@ test "a run lasts until a backlog of many batches is in" {
 
 test "a run lasts until every shift is final, even if no bale is outstanding" {
   faults = Faults { ..calm.faults, loss: 100 }
-  outcome = run(Plan {
-    ..calm,
-    shift_length: 20 * minute + 1000,
-    bale_interval: 1_000_000 * minute,
-    faults,
-  })
-
+  outcome = run(Plan { ..idle, shift_length: 20 * minute + 1000, faults })
   expect outcome.missing_lines() == [[0, 1, 2], [0, 1, 2], [0, 1, 2]]
   expect outcome.closings[2].time == 60 * minute + 10_000
   expect outcome.final_times.map((_, time) => time / 1000) == [3630, 3630, 3630]
@@ -328,33 +298,6 @@ test "a run ends even if some bales can never get through" {
   expect simulation.is_over() and not simulation.lines[0].journal.unconfirmed.is_empty()
 }
 
-type Few = u32 where it <= 6
-type Seconds = Int where 1 <= it <= 1800
-
-data Weather {
-  loss: Percent,
-  repeat: Percent,
-  delay: Percent,
-  max_delay: Seconds,
-  crashes: Few,
-  cuts: Few,
-  max_outage: Seconds,
-}
-
-fn Weather.plan(self, seed: Int, shift_length: Seconds, silence_limit: Seconds) -> Plan {
-  var plan = Plan {
-    ..calm,
-    seed,
-    shift_length: shift_length * 1000,
-    silence_limit: silence_limit * 1000,
-    faults: Faults { loss: @loss, repeat: @repeat, delay: @delay, max_delay: @max_delay * 1000 },
-  }
-
-  plan.add_random_outages(:crash, @crashes, @max_outage * 1000)
-  plan.add_random_outages(:cut, @cuts, @max_outage * 1000)
-  plan
-}
-
 test "the books are right whatever goes wrong" (
   seed: Int,
   weather: Weather,
@@ -362,23 +305,10 @@ test "the books are right whatever goes wrong" (
   silence_limit: Seconds,
 ) {
   set_time_limit(120s)
-  plan = weather.plan(seed, shift_length, silence_limit)
+  plan = plan_in(weather, seed, shift_length, silence_limit)
   outcome = run(plan)
   expect audit.findings(plan, outcome) == []
   expect_true_timeline(plan, outcome)
-}
-
-// A stop's times are in quarters of a shift, so they often meet a changeover or each other.
-type LineId = Int where 0 <= it <= 2
-type Quarters = Int where 0 <= it <= 12
-data DrawnStop { line: LineId, from: Quarters, extra_length: Quarters }
-
-fn Plan.add_stops(edit self, stops: [DrawnStop]) {
-  quarter = @shift_length / 4
-  for drawn in stops {
-    from = Duration.from_ms(drawn.from * quarter)
-    @stops.push(stop(drawn.line, from, from + Duration.from_ms((drawn.extra_length + 1) * quarter)))
-  }
 }
 
 test "with maintenance too, the books are right whatever goes wrong" (
@@ -386,11 +316,11 @@ test "with maintenance too, the books are right whatever goes wrong" (
   weather: Weather,
   shift_length: Seconds,
   silence_limit: Seconds,
-  stops: [DrawnStop; 3],
+  stops: [Spell; 3],
 ) {
   set_time_limit(120s)
-  var plan = weather.plan(seed, shift_length, silence_limit)
-  plan.add_stops(stops)
+  var plan = plan_in(weather, seed, shift_length, silence_limit)
+  add_stops(edit plan, stops)
   outcome = run(plan)
   expect audit.findings(plan, outcome) == []
   expect not outcome.scales.any(bale => is_under_way(plan, :stop(bale.line), bale.weighed_at))
@@ -399,11 +329,11 @@ test "with maintenance too, the books are right whatever goes wrong" (
 
 test "with no faults, maintenance makes no line missing, and holds no shift up" (
   seed: Int,
-  stops: List<DrawnStop>,
+  stops: List<Spell>,
 ) {
   set_time_limit(120s)
   var plan = Plan { ..calm, seed }
-  plan.add_stops(stops)
+  add_stops(edit plan, stops)
   outcome = run(plan)
   expect audit.findings(plan, outcome) == []
   expect not outcome.history.any(((_, news)) => news is :missing(_) | :corrected(_))
@@ -417,32 +347,21 @@ fn Simulation.run_through(edit self, time: Time) {
   while @has_event_by(time) { @step() }
 }
 
-// These are whole seconds, so a report and its receipt both travel in the second of the sending.
-type Second = Int where 1 <= it <= 200
-data Mishap { is_of_line: Bool, is_crash: Bool, from: Second, length: Second }
-
-fn Mishap.outage(self) -> Outage {
-  Outage {
-    node: if @is_of_line { :line(0) } else { :aggregator },
-    trouble: if @is_crash { :crash } else { :cut },
-    from: @from * 1000,
-    until: (@from + @length) * 1000,
-  }
-}
-
 test "a line sends its last report every 30 seconds and at each restart, until one gets through" (
-  from: Second,
-  length: Second,
-  mishaps: [Mishap; 3],
+  from: FewSeconds,
+  length: FewSeconds,
+  outages: [Spell; 3],
 ) {
   until = from + 2 * length
-  (outages, stops) = (mishaps.map(mishap => mishap.outage()), [stop(0, 1s * from, 1s * until)])
-  plan = Plan { ..calm, line_count: 1, bale_interval: 1000, outages, stops }
-  var simulation = Simulation.new(plan)
-  var due = Int(from), has_arrived = false
+  stops = [stop(0, 1s * from, 1s * until)]
+  var plan = Plan { ..calm, line_count: 1, bale_interval: 1000, stops }
+  add_outages(edit plan, outages)
+
+  // All times are whole seconds, so a report and its receipt travel in the second of the sending.
+  var simulation = Simulation.new(plan), due = Int(from), has_arrived = false
   for second in from..until {
-    under_way = mishaps.filter(it => it.from <= second < it.from + it.length)
-    if under_way.any(it => it.is_of_line and it.is_crash) { due = second + 1 }
+    under_way = plan.outages.filter(it => it.from <= second * 1000 < it.until)
+    if under_way.any(it => it.node is :line(_) and it.trouble is :crash) { due = second + 1 }
 
     var message_count = 0
     if second == due and not has_arrived {
@@ -450,10 +369,11 @@ test "a line sends its last report every 30 seconds and at each restart, until o
 
       // Outages that end together do so in order, so a line may restart just before it's
       // reconnected.
-      ending = mishaps.filter(it => it.is_of_line and it.from + it.length == second)
-      is_too_soon =
-        second > from and ending.any(it => it.is_crash) and ending.last()?.is_crash == false
-      if not under_way.any(it => it.is_of_line) and not is_too_soon {
+      ending = plan.outages.filter(it => it.node is :line(_) and it.until == second * 1000)
+      is_too_soon = second > from
+        and ending.any(it => it.trouble is :crash)
+        and ending.last()?.trouble == Trouble.cut
+      if not under_way.any(it => it.node is :line(_)) and not is_too_soon {
         has_arrived = under_way.is_empty()
         message_count = if has_arrived { 2 } else { 1 }
       }
@@ -474,11 +394,11 @@ test "a line sends its last report every 30 seconds and at each restart, until o
 test "on any network, a line in maintenance goes on trying until its last report has arrived" (
   seed: Int,
   weather: Weather,
-  stops: [DrawnStop; 3],
+  stops: [Spell; 3],
 ) {
   set_time_limit(120s)
-  var plan = weather.plan(seed, shift_length: 600, silence_limit: 120)
-  plan.add_stops(stops)
+  var plan = plan_in(weather, seed, shift_length: 600, silence_limit: 120)
+  add_stops(edit plan, stops)
   var simulation = Simulation.new(plan)
   for time in 0..plan.recovers_at() by report_interval {
     simulation.run_through(time)
@@ -495,13 +415,12 @@ type ShiftCount = u32 where 1 <= it <= 3
 
 test "the timeline is true if no last report arrives, whether the stop is in the work or after it" (
   shift_count: ShiftCount,
-  stops: [DrawnStop; 3],
-  is_crash: Bool,
+  stops: [Spell; 3],
+  trouble: Trouble,
 ) {
   set_time_limit(120s)
   var plan = Plan { ..calm, shift_count }
-  plan.add_stops(stops)
-  trouble: Trouble = if is_crash { :crash } else { :cut }
+  add_stops(edit plan, stops)
   plan.outages += plan.stops.map(it => {
     Outage { node: :line(it.line), trouble, from: it.stop.from, until: it.stop.until }
   })
@@ -512,21 +431,11 @@ test "the timeline is true if no last report arrives, whether the stop is in the
 }
 
 test "after a late outage, a run ends within one report, and has heard from each missing line" (
-  mishaps: [Mishap; 2],
-  silence_limit: Second,
+  outages: [Spell; 2],
+  limit: FewSeconds,
 ) {
-  outages = mishaps.map(mishap => {
-    early = mishap.outage()
-    Outage { ..early, from: early.from + 2 * minute, until: early.until + 2 * minute }
-  })
-
-  plan = Plan {
-    ..calm,
-    shift_count: 1,
-    shift_length: minute,
-    silence_limit: silence_limit * 1000,
-    outages,
-  }
+  var plan = Plan { ..calm, shift_count: 1, shift_length: minute, silence_limit: limit * 1000 }
+  add_outages(edit plan, outages, start: 2m)
 
   var simulation = Simulation.new(plan)
   while not simulation.is_over() { simulation.step() }
@@ -542,7 +451,7 @@ test "a last report brings in a backlog of many batches" {
   outcome = run(Plan {
     ..calm,
     bale_interval: 1000,
-    outages: [outage(:line(0), :cut, 1, 15)],
+    outages: [cut(:line(0), 1m, 15m)],
     stops: [stop(0, 15m, 50m)],
   })
 
@@ -560,7 +469,7 @@ test "a snapshot changes nothing in the run, and has just what had happened by t
   is_just_before: Bool,
 ) {
   set_time_limit(120s)
-  plan = weather.plan(seed, shift_length, silence_limit)
+  plan = plan_in(weather, seed, shift_length, silence_limit)
   outcome = run(plan)
   times = outcome.history.map(((time, _)) => time) + outcome.closing_times()
   news_time = times[pick % times.size]
@@ -596,22 +505,20 @@ test "a snapshot after the run's end has the finished books, and doesn't prolong
   expect records.ledger.corrections == outcome.corrections
 }
 
-type Stint = Int where 1 <= it <= 150
-
 test "a dead line is missing within twice the limit of uptime, however that's broken up" (
-  seconds_up: Stint,
-  seconds_down: Stint,
+  seconds_up: FewSeconds,
+  seconds_down: FewSeconds,
 ) {
-  (up, down) = (seconds_up * 1000, seconds_down * 1000)
-  stint_count = (2 * calm.silence_limit).ceil_div(up) + 1
-  end = stint_count * (up + down)
-  var outages: List<Outage> = [Outage { node: :line(0), trouble: :crash, from: 0, until: end }]
-  for from in up..end by up + down {
-    outages.push(Outage { node: :aggregator, trouble: :crash, from, until: from + down })
+  stint_count = (2 * calm.silence_limit).ceil_div(seconds_up * 1000) + 1
+  cycle = 1s * (seconds_up + seconds_down)
+  end = cycle * stint_count
+  var outages: List<Outage> = [crash(:line(0), 0s, end)]
+  for stint in 0..stint_count {
+    outages.push(crash(:aggregator, cycle * stint + 1s * seconds_up, cycle * (stint + 1)))
   }
 
   plan = Plan { ..calm, line_count: 1, shift_count: 1, shift_length: minute, outages }
   outcome = run(plan)
   expect audit.findings(plan, outcome) == []
-  expect outcome.closed[0].missing_lines == [0] and outcome.closing_times()[0] < end
+  expect outcome.closed[0].missing_lines == [0] and outcome.closing_times()[0] < end.ms()
 }

@@ -1,14 +1,9 @@
-import ./helpers { calm, stop }
-import ./outages { Outage }
+import ./helpers { calm, crash, cut, stop }
 
 test "at one instant, outages begin and then end, and then stops do, each in the plan's order" {
   plan = Plan {
     ..calm,
-    outages: [
-      Outage { node: :line(0), trouble: :cut, from: 0, until: 5 },
-      Outage { node: :line(0), trouble: :crash, from: 0, until: 5 },
-      Outage { node: :aggregator, trouble: :cut, from: 5, until: 9 },
-    ],
+    outages: [cut(:line(0), 0ms, 5ms), crash(:line(0), 0ms, 5ms), cut(:aggregator, 5ms, 9ms)],
     stops: [stop(2, 0ms, 5ms), stop(1, 5ms, 9ms), stop(0, 5ms, 9ms)],
   }
 
