@@ -1,4 +1,6 @@
 // Runs the nodes on the simulated network: through the shifts, and then through the recovery.
+part simulation/outages, simulation/snapshot, simulation/stops
+
 import random
 import ./agenda { Agenda }
 import ./aggregator { Aggregator }
@@ -12,11 +14,8 @@ import ./network { Network, Traffic }
 import ./outages { Node, Trouble }
 import ./plan { Plan }
 import ./records { Records }
-import ./timetable { Change, Interruption }
+import ./timetable { Change }
 import ./witness { Closing, Witness }
-
-// What the aggregator had saved, after all that happened up to and at `time`.
-pub data Snapshot { time: Time, records: Records }
 
 pub data Outcome {
   // What was really weighed and delivered, as the simulation saw it and not as any node tells it.
@@ -79,35 +78,6 @@ pub fn run(plan: Plan) -> Outcome {
   outcome_of(simulation)
 }
 
-// The same run, with a snapshot that's taken at `time`, or at the run's end if that's sooner.
-pub fn run_with_snapshot(plan: Plan, time: Time) -> (Outcome, Snapshot) {
-  claim if run(plan) returns plain { identical(result.0, plain) }
-
-  var snapshot: Snapshot? = none
-  outcome = run_and_watch(plan, time, edit snapshot)
-  (outcome, snapshot else panic("one is taken by the run's end"))
-}
-
-fn run_and_watch(plan: Plan, time: Time, edit snapshot: Snapshot?) -> Outcome {
-  claim same as run except [snapshot]
-
-  var simulation = Simulation.new(plan)
-  while not simulation.is_over() {
-    if snapshot is none and not simulation.has_event_by(time) {
-      snapshot = simulation.snapshot(time)
-    }
-
-    simulation.step()
-  }
-
-  if snapshot is none { snapshot = simulation.snapshot(time) }
-  outcome_of(simulation)
-}
-
-fn Simulation.snapshot(self, time: Time) -> Snapshot {
-  Snapshot { time, records: @aggregator.records }
-}
-
 fn outcome_of(take simulation: Simulation) -> Outcome {
   ledger = simulation.aggregator.records.ledger
   Outcome {
@@ -156,10 +126,6 @@ fn Simulation.is_over(self) -> Bool {
   @backlogged_lines.is_empty() and @history.is_complete(@plan)
 }
 
-fn Simulation.has_event_by(self, time: Time) -> Bool {
-  @agenda.next_time() is some(next) and next <= time
-}
-
 fn Simulation.step(edit self) {
   (time, event) = @agenda.next() else panic("the aggregator always has a check or a restart due")
   @now = time
@@ -168,13 +134,12 @@ fn Simulation.step(edit self) {
     :wake_line(id) => @wake_line(id)
     :wake_aggregator => @wake_aggregator()
     :arrive(message) => @deliver(message)
-    :change(:begin(interruption)) => @begin(interruption)
-    :change(:end(interruption)) => @end(interruption)
+    :change(:begin(:outage(node, trouble))) => @begin_outage(node, trouble)
+    :change(:end(:outage(node, trouble))) => @end_outage(node, trouble)
+    :change(:begin(:stop(id))) => @begin_stop(id)
+    :change(:end(:stop(id))) => @end_stop(id)
   }
 }
-
-fn Simulation.is_down(self, node: Node) -> Bool { @troubles.has((node, :crash)) }
-fn Simulation.is_cut_off(self, node: Node) -> Bool { @troubles.has((node, :cut)) }
 
 fn Simulation.schedule_bale(edit self, id: Size) {
   time = @now + @bale_rng.between(1, 2 * @plan.bale_interval - 1)
@@ -236,66 +201,4 @@ fn Simulation.send(edit self, message: Message) {
   (sender, _) = message.route()
   if @is_cut_off(sender) { return }
   for time in @network.send(@now) { @agenda.add(time, :arrive(message)) }
-}
-
-fn Simulation.begin(edit self, interruption: Interruption) {
-  @history.add(:began(interruption), @now)
-  match interruption {
-    :outage(node, trouble) => @troubles.add((node, trouble))
-    :stop(id) => @report_at_once(id)
-  }
-}
-
-fn Simulation.end(edit self, interruption: Interruption) {
-  match interruption {
-    :outage(node, :crash) => @end_crash(node)
-    :outage(node, :cut) => {
-      _ = @troubles.swap_remove((node, :cut))
-      @history.add(:ended(interruption), @now)
-    }
-    :stop(id) => {
-      @history.add(:ended(interruption), @now)
-      @report_at_once(id)
-    }
-  }
-}
-
-// A line sends its last report as a stop begins, and a regular one as it ends.
-fn Simulation.report_at_once(edit self, id: Size) {
-  if not @is_down(:line(id)) { @restart(:line(id)) }
-}
-
-fn Simulation.end_crash(edit self, node: Node) {
-  _ = @troubles.swap_remove((node, :crash))
-
-  // By the timetable's order, a stop that begins or ends at this instant has yet to do so.
-  if node is :line(id) and @lines[id].journal.schedule.stop_at(@now - 1) is some(stop) {
-    return @end_crash_in_stop(id, stop)
-  }
-
-  @history.add(:ended(:outage(node, :crash)), @now)
-  @restart(node)
-}
-
-fn Simulation.end_crash_in_stop(edit self, id: Size, stop: Stop) {
-  if stop.until == @now {
-    // The stop's end is about to restart the line, and once is enough.
-    @history.add(:ended(:outage(:line(id), :crash)), @now)
-  } else {
-    @history.add(:restarted_in_stop(id), @now)
-    @restart(:line(id))
-  }
-}
-
-fn Simulation.restart(edit self, node: Node) {
-  match node {
-    :line(id) => {
-      @lines[id].restart(@now)
-      @wake_line(id)
-    }
-    :aggregator => {
-      @aggregator.restart(@now)
-      @wake_aggregator()
-    }
-  }
 }

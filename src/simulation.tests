@@ -194,7 +194,7 @@ test "a message reaches its recipient unless that node is down or cut off" {
   node = each(Node.aggregator, Node.line(0), Node.line(1))
   var simulation = one_bale_weighed()
   report = simulation.lines[0].tick(0) else panic("a report is due")
-  simulation.begin(:outage(node, each(Trouble.all)))
+  simulation.begin_outage(node, each(Trouble.all))
 
   simulation.deliver(:report(report))
   expect simulation.aggregator.records.inboxes[0].has_arrived(0) == (node != :aggregator)
@@ -208,7 +208,7 @@ test "a line in a stop still reaches the aggregator, and takes receipts" {
   simulation.agenda = Agenda.new()
   report = simulation.lines[0].tick(0) else panic("a report is due")
   simulation.now = 1000
-  simulation.begin(:stop(simulation.plan.stops[0].line))
+  simulation.begin_stop(simulation.plan.stops[0].line)
 
   simulation.deliver(:report(report))
   expect simulation.aggregator.records.inboxes[0].has_arrived(0)
@@ -220,7 +220,7 @@ test "a message leaves its sender unless that node is cut off" {
   node = each(Node.aggregator, Node.line(0), Node.line(1))
   var simulation = one_bale_weighed()
   report = simulation.lines[0].tick(0) else panic("a report is due")
-  simulation.begin(:outage(node, :cut))
+  simulation.begin_outage(node, :cut)
 
   simulation.send(:report(report))
   expect (simulation.agenda.next() is none) == (node == :line(0))
@@ -293,7 +293,7 @@ test "a check that closes several shifts announces them all before it calls any 
 
 test "a run ends even if some bales can never get through" {
   var simulation = Simulation.new(calm)
-  simulation.begin(:outage(:line(0), :cut))  // Its end isn't on the agenda.
+  simulation.begin_outage(:line(0), :cut)  // Its end isn't on the agenda.
   while not simulation.is_over() and simulation.now < 600 * minute { simulation.step() }
   expect simulation.is_over() and not simulation.lines[0].journal.unconfirmed.is_empty()
 }
