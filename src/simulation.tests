@@ -1,12 +1,21 @@
+// Whole runs. The tests in simulation/ use the helpers here too.
 import ./audit
-import ./generated { FewSeconds, Seconds, Spell, Weather, add_outages, add_stops, plan_in }
-import ./helpers { calm, crash, cut, idle, is_under_way, minute, stop, stormy }
-import ./history { corrections_in, expect_true_timeline }
+import ./generated { FewSeconds, Seconds, Spell, Weather, add_outages, plan_in }
+import ./helpers { calm, cut, idle, minute, stormy }
+import ./history { expect_true_timeline }
 import ./messages { Watermark }
 import ./network { Faults }
 import ./outages { Outage }
 import ./plan { PlannedStop }
 import ./witness { Contact }
+
+fn audited_run(take outages: List<Outage>, take stops: List<PlannedStop> = []) -> Outcome {
+  plan = Plan { ..calm, outages, stops }
+  outcome = run(plan)
+  expect audit.findings(plan, outcome) == []
+  expect_true_timeline(plan, outcome)
+  outcome
+}
 
 fn Outcome.weighed(self) -> Int { @scales.sum(bale => bale.kilograms) }
 
@@ -15,6 +24,20 @@ fn Outcome.totaled(self) -> Int {
 }
 
 fn Outcome.corrected(self) -> Int { @corrections.sum(correction => correction.bale.kilograms) }
+
+fn Outcome.missing_lines(self) -> List<List<Size>> { @closed.map(closed => closed.missing_lines) }
+
+fn Outcome.closing_times(self) -> List<Time> { @closings.map(closing => closing.time) }
+
+// Line 0 has weighed a bale, and nothing else has happened or is due.
+fn one_bale_weighed() -> Simulation {
+  var simulation = Simulation.new(calm)
+  simulation.press(0)
+  simulation.agenda = Agenda.new()
+  simulation
+}
+
+// The books, on good and bad networks.
 
 test "with no faults, each shift closes whole within 40 seconds of its end, and is final" {
   outcome = run(calm)
@@ -42,143 +65,6 @@ test "if every message is lost, shifts still close, and the bales come in after 
   expect outcome.totaled() + outcome.corrected() == outcome.weighed()
 }
 
-test "the seed decides the run, and the network's faults don't change the bales" {
-  expect run(stormy) == run(stormy)
-  expect run(stormy).scales == run(calm).scales
-  expect run(Plan { ..calm, seed: 2 }).scales != run(calm).scales
-}
-
-fn audited_run(take outages: List<Outage>, take stops: List<PlannedStop> = []) -> Outcome {
-  plan = Plan { ..calm, outages, stops }
-  outcome = run(plan)
-  expect audit.findings(plan, outcome) == []
-  expect_true_timeline(plan, outcome)
-  outcome
-}
-
-fn Outcome.missing_lines(self) -> List<List<Size>> { @closed.map(closed => closed.missing_lines) }
-
-fn Outcome.closing_times(self) -> List<Time> { @closings.map(closing => closing.time) }
-
-// The seconds in which line 0's reports arrived, in the first five minutes.
-fn report_times(take stops: List<PlannedStop>, take outages: List<Outage> = []) -> List<Int> {
-  var simulation = Simulation.new(Plan { ..idle, outages, stops })
-  var times = List<Int>()
-  while simulation.now < 5 * minute {
-    simulation.step()
-    times.push_unique(simulation.witness.contacts[0].heard_at / 1000)
-  }
-
-  times
-}
-
-test "a line sends one last report as a stop begins, and its next as the stop ends" {
-  expect report_times([stop(0, 40s, 250s)]) == [0, 30, 40, 250, 280]
-  expect report_times([stop(0, 100s, 250s), stop(0, 40s, 100s)]) == [0, 30, 40, 250, 280]
-}
-
-test "a last report that a crash holds up comes at the restart, and after a cut at the next repeat" {
-  (stops, from) = ([stop(0, 40s, 250s)], each(35s, 40s))
-  expect report_times(stops, [crash(:line(0), from, 50s)]) == [0, 30, 50, 250, 280]
-  expect report_times(stops, [cut(:line(0), from, 50s)]) == [0, 30, 70, 250, 280]
-  expect report_times(stops, [each(crash(:line(0), 35s, 40s), cut(:line(0), 35s, 40s))])
-    == [0, 30, 40, 250, 280]
-}
-
-test "a crash adds no message once a line has signed off, even if it ends with the stop" {
-  (stops, outage) = ([stop(0, 40s, 250s)], crash(:line(0), 50s, each(60s, 250s)))
-  expect audited_run([outage], stops).traffic == audited_run([], stops).traffic
-}
-
-test "a line goes back to work only when both its stop and its crash are over" {
-  stops = [stop(0, 40s, 250s)]
-  expect report_times(stops, [crash(:line(0), 50s, each(60s, 250s))]) == [0, 30, 40, 250, 280]
-  expect report_times(stops, [crash(:line(0), each(50s, 250s), 260s)]) == [0, 30, 40, 260, 290]
-}
-
-test "a line weighs nothing during a stop, and the other bales are as they were" {
-  outcome = audited_run([], [stop(1, 10m, 45m)])
-  expect outcome.scales.map(bale => (bale.line, bale.weighed_at))
-    == run(calm).scales
-      .filter(bale => not (bale.line == 1 and 10 <= bale.weighed_at / minute < 45))
-      .map(bale => (bale.line, bale.weighed_at))
-}
-
-test "the network doesn't recover until a stop is over" {
-  expect Plan { ..calm, stops: [stop(0, 50m, 90m)] }.recovers_at() == 90 * minute
-}
-
-test "a line in a stop still reaches the aggregator, and takes receipts" {
-  var simulation = Simulation.new(Plan { ..calm, stops: [stop(each(0, 1), 1s, 1m)] })
-  simulation.press(0)
-  simulation.agenda = Agenda.new()
-  report = simulation.lines[0].tick(0) else panic("a report is due")
-  simulation.now = 1000
-  simulation.begin_stop(simulation.plan.stops[0].line)
-
-  simulation.deliver(:report(report))
-  expect simulation.aggregator.records.inboxes[0].has_arrived(0)
-  simulation.deliver(:receipt(Receipt { line: 0, bale_count: 1, watermark_time: 0 }))
-  expect simulation.lines[0].journal.unconfirmed.is_empty()
-}
-
-test "both copies of a repeated report arrive, and each gets a receipt" {
-  repeating = Plan { ..idle, faults: Faults { ..calm.faults, repeat: 100 } }
-
-  // Each of three lines reports 120 times during the work, and twice more after the recovery.
-  expect run(idle).traffic.sent == 3 * (120 * 2 + 2 * 2)
-  expect run(repeating).traffic.sent == 3 * (120 * 3 + 2 * 2)
-}
-
-test "a late report counts as contact, but doesn't set the watermark back" {
-  var simulation = one_bale_weighed()
-  simulation.now = 900
-  for time in [500, 300] {
-    watermark = Watermark { time, bale_count: 1 }
-    simulation.deliver_report(Report { line: 0, bales: [], watermark })
-  }
-
-  expect simulation.witness.contacts[0] == Contact { heard_at: 900, watermark_time: 500 }
-}
-
-test "a run lasts until every delayed message has arrived" {
-  outcome =
-    run(Plan { ..calm, faults: Faults { ..calm.faults, delay: 10, max_delay: 180 * minute } })
-  expect outcome.closing_times().last() is some(time) and time > 200 * minute
-}
-
-test "a run lasts until a backlog of many batches is in" {
-  plan = Plan { ..calm, line_count: 1, bale_interval: 5000, outages: [cut(:line(0), 0s, 60m)] }
-
-  outcome = run(plan)
-  expect outcome.scales.size > 600 and audit.findings(plan, outcome) == []
-}
-
-test "a run lasts until every shift is final, even if no bale is outstanding" {
-  faults = Faults { ..calm.faults, loss: 100 }
-  outcome = run(Plan { ..idle, shift_length: 20 * minute + 1000, faults })
-  expect outcome.missing_lines() == [[0, 1, 2], [0, 1, 2], [0, 1, 2]]
-  expect outcome.closings[2].time == 60 * minute + 10_000
-  expect outcome.final_times.map((_, time) => time / 1000) == [3630, 3630, 3630]
-}
-
-test "a check that closes several shifts announces them all before it calls any final" {
-  var simulation = Simulation.new(Plan { ..calm, line_count: 1 })
-  simulation.now = 41 * minute
-  watermark = Watermark { time: simulation.now, bale_count: 0 }
-  simulation.deliver_report(Report { line: 0, bales: [], watermark })
-  simulation.wake_aggregator()
-  expect simulation.history.entries.map(((_, news)) => news)
-    is [:closed(0, _), :closed(1, _), :final(0, _), :final(1, _)]
-}
-
-test "a run ends even if some bales can never get through" {
-  var simulation = Simulation.new(calm)
-  simulation.begin_outage(:line(0), :cut)  // Its end isn't on the agenda.
-  while not simulation.is_over() and simulation.now < 600 * minute { simulation.step() }
-  expect simulation.is_over() and not simulation.lines[0].journal.unconfirmed.is_empty()
-}
-
 test "the books are right whatever goes wrong" (
   seed: Int,
   weather: Weather,
@@ -192,123 +78,63 @@ test "the books are right whatever goes wrong" (
   expect_true_timeline(plan, outcome)
 }
 
-test "with maintenance too, the books are right whatever goes wrong" (
-  seed: Int,
-  weather: Weather,
-  shift_length: Seconds,
-  silence_limit: Seconds,
-  stops: [Spell; 3],
-) {
-  set_time_limit(120s)
-  var plan = plan_in(weather, seed, shift_length, silence_limit)
-  add_stops(edit plan, stops)
-  outcome = run(plan)
-  expect audit.findings(plan, outcome) == []
-  expect not outcome.scales.any(bale => is_under_way(plan, :stop(bale.line), bale.weighed_at))
-  expect_true_timeline(plan, outcome)
+test "the seed decides the run, and the network's faults don't change the bales" {
+  expect run(stormy) == run(stormy)
+  expect run(stormy).scales == run(calm).scales
+  expect run(Plan { ..calm, seed: 2 }).scales != run(calm).scales
 }
 
-test "with no faults, maintenance makes no line missing, and holds no shift up" (
-  seed: Int,
-  stops: List<Spell>,
-) {
-  set_time_limit(120s)
-  var plan = Plan { ..calm, seed }
-  add_stops(edit plan, stops)
-  outcome = run(plan)
-  expect audit.findings(plan, outcome) == []
-  expect not outcome.history.any(((_, news)) => news is :missing(_) | :corrected(_))
-  for shift in 0..3 {
-    end = (shift + 1) * plan.shift_length
-    expect outcome.final_times[shift] == outcome.closings[shift].time <= end + 40_000
+test "both copies of a repeated report arrive, and each gets a receipt" {
+  repeating = Plan { ..idle, faults: Faults { ..calm.faults, repeat: 100 } }
+
+  // Each of three lines reports 120 times during the work, and twice more after the recovery.
+  expect run(idle).traffic.sent == 3 * (120 * 2 + 2 * 2)
+  expect run(repeating).traffic.sent == 3 * (120 * 3 + 2 * 2)
+}
+
+// What the witness and the history are shown.
+
+test "a late report counts as contact, but doesn't set the watermark back" {
+  var simulation = one_bale_weighed()
+  simulation.now = 900
+  for time in [500, 300] {
+    watermark = Watermark { time, bale_count: 1 }
+    simulation.deliver_report(Report { line: 0, bales: [], watermark })
   }
+
+  expect simulation.witness.contacts[0] == Contact { heard_at: 900, watermark_time: 500 }
 }
 
-fn Simulation.run_through(edit self, time: Time) {
-  while @has_event_by(time) { @step() }
+test "a check that closes several shifts announces them all before it calls any final" {
+  var simulation = Simulation.new(Plan { ..calm, line_count: 1 })
+  simulation.now = 41 * minute
+  watermark = Watermark { time: simulation.now, bale_count: 0 }
+  simulation.deliver_report(Report { line: 0, bales: [], watermark })
+  simulation.wake_aggregator()
+  expect simulation.history.entries.map(((_, news)) => news)
+    is [:closed(0, _), :closed(1, _), :final(0, _), :final(1, _)]
 }
 
-test "a line sends its last report every 30 seconds and at each restart, until one gets through" (
-  from: FewSeconds,
-  length: FewSeconds,
-  outages: [Spell; 3],
-) {
-  until = from + 2 * length
-  stops = [stop(0, 1s * from, 1s * until)]
-  var plan = Plan { ..calm, line_count: 1, bale_interval: 1000, stops }
-  add_outages(edit plan, outages)
+// When a run ends.
 
-  // All times are whole seconds, so a report and its receipt travel in the second of the sending.
-  var simulation = Simulation.new(plan), due = Int(from), has_arrived = false
-  for second in from..until {
-    under_way = plan.outages.filter(it => it.from <= second * 1000 < it.until)
-    if under_way.any(it => it.node is :line(_) and it.trouble is :crash) { due = second + 1 }
-
-    var message_count = 0
-    if second == due and not has_arrived {
-      due += 30
-
-      // Outages that end together do so in order, so a line may restart just before it's
-      // reconnected.
-      ending = plan.outages.filter(it => it.node is :line(_) and it.until == second * 1000)
-      is_too_soon = second > from
-        and ending.any(it => it.trouble is :crash)
-        and ending.last()?.trouble == Trouble.cut
-      if not under_way.any(it => it.node is :line(_)) and not is_too_soon {
-        has_arrived = under_way.is_empty()
-        message_count = if has_arrived { 2 } else { 1 }
-      }
-    }
-
-    earlier_count = simulation.network.traffic.sent
-    simulation.run_through(second * 1000 + 999)
-    inbox = simulation.aggregator.records.inboxes[0]
-    expect (inbox.watermark.time >= from * 1000) == has_arrived
-
-    // The first second's count has all that came before the stop.
-    if second > from {
-      expect simulation.network.traffic.sent - earlier_count == message_count
-    }
-  }
+test "a run lasts until every delayed message has arrived" {
+  outcome =
+    run(Plan { ..calm, faults: Faults { ..calm.faults, delay: 10, max_delay: 180 * minute } })
+  expect outcome.closing_times().last() is some(time) and time > 200 * minute
 }
 
-test "on any network, a line in maintenance goes on trying until its last report has arrived" (
-  seed: Int,
-  weather: Weather,
-  stops: [Spell; 3],
-) {
-  set_time_limit(120s)
-  var plan = plan_in(weather, seed, shift_length: 600, silence_limit: 120)
-  add_stops(edit plan, stops)
-  var simulation = Simulation.new(plan)
-  for time in 0..plan.recovers_at() by report_interval {
-    simulation.run_through(time)
-    for id, inbox in simulation.aggregator.records.inboxes {
-      current = inbox.schedule.stop_at(time) else continue
-      if inbox.watermark.time < current.from and not simulation.is_down(:line(id)) {
-        expect time < simulation.lines[id].next_report_at <= time + report_interval
-      }
-    }
-  }
-}
-
-type ShiftCount = u32 where 1 <= it <= 3
-
-test "the timeline is true if no last report arrives, whether the stop is in the work or after it" (
-  shift_count: ShiftCount,
-  stops: [Spell; 3],
-  trouble: Trouble,
-) {
-  set_time_limit(120s)
-  var plan = Plan { ..calm, shift_count }
-  add_stops(edit plan, stops)
-  plan.outages += plan.stops.map(it => {
-    Outage { node: :line(it.line), trouble, from: it.stop.from, until: it.stop.until }
-  })
-
+test "a run lasts until a backlog of many batches is in" {
+  plan = Plan { ..calm, line_count: 1, bale_interval: 5000, outages: [cut(:line(0), 0s, 60m)] }
   outcome = run(plan)
-  expect audit.findings(plan, outcome) == []
-  expect_true_timeline(plan, outcome)
+  expect outcome.scales.size > 600 and audit.findings(plan, outcome) == []
+}
+
+test "a run lasts until every shift is final, even if no bale is outstanding" {
+  faults = Faults { ..calm.faults, loss: 100 }
+  outcome = run(Plan { ..idle, shift_length: 20 * minute + 1000, faults })
+  expect outcome.missing_lines() == [[0, 1, 2], [0, 1, 2], [0, 1, 2]]
+  expect outcome.closings[2].time == 60 * minute + 10_000
+  expect outcome.final_times.map((_, time) => time / 1000) == [3630, 3630, 3630]
 }
 
 test "after a late outage, a run ends within one report, and has heard from each missing line" (
@@ -328,21 +154,9 @@ test "after a late outage, a run ends within one report, and has heard from each
   expect_true_timeline(plan, outcome_of(simulation))
 }
 
-test "a last report brings in a backlog of many batches" {
-  outcome = run(Plan {
-    ..calm,
-    bale_interval: 1000,
-    outages: [cut(:line(0), 1m, 15m)],
-    stops: [stop(0, 15m, 50m)],
-  })
-
-  expect outcome.missing_lines() == [[], [], []] and outcome.final_times[0] < 21 * minute
-}
-
-// Line 0 has weighed a bale, and nothing else has happened or is due.
-fn one_bale_weighed() -> Simulation {
+test "a run ends even if some bales can never get through" {
   var simulation = Simulation.new(calm)
-  simulation.press(0)
-  simulation.agenda = Agenda.new()
-  simulation
+  simulation.begin_outage(:line(0), :cut)  // Its end isn't on the agenda.
+  while not simulation.is_over() and simulation.now < 600 * minute { simulation.step() }
+  expect simulation.is_over() and not simulation.lines[0].journal.unconfirmed.is_empty()
 }
