@@ -1,5 +1,9 @@
 // The rules of a sorting line's node. Each method is one step: whoever runs the node saves its
 // `journal` after the step, and only then sends the report that the step returned.
+//
+// During a stop, a line sends its last report in place of regular ones. That has its whole backlog,
+// so any one copy is enough. Once it has a receipt for that report, it has signed off, and sends
+// nothing more until the stop ends.
 import ./bales { Bale, Kilograms, Material, Time }
 import ./maintenance { Schedule, Stop }
 import ./messages { Receipt, Report, Watermark }
@@ -33,7 +37,7 @@ pub type Journal {
   // A line weighs no bale while it's in maintenance.
   claim every bale in @weighed { not @schedule.covers(bale.weighed_at) }
   claim if @last_report is some(report) {
-    @bears_out(report.value) and @is_covered_by(report.value)
+    @bears_out(report.value) and carries_whole_backlog(report.value, self)
   }
 
 pub fn Journal.new(line: Size, take schedule: Schedule = Schedule.new()) -> Journal {
@@ -57,17 +61,18 @@ pub spec fn Journal.bears_out(self, report: Report) -> Bool {
     and every bale in report.bales { @has_weighed(bale) }
 }
 
-// The report has every bale that its watermark covers, apart from those that have a receipt.
-pub spec fn Journal.is_enough(self, report: Report) -> Bool {
-  report.watermark.bale_count <= @weighed.size
-    and every number in @confirmed_count..report.watermark.bale_count {
-      report.bales.has(@weighed[number])
+// The report has every bale that its watermark covers, apart from those that have a receipt. So its
+// watermark counts as soon as it arrives.
+pub spec fn carries_all_it_covers(report: Report, journal: Journal) -> Bool {
+  report.watermark.bale_count <= journal.weighed.size
+    and every number in journal.confirmed_count..report.watermark.bale_count {
+      report.bales.has(journal.weighed[number])
     }
 }
 
-// The same, and its watermark covers every bale so far.
-pub spec fn Journal.is_covered_by(self, report: Report) -> Bool {
-  @is_enough(report) and report.watermark.bale_count == @weighed.size
+// The same, and its watermark covers every bale that the line has weighed.
+pub spec fn carries_whole_backlog(report: Report, journal: Journal) -> Bool {
+  carries_all_it_covers(report, journal) and report.watermark.bale_count == journal.weighed.size
 }
 
 fn Journal.bale_count(self) -> Size { @confirmed_count + @unconfirmed.size }
@@ -79,6 +84,20 @@ fn Journal.report(self, take bales: List<Bale>) -> Report {
 // A report of the oldest bales that have no receipt.
 fn Journal.backlog_report(self, max_count: Size) -> Frozen<Report> {
   Frozen.of(@report(List.filled_by(min(@unconfirmed.size, max_count), at => @unconfirmed[at])))
+}
+
+// Returns the stop's last report, which it makes and saves the first time.
+fn Journal.last_report_for(edit self, stop: Stop) -> Frozen<Report> {
+  if @last_report is some(saved) and saved.watermark.time >= stop.from { return saved }
+  report = @backlog_report(@unconfirmed.size)
+
+  // This says where the report has each bale.
+  prove every number in @confirmed_count..@weighed.size {
+    report.bales[number - @confirmed_count] == @weighed[number]
+  }
+
+  @last_report = report
+  report
 }
 
 // The stop that the line is in. A clock that's set back doesn't return it to one that's over.
@@ -158,8 +177,13 @@ pub fn Line.weigh(edit self, material: Material, kilograms: Kilograms, now: Time
   @journal.report([bale])
 }
 
-// If a report is due, returns it: a fresh watermark, and the oldest bales that have no receipt.
-// During a stop it's the line's last report, which has all of them, so that any one copy is enough.
+// A report that's further off than the interval is due too, since the clock has been set back.
+fn Line.is_report_due(self, now: Time) -> Bool {
+  not (0 < @next_report_at - now <= report_interval)
+}
+
+// If a report is due, returns it. A regular one has a fresh watermark, and the oldest bales that
+// have no receipt.
 pub fn Line.tick(edit self, now: Time) -> Frozen<Report>? {
   // Whatever its clock has done, a line is never more than one interval from its next report, until
   // it has signed off.
@@ -174,7 +198,7 @@ pub fn Line.tick(edit self, now: Time) -> Frozen<Report>? {
   claim if result is some(report) {
     @journal.bears_out(report.value)
       and if (old @journal).current_stop(now) is some(stop) {
-        report.watermark.time >= stop.from and @journal.is_covered_by(report.value)
+        report.watermark.time >= stop.from and carries_whole_backlog(report.value, @journal)
       } else {
         report.watermark.time >= now
           and report.watermark.bale_count == @journal.confirmed_count + @journal.unconfirmed.size
@@ -186,25 +210,18 @@ pub fn Line.tick(edit self, now: Time) -> Frozen<Report>? {
   claim @journal.confirmed_count == old @journal.confirmed_count
   claim @journal.confirmed_time == old @journal.confirmed_time
 
-  // A report that's further off than the interval is due too, since the clock has been set back.
-  if 0 < @next_report_at - now <= report_interval { return none }
+  if not @is_report_due(now) { return none }
   @next_report_at = now + report_interval
   @journal.clock = max(@journal.clock, now)
-  stop = @journal.current_stop(now) else return @journal.backlog_report(batch_size)
-  if @journal.has_signed_off(now) { return none }
-  if @journal.last_report is some(saved) and saved.watermark.time >= stop.from { return saved }
-  report = @journal.backlog_report(@journal.unconfirmed.size)
-
-  // This says where the report has each bale.
-  prove every number in @journal.confirmed_count..@journal.weighed.size {
-    report.bales[number - @journal.confirmed_count] == @journal.weighed[number]
+  match @journal.current_stop(now) {
+    none => @journal.backlog_report(batch_size)
+    some(_) if @journal.has_signed_off(now) => none
+    some(stop) => @journal.last_report_for(stop)
   }
-
-  @journal.last_report = report
-  report
 }
 
-// Forgets the bales that a receipt covers. An old or repeated receipt changes nothing.
+// Forgets the bales that a receipt covers, and notes its watermark. If it's for the last report,
+// the line has signed off, and the repeats end. An old or repeated receipt changes nothing.
 pub fn Line.receive(edit self, receipt: Receipt) {
   require receipt.line == @journal.line and receipt.bale_count <= @journal.bale_count()
   claim @journal.confirmed_count == max(old @journal.confirmed_count, receipt.bale_count)

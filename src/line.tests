@@ -85,7 +85,7 @@ test "the last report is repeated every 30 seconds and after a crash, until the 
   expect line.numbers_resent(500_000).size == batch_size
 }
 
-test "only a receipt for the last report silences a line, and a crash doesn't undo that" {
+test "a line signs off only on a receipt for its last report, and a crash doesn't undo that" {
   var line = line_with_bales(3, [long_stop])
   earlier = Receipt { line: 2, bale_count: 3, watermark_time: 999 }
   _ = line.tick(1000)

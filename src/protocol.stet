@@ -5,7 +5,7 @@ import ./aggregator { Aggregator }
 import ./bales { Bale, Kilograms, Material, Span, Time, shift_at }
 import ./inbox { remembered_watermark_counts }
 import ./ledger { corrected_weight, weight }
-import ./line { Journal, Line, report_interval }
+import ./line { Journal, Line, carries_all_it_covers, report_interval }
 import ./maintenance { Schedule, Stop }
 import ./messages { Receipt, Report, Watermark }
 import ./records { Records, times_listed }
@@ -67,7 +67,7 @@ pub type Plant {
   claim every last in @last_reports {
     last.report.line < @lines.size
       and last.report.watermark.time >= last.stop.from
-      and @lines[last.report.line].journal.is_enough(last.report)
+      and carries_all_it_covers(last.report, @lines[last.report.line].journal)
   }
   // No watermark that has arrived is forgotten, even in a crash.
   claim every report in @delivered {
@@ -428,7 +428,7 @@ pub proof fn shift_is_final_once_it_waits_for_no_line(plant: Plant, shift: Size)
       and every inbox in records.inboxes { inbox.accounts_for(shift, records.ledger.shift_length) })
 }
 
-// A line only goes silent once it has accounted for every shift that ends during its stop.
+// A line only signs off once it has accounted for every shift that ends during its stop.
 pub proof fn no_shift_waits_for_a_signed_off_line(plant: Plant, id: Size, now: Time, shift: Size) {
   require id < plant.lines.size and plant.lines[id].journal.has_signed_off(now)
 
