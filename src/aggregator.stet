@@ -111,7 +111,9 @@ fn Aggregator.silent_lines(self) -> List<Size> {
   silent
 }
 
-// Those of them that aren't in maintenance.
+// The lines that are missing now, which are the silent ones that aren't in maintenance. A closed
+// shift's `named_lines` can differ, since maintenance excuses only a line that has accounted for
+// it.
 pub fn Aggregator.missing_lines(self) -> List<Size> {
   claim every line: Size {
     result.has(line)
@@ -135,7 +137,7 @@ pub fn Aggregator.tick(edit self, now: Time) {
   // apart from those that maintenance excuses.
   claim every shift in (old @records.ledger.closed.size)..@records.ledger.closed.size {
     now > (shift + 1) * @records.ledger.shift_length and every line: Size {
-      @records.ledger.closed[shift].missing_lines.has(line)
+      @records.ledger.closed[shift].named_lines.has(line)
         == (line < @records.inboxes.size
           and @records.silence(line) > @silence_limit
           and not @records.excuses(shift, line, now))

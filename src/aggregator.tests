@@ -19,10 +19,10 @@ fn bale_report(number: Size) -> Report {
   }
 }
 
-// Ticks, and returns the missing lines of each closed shift.
+// Ticks, and returns the lines that each closed shift names.
 fn Aggregator.closed_at(edit self, now: Time) -> List<List<Size>> {
   @tick(now)
-  @records.ledger.closed.map(closed => closed.missing_lines)
+  @records.ledger.closed.map(closed => closed.named_lines)
 }
 
 test "a receipt stops at the first bale that hasn't arrived" {

@@ -50,7 +50,7 @@ fn changes(plan: Plan, outcome: Outcome) -> List<Finding> {
   var changed = Set<Int>(), is_announced = List.filled(outcome.closed.size, false)
   for (_, news) in outcome.history {
     :closed(shift, named_lines) = news else continue
-    is_right = outcome.closed.get(shift)?.missing_lines == named_lines and not is_announced[shift]
+    is_right = outcome.closed.get(shift)?.named_lines == named_lines and not is_announced[shift]
     if is_right { is_announced[shift] = true } else { changed.add(shift) }
   }
 
@@ -89,7 +89,7 @@ fn miscounts(plan: Plan, outcome: Outcome) -> List<Finding> {
 
 fn bad_corrections(plan: Plan, outcome: Outcome) -> List<Finding> {
   var found = List<Finding>(), unused = Set.of(outcome.scales)
-  named_lines = outcome.closed.map(closed => Set.of(closed.missing_lines))
+  named_lines = outcome.closed.map(closed => Set.of(closed.named_lines))
   for correction in outcome.corrections {
     (shift, bale) = (correction.shift, correction.bale)
     is_right = unused.swap_remove(bale)
@@ -111,7 +111,7 @@ fn bad_closings(plan: Plan, outcome: Outcome) -> List<Finding> {
     end = (shift + 1) * plan.shift_length
     if closing.time <= end { found.push(:closed_early(shift)) }
 
-    var unseen = Set.of(closed.missing_lines)
+    var unseen = Set.of(closed.named_lines)
     for line, contact in closing.contacts {
       stops = periods.get(:stop(line)) else []
       latest_end = stops[..ended_count(stops, closing.time)].last()?.until else 0

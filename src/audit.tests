@@ -21,7 +21,7 @@ test "a shift that didn't close" {
 }
 
 test "a closed total that was edited" {
-  expect findings_after((edit outcome) => outcome.closed[2].missing_lines.push(0))
+  expect findings_after((edit outcome) => outcome.closed[2].named_lines.push(0))
     == [:changed(2), :wrongly_named(2, 0)]
 }
 
@@ -42,7 +42,7 @@ test "a shift after the work that was edited, or went from the books" {
   plan = Plan { ..calm, stops: [stop(1, 70m, 90m)] }
   var outcome = simulation.run(plan)
   expect outcome.closed.size == 4 and findings(plan, outcome) == []
-  outcome.closed[3].missing_lines.push(0)
+  outcome.closed[3].named_lines.push(0)
   expect findings(plan, outcome) == [:changed(3), :wrongly_named(3, 0)]
   outcome.closed.truncate(3)
   expect findings(plan, outcome) == [:changed(3)]
@@ -77,7 +77,7 @@ test "a correction to the wrong shift" {
 }
 
 test "a correction from a line that the total didn't name" {
-  expect findings_after((edit outcome) => outcome.closed[0].missing_lines.clear())
+  expect findings_after((edit outcome) => outcome.closed[0].named_lines.clear())
     is [:changed(0), :bad_correction(0, _), ..]
 }
 
@@ -94,7 +94,7 @@ test "a shift that closed without a watermark past its end" {
 }
 
 test "a total that names a line that the plant doesn't have" {
-  expect findings_after((edit outcome) => outcome.closed[2].missing_lines.push(3))
+  expect findings_after((edit outcome) => outcome.closed[2].named_lines.push(3))
     == [:changed(2), :wrongly_named(2, 3)]
 }
 
@@ -193,6 +193,6 @@ test "a shift that a stop interrupts needs a watermark from the stop's start" {
 test "a shift that names a line that was in maintenance throughout" {
   plan = Plan { ..calm, stops: [stop(1, 20m, 45m)] }
   var outcome = simulation.run(plan)
-  outcome.closed[1].missing_lines.push(1)
+  outcome.closed[1].named_lines.push(1)
   expect findings(plan, outcome) == [:changed(1), :named_in_maintenance(1, 1)]
 }

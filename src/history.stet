@@ -86,7 +86,7 @@ fn History.declare_missing(edit self, lines: [Size], now: Time) {
 fn History.note_closings(edit self, plan: Plan, records: Records, now: Time) {
   for shift in @progress.closed_count..records.ledger.closed.size {
     if not plan.is_worked(shift) { break }
-    named_lines = records.ledger.closed[shift].missing_lines
+    named_lines = records.ledger.closed[shift].named_lines
 
     // A line in maintenance isn't declared missing until a shift has to close without it.
     @declare_missing(named_lines, now)

@@ -52,7 +52,7 @@ fn is_declared_missing(history: [(Time, News)], line: Size) -> Bool {
 // This covers the shifts that close after the work too.
 fn expect_closings_to_agree_on_who_is_missing(plan: Plan, outcome: Outcome) {
   for shift, closing in outcome.closings {
-    named = outcome.closed[shift].missing_lines
+    named = outcome.closed[shift].named_lines
     expect named == Set.of(named).keys().sorted() and named.all(line => line < plan.line_count)
     for line in 0..Int(plan.line_count) {
       if named.has(line) {

@@ -7,7 +7,8 @@ pub type Totals { kilograms: Map<Material, Int> = Map() }
 
 pub fn Totals.of(self, material: Material) -> Int { @kilograms.get(material) else 0 }
 
-pub data ClosedShift { totals: Totals, missing_lines: List<Size> }
+// `named_lines` are those that it names as missing, whose bales the totals may lack.
+pub data ClosedShift { totals: Totals, named_lines: List<Size> }
 
 // A bale that arrived after its shift had closed.
 pub data Correction { shift: Int, bale: Bale }
@@ -95,11 +96,11 @@ pub fn Ledger.enter(edit self, bale: Bale) {
 }
 
 // Closes the oldest open shift.
-pub fn Ledger.close_next(edit self, take missing_lines: List<Size>) {
+pub fn Ledger.close_next(edit self, take named_lines: List<Size>) {
   claim @closed.size == old @closed.size + 1
-  claim @closed[old @closed.size].missing_lines == old missing_lines
+  claim @closed[old @closed.size].named_lines == old named_lines
   claim @entered == old @entered and @corrections == old @corrections
 
   totals = @open.swap_remove(@closed.size) else Totals {}
-  @closed.push(ClosedShift { totals, missing_lines })
+  @closed.push(ClosedShift { totals, named_lines })
 }

@@ -30,7 +30,7 @@ test "a straggler corrects the shift in which it was weighed, and leaves its tot
 test "a shift with no bales closes at zero, and names its missing lines" {
   var ledger = Ledger.new(100)
   ledger.close_next([1, 3])
-  expect ledger.closed == [ClosedShift { totals: Totals {}, missing_lines: [1, 3] }]
+  expect ledger.closed == [ClosedShift { totals: Totals {}, named_lines: [1, 3] }]
 }
 
 test "a bale from far in the future waits for its own shift" {

@@ -27,7 +27,7 @@ pub fn books(plan: Plan, outcome: Outcome) -> Text {
   var text = ""
   for shift, closed in outcome.closed {
     if not plan.is_worked(shift) { break }
-    text.add("{shift_title(plan, shift)}, {attendance(closed.missing_lines)}")
+    text.add("{shift_title(plan, shift)}, {attendance(closed.named_lines)}")
     if outcome.final_times.get(shift) is some(time) { text.add(", final at {clock(time)}") }
     text.add("\n")
     stragglers = (corrections.get(shift) else []).map(correction => correction.bale)
@@ -76,9 +76,9 @@ fn shift_title(plan: Plan, shift: Int) -> Text {
 fn standing(records: Records, shift: Size) -> Text {
   closed = records.ledger.closed.get(shift) else return "open"
   if records.final_times.get(shift) is some(time) {
-    "{attendance(closed.missing_lines)}, final at {clock(time)}"
+    "{attendance(closed.named_lines)}, final at {clock(time)}"
   } else {
-    "{attendance(closed.missing_lines)}, waiting for {line_list(records.awaited_lines(shift))}"
+    "{attendance(closed.named_lines)}, waiting for {line_list(records.awaited_lines(shift))}"
   }
 }
 

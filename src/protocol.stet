@@ -76,7 +76,7 @@ pub type Plant {
   }
   // A shift is only ever corrected by a line that it named as missing.
   claim every correction in @aggregator.records.ledger.corrections {
-    @aggregator.records.ledger.closed[correction.shift].missing_lines.has(correction.bale.line)
+    @aggregator.records.ledger.closed[correction.shift].named_lines.has(correction.bale.line)
   }
   // No shift that could be final is left waiting for a later step.
   claim @aggregator.records.is_finalized()
@@ -397,7 +397,7 @@ pub proof fn closed_total_is_complete(plant: Plant, bale: Bale) {
   spec shift = shift_at(bale.weighed_at, ledger.shift_length)
 
   require plant.scales.has(bale)
-  require shift < ledger.closed.size and not ledger.closed[shift].missing_lines.has(bale.line)
+  require shift < ledger.closed.size and not ledger.closed[shift].named_lines.has(bale.line)
 
   claim ledger.entered.has(bale)
   claim every correction in ledger.corrections { correction.bale != bale }

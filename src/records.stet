@@ -46,7 +46,7 @@ pub type Records {
   // Every line that a closed shift doesn't name as missing has accounted for it.
   claim every shift, closed in @ledger.closed {
     every line, inbox in @inboxes {
-      closed.missing_lines.has(line) or inbox.accounts_for(shift, @ledger.shift_length)
+      closed.named_lines.has(line) or inbox.accounts_for(shift, @ledger.shift_length)
     }
   }
   // A final shift is closed, and every line has accounted for it.

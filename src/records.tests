@@ -15,8 +15,8 @@ fn report(line: Size, numbers: [Size], time: Time, bale_count: Size) -> Report {
   }
 }
 
-fn Records.closed_count_at(edit self, now: Time, missing_lines: [Size] = []) -> Size {
-  @close_shifts(missing_lines, now)
+fn Records.closed_count_at(edit self, now: Time, silent_lines: [Size] = []) -> Size {
+  @close_shifts(silent_lines, now)
   @ledger.closed.size
 }
 

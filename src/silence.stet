@@ -15,7 +15,7 @@ pub spec fn time_up(steps: [Step]) -> Int {
 // Whether a shift that has closed since `earlier` names the line as missing.
 pub spec fn is_newly_named(line: Size, earlier: Aggregator, later: Aggregator) -> Bool {
   any shift, closed in later.records.ledger.closed {
-    shift >= earlier.records.ledger.closed.size and closed.missing_lines.has(line)
+    shift >= earlier.records.ledger.closed.size and closed.named_lines.has(line)
   }
 }
 

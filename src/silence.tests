@@ -13,6 +13,6 @@ test "a dead line is named once the short stints between crashes add up to over 
     Step { after: 5, action: :restart },
     Step { after: last_stint, action: :tick },
   ])
-  expect end.records.ledger.closed.map(closed => closed.missing_lines)
+  expect end.records.ledger.closed.map(closed => closed.named_lines)
     == if last_stint == 7 { [[1]] } else { [] }
 }

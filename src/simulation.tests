@@ -25,7 +25,7 @@ fn Outcome.totaled(self) -> Int {
 
 fn Outcome.corrected(self) -> Int { @corrections.sum(correction => correction.bale.kilograms) }
 
-fn Outcome.missing_lines(self) -> List<List<Size>> { @closed.map(closed => closed.missing_lines) }
+fn Outcome.named_lines(self) -> List<List<Size>> { @closed.map(closed => closed.named_lines) }
 
 fn Outcome.closing_times(self) -> List<Time> { @closings.map(closing => closing.time) }
 
@@ -60,7 +60,7 @@ test "on a bad network, corrections make up what the totals lack" {
 
 test "if every message is lost, shifts still close, and the bales come in after the recovery" {
   outcome = run(Plan { ..calm, faults: Faults { ..calm.faults, loss: 100 } })
-  expect outcome.closed.map(closed => closed.missing_lines) == [[0, 1, 2], [0, 1, 2], []]
+  expect outcome.closed.map(closed => closed.named_lines) == [[0, 1, 2], [0, 1, 2], []]
   expect outcome.corrections.size == outcome.scales.count(bale => bale.weighed_at < 40 * minute)
   expect outcome.totaled() + outcome.corrected() == outcome.weighed()
 }
@@ -132,7 +132,7 @@ test "a run lasts until a backlog of many batches is in" {
 test "a run lasts until every shift is final, even if no bale is outstanding" {
   faults = Faults { ..calm.faults, loss: 100 }
   outcome = run(Plan { ..idle, shift_length: 20 * minute + 1000, faults })
-  expect outcome.missing_lines() == [[0, 1, 2], [0, 1, 2], [0, 1, 2]]
+  expect outcome.named_lines() == [[0, 1, 2], [0, 1, 2], [0, 1, 2]]
   expect outcome.closings[2].time == 60 * minute + 10_000
   expect outcome.final_times.map((_, time) => time / 1000) == [3630, 3630, 3630]
 }

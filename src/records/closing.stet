@@ -24,7 +24,7 @@ pub fn Records.close_shifts(edit self, silent_lines: [Size], now: Time) {
   // Each shift that it closes is over, and names just the silent lines that aren't excused.
   claim every shift in (old @ledger.closed.size)..@ledger.closed.size {
     now > (shift + 1) * @ledger.shift_length and every line: Size {
-      @ledger.closed[shift].missing_lines.has(line)
+      @ledger.closed[shift].named_lines.has(line)
         == (silent_lines.has(line) and not @excuses(shift, line, now))
     }
   }

@@ -25,7 +25,7 @@ test "a missing line's total has the bales that came, and the rest correct it on
   records.add_report(report(1, [1], 10, 2))
   expect records.closed_count_at(150, [1]) == 1
   for _ in 0..2 { records.add_report(report(1, [0, 1], 160, 2)) }
-  expect records.ledger.closed[0].missing_lines == [1]
+  expect records.ledger.closed[0].named_lines == [1]
   expect records.ledger.total(0, :paper) == 500
   expect records.ledger.corrections.map(correction => correction.bale.number) == [0]
 }

@@ -7,7 +7,7 @@ import /src/outages { Outage }
 
 test "a line that's cut off is named, and what it weighed meanwhile comes in as corrections" {
   outcome = audited_run([cut(:line(1), 10m, 45m)])
-  expect outcome.missing_lines() == [[1], [1], []]
+  expect outcome.named_lines() == [[1], [1], []]
   stragglers = outcome.scales.filter(bale => {
     bale.line == 1 and 10 * minute <= bale.weighed_at < 40 * minute
   })
@@ -18,13 +18,13 @@ test "a line that's cut off is named, and what it weighed meanwhile comes in as 
 
 test "a cut that's shorter than the silence limit only holds the shift up" {
   outcome = audited_run([cut(:line(1), 1190s, 1250s)])
-  expect outcome.missing_lines() == [[], [], []]
+  expect outcome.named_lines() == [[], [], []]
   expect outcome.history.any(((time, news)) => news is :closed(0, _) and time > 1_250_000)
 }
 
 test "a crashed line weighs nothing, and still has its unsent bales when it restarts" {
   outcome = audited_run([cut(:line(0), 5m, 15m), crash(:line(0), 12m, 30m)])
-  expect outcome.missing_lines() == [[0], [], []]
+  expect outcome.named_lines() == [[0], [], []]
   expect outcome.corrections.size > 0
   expect not outcome.scales.any(bale => bale.line == 0 and 12 <= bale.weighed_at / minute < 30)
 }
@@ -46,18 +46,18 @@ test "an outage may outlast the work" {
 
 test "a crashed aggregator catches up, and blames no line" {
   outcome = audited_run([crash(:aggregator, 10m, 50m)])
-  expect outcome.missing_lines() == [[], [], []]
+  expect outcome.named_lines() == [[], [], []]
   expect outcome.history.all(((time, news)) => news is not :closed(_, _) or time > 50 * minute)
 }
 
 test "an aggregator that's cut off takes every line for missing" {
-  expect audited_run([cut(:aggregator, 10m, 30m)]).missing_lines() == [[0, 1, 2], [], []]
+  expect audited_run([cut(:aggregator, 10m, 30m)]).named_lines() == [[0, 1, 2], [], []]
 }
 
 test "a line that dies between the aggregator's restarts is still declared missing" {
   var outages: List<Outage> = [crash(:line(0), 19m, 50m)]
   for from in 10..50 by 2 { outages.push(crash(:aggregator, 1m * from, 1m * (from + 1))) }
-  expect audited_run(outages).missing_lines() == [[0], [0], []]
+  expect audited_run(outages).named_lines() == [[0], [0], []]
 
   // The aggregator is up in the odd minutes. With no bales to take in, each crash costs it the 10
   // seconds since its last check. It last heard the line just after 17:30, so by 23:00 it has
@@ -71,7 +71,7 @@ test "a shift closes even if the only line is dead, and the aggregator is never 
   for from in 600..3000 by 10 { outages.push(crash(:aggregator, 1s * from, 1s * (from + 1))) }
 
   outcome = run(Plan { ..calm, line_count: 1, outages })
-  expect outcome.missing_lines() == [[0], [0], []]
+  expect outcome.named_lines() == [[0], [0], []]
   expect outcome.closing_times()[0] < 22 * minute
 }
 
@@ -96,7 +96,7 @@ test "a dead line is missing within twice the limit of uptime, however that's br
   plan = Plan { ..calm, line_count: 1, shift_count: 1, shift_length: minute, outages }
   outcome = run(plan)
   expect audit.findings(plan, outcome) == []
-  expect outcome.closed[0].missing_lines == [0] and outcome.closing_times()[0] < end.ms()
+  expect outcome.closed[0].named_lines == [0] and outcome.closing_times()[0] < end.ms()
 }
 
 // What an outage does to messages and timers.

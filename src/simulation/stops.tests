@@ -105,7 +105,7 @@ test "a last report brings in a backlog of many batches" {
     stops: [stop(0, 15m, 50m)],
   })
 
-  expect outcome.missing_lines() == [[], [], []] and outcome.final_times[0] < 21 * minute
+  expect outcome.named_lines() == [[], [], []] and outcome.final_times[0] < 21 * minute
 }
 
 test "a last report that a crash holds up comes at the restart, and after a cut at the next repeat" {
