@@ -27,6 +27,12 @@ pub fn shift_at(time: Time, shift_length: Span) -> Int {
   time / shift_length
 }
 
+// Claims, spec functions and the audit work these two out for themselves, so that a slip here
+// shows.
+pub fn shift_start(shift: Int, shift_length: Span) -> Int { shift * shift_length }
+pub fn shift_end(shift: Int, shift_length: Span) -> Int { (shift + 1) * shift_length }
+
 expect shift_at(0, 100) == 0
 expect shift_at(99, 100) == 0
 expect shift_at(100, 100) == 1
+expect shift_start(2, 100) == 200 and shift_end(2, 100) == 300

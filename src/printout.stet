@@ -1,7 +1,7 @@
 // A run, in words. People count lines, shifts and bales from 1, so each number goes up by one here.
 import unicode
 import ./audit { Finding }
-import ./bales { Bale, Material, Time, shift_at }
+import ./bales { Bale, Material, Time, shift_at, shift_end, shift_start }
 import ./history { News }
 import ./ledger { ClosedShift, Ledger }
 import ./outages { Node }
@@ -69,8 +69,8 @@ pub fn verdict(findings: [Finding]) -> Text {
 }
 
 fn shift_title(plan: Plan, shift: Int) -> Text {
-  start = shift * plan.shift_length
-  "Shift {shift + 1}, {clock(start)} to {clock(start + plan.shift_length)}"
+  (start, end) = (shift_start(shift, plan.shift_length), shift_end(shift, plan.shift_length))
+  "Shift {shift + 1}, {clock(start)} to {clock(end)}"
 }
 
 fn standing(records: Records, shift: Size) -> Text {

@@ -5,7 +5,7 @@
 // This file takes in reports, and says which lines a shift waits for. Each part has one subject.
 part records/silence, records/closing, records/final_shifts
 
-import ./bales { Bale, Span, Time, shift_at }
+import ./bales { Bale, Span, Time, shift_at, shift_end, shift_start }
 import ./inbox { Inbox }
 import ./ledger { Ledger }
 import ./maintenance { Schedule }
@@ -152,10 +152,10 @@ fn Records.waits_for(self, shift: Size, line: Size) -> Bool {
   claim result == not @inboxes[line].accounts_for(shift, @ledger.shift_length)
 
   inbox = @inboxes[line]
-  (start, end) = (shift * @ledger.shift_length, (shift + 1) * @ledger.shift_length)
+  end = shift_end(shift, @ledger.shift_length)
   if inbox.watermark.time > end { return false }
   stop = inbox.schedule.stop_at(end) else return true
 
   // The schedule alone isn't enough, since the line's last report may never have arrived.
-  stop.from > max(start, inbox.watermark.time)
+  stop.from > max(shift_start(shift, @ledger.shift_length), inbox.watermark.time)
 }

@@ -48,7 +48,7 @@ fn Records.can_close_next(self, silent_lines: [Size], now: Time) -> Bool {
   claim result == @is_ready_to_close(silent_lines, now)
 
   shift = @ledger.closed.size
-  if now <= (shift + 1) * @ledger.shift_length { return false }
+  if now <= shift_end(shift, @ledger.shift_length) { return false }
   silent = Set.of(silent_lines)
   for line in 0..@inboxes.size {
     if not silent.has(line) and @waits_for(shift, line) { return false }
@@ -60,6 +60,6 @@ fn Records.can_close_next(self, silent_lines: [Size], now: Time) -> Bool {
 fn Records.is_excused(self, shift: Size, line: Size, now: Time) -> Bool {
   claim result == @excuses(shift, line, now)
 
-  end = (shift + 1) * @ledger.shift_length
+  end = shift_end(shift, @ledger.shift_length)
   (@is_in_maintenance(line, end) or @is_in_maintenance(line, now)) and not @waits_for(shift, line)
 }
