@@ -3,7 +3,7 @@ import unicode
 import ./audit { Finding }
 import ./bales { Bale, Material, Time, shift_at, shift_end, shift_start }
 import ./history { News }
-import ./ledger { ClosedShift, Ledger }
+import ./ledger { ClosedShift, Correction, Ledger }
 import ./outages { Node }
 import ./plan { Plan }
 import ./records { Records }
@@ -23,15 +23,14 @@ pub fn timeline(outcome: Outcome, until: Time? = none) -> Text {
 // A table for each shift that was worked.
 pub fn books(plan: Plan, outcome: Outcome) -> Text {
   weighed = outcome.scales.group_by(bale => shift_at(bale.weighed_at, plan.shift_length))
-  corrections = outcome.corrections.group_by(correction => correction.shift)
+  stragglers = stragglers_by_shift(outcome.corrections)
   var text = ""
   for shift, closed in outcome.closed {
     if not plan.is_worked(shift) { break }
-    text.add("{shift_title(plan, shift)}, {attendance(closed.named_lines)}")
-    if outcome.final_times.get(shift) is some(time) { text.add(", final at {clock(time)}") }
-    text.add("\n")
-    stragglers = (corrections.get(shift) else []).map(correction => correction.bale)
-    text.add("{shift_table(closed, stragglers, weighed.get(shift) else [])}\n")
+    final_time = outcome.final_times.get(shift)
+    text.add("{shift_title(plan, shift)}, {closed_standing(closed, final_time)}\n")
+    rows = weighed_rows(closed, stragglers.get(shift) else [], weighed.get(shift) else [])
+    text.add("{weight_table("weighed", rows)}\n")
   }
 
   text
@@ -40,13 +39,12 @@ pub fn books(plan: Plan, outcome: Outcome) -> Text {
 // A table for each shift worked that had begun. It's given nothing of the run but the snapshot.
 pub fn books_as_of(plan: Plan, snapshot: Snapshot) -> Text {
   ledger = snapshot.records.ledger
-  corrections = ledger.corrections.group_by(correction => correction.shift)
+  stragglers = stragglers_by_shift(ledger.corrections)
   var text = "Books as of {clock(snapshot.time)}\n\n"
   for shift in 0..=shift_at(snapshot.time, plan.shift_length) {
     if not plan.is_worked(shift) { break }
     text.add("{shift_title(plan, shift)}, {standing(snapshot.records, shift)}\n")
-    stragglers = (corrections.get(shift) else []).map(correction => correction.bale)
-    text.add("{sum_table(ledger, shift, stragglers)}\n")
+    text.add("{weight_table("sum", sum_rows(ledger, shift, stragglers.get(shift) else []))}\n")
   }
 
   text
@@ -75,41 +73,66 @@ fn shift_title(plan: Plan, shift: Int) -> Text {
 
 fn standing(records: Records, shift: Size) -> Text {
   closed = records.ledger.closed.get(shift) else return "open"
-  if records.final_times.get(shift) is some(time) {
-    "{attendance(closed.named_lines)}, final at {clock(time)}"
-  } else {
-    "{attendance(closed.named_lines)}, waiting for {line_list(records.awaited_lines(shift))}"
+  final_time = records.final_times.get(shift)
+  var text = closed_standing(closed, final_time)
+  if final_time is none {
+    text.add(", waiting for {line_list(records.awaited_lines(shift))}")
   }
+
+  text
 }
 
-fn shift_table(closed: ClosedShift, stragglers: [Bale], weighed: [Bale]) -> Text {
-  var rows: List<List<Text>> = [["  kg", "total", "corrections", "weighed"]]
-  for material in Material.all {
-    rows.push([
-      "  {material.name}",
-      closed.totals.of(material).with_commas(),
-      kilograms_of(material, stragglers).with_commas(),
-      kilograms_of(material, weighed).with_commas(),
+fn closed_standing(closed: ClosedShift, final_time: Time?) -> Text {
+  var text = attendance(closed.named_lines)
+  if final_time is some(time) { text.add(", final at {clock(time)}") }
+  text
+}
+
+fn stragglers_by_shift(corrections: [Correction]) -> Map<Int, List<Bale>> {
+  var stragglers = Map<Int, List<Bale>>()
+  for it in corrections { stragglers.get_or_insert(it.shift, []).push(it.bale) }
+  stragglers
+}
+
+// One line of a shift's table, in kilograms.
+data Row { name: Str, total: Int, corrections: Int, last_column: Int }
+
+// The last column is what the scales weighed.
+fn weighed_rows(closed: ClosedShift, stragglers: [Bale], weighed: [Bale]) -> List<Row> {
+  Material.all.map(material => Row {
+    name: material.name,
+    total: closed.totals.of(material),
+    corrections: kilograms_of(material, stragglers),
+    last_column: kilograms_of(material, weighed),
+  })
+}
+
+// The last column is the sum of the other two, and the last row is for all materials.
+fn sum_rows(ledger: Ledger, shift: Int, stragglers: [Bale]) -> List<Row> {
+  var rows = Material.all.map(material => {
+    sum_row(material.name, ledger.total(shift, material), kilograms_of(material, stragglers))
+  })
+
+  rows.push(sum_row("all", ledger.whole_total(shift), stragglers.sum(bale => bale.kilograms)))
+  rows
+}
+
+fn sum_row(name: Str, total: Int, corrections: Int) -> Row {
+  Row { name, total, corrections, last_column: total + corrections }
+}
+
+fn weight_table(last_heading: Str, rows: [Row]) -> Text {
+  var cells: List<List<Text>> = [["  kg", "total", "corrections", last_heading]]
+  for row in rows {
+    cells.push([
+      "  {row.name}",
+      row.total.with_commas(),
+      row.corrections.with_commas(),
+      row.last_column.with_commas(),
     ])
   }
 
-  unicode.format_table(rows, [:left, :right, :right, :right])
-}
-
-fn sum_table(ledger: Ledger, shift: Int, stragglers: [Bale]) -> Text {
-  var rows: List<List<Text>> = [["  kg", "total", "corrections", "sum"]]
-  for material in Material.all {
-    rows.push(
-      sum_row(material.name, ledger.total(shift, material), kilograms_of(material, stragglers))
-    )
-  }
-
-  rows.push(sum_row("all", ledger.whole_total(shift), stragglers.sum(bale => bale.kilograms)))
-  unicode.format_table(rows, [:left, :right, :right, :right])
-}
-
-fn sum_row(name: Str, total: Int, corrections: Int) -> List<Text> {
-  ["  {name}", total.with_commas(), corrections.with_commas(), (total + corrections).with_commas()]
+  unicode.format_table(cells, [:left, :right, :right, :right])
 }
 
 fn kilograms_of(material: Material, bales: [Bale]) -> Int {
