@@ -2,7 +2,7 @@
 import cli
 import io
 import ./audit
-import ./options { Options }
+import ./options { read_options }
 import ./plan { Plan }
 import ./printout
 import ./simulation { Outcome, Snapshot }
@@ -21,7 +21,7 @@ fn main() -> u8 {
     after simulation.run_with_snapshot(_, _) returned _ { audit.findings called }
   }
 
-  options = cli.read<Options>("baletally") catch e { return cli.report(e) }
+  options = read_options() catch e { return cli.report(e) }
   plan = options.plan()
   if options.as_of is some(time) {
     (outcome, snapshot) = simulation.run_with_snapshot(plan, time.ms())

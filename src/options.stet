@@ -1,5 +1,6 @@
 // The command line, and the plan that it asks for.
 import cli
+import system
 import time
 import ./maintenance { Stop }
 import ./network { Faults, Percent }
@@ -7,8 +8,13 @@ import ./outages { Node, Outage, Trouble }
 import ./plan { Count, Plan, PlannedStop }
 
 // These limits keep a slip of the keyboard from exhausting memory, or seeming to hang.
-const max_count = 1_000_000
-const max_time = 87600h
+const max_count = 1_000_000  // of lines, of random crashes, and of random cuts
+
+// A time that lengthens a run has to be within both of these.
+const max_years = 10
+const max_shift_lengths = 1_000_000
+
+const year = 365 * 24h
 
 type LineCount = Int where 1 <= it <= max_count
 type OutageCount = Int where 0 <= it <= max_count
@@ -39,22 +45,6 @@ pub data Options {
   timeline: Bool,   // first print each outage, closing and correction as it happened
   as_of: Elapsed?,  // print the books as the aggregator had them at this time
 }
-  where is_within_limits(shift_length * shifts, shift_length),
-    "--shifts must last at most 10y in all, and at most 1,000,000 shift lengths",
-    is_within_limits(max_delay, shift_length),
-    "--max-delay must be at most 10y, and at most 1,000,000 shift lengths",
-    is_within_limits(max_outage, shift_length),
-    "--max-outage must be at most 10y, and at most 1,000,000 shift lengths",
-    crash.all(window => is_within_limits(window.until, shift_length)),
-    "--crash must end within 10y, and within 1,000,000 shift lengths",
-    cut.all(window => is_within_limits(window.until, shift_length)),
-    "--cut must end within 10y, and within 1,000,000 shift lengths",
-    maintenance.all(stop => is_within_limits(stop.until, shift_length)),
-    "--maintenance must end within 10y, and within 1,000,000 shift lengths",
-    has_lines(lines, crash), "--crash names a line that the plant doesn't have",
-    has_lines(lines, cut), "--cut names a line that the plant doesn't have",
-    has_lines(lines, maintenance.map(stop => stop.window())),
-    "--maintenance names a line that the plant doesn't have"
 
 pub Options is cli.Cli {
   crash as "--crash NODE:FROM-UNTIL",
@@ -62,9 +52,60 @@ pub Options is cli.Cli {
   maintenance as "--maintenance LINE:FROM-UNTIL"
 }
 
+// Reads the command line. It fails if an option is bad, whether by itself or beside the others.
+pub fn read_options() -> Options {
+  options = cli.read<Options>("baletally")
+  if options.misfit() is some(message) {
+    fail cli.invalid("baletally", system.unquoted_line(message))
+  }
+
+  options
+}
+
+// Says why the options don't fit together, or returns none if they do.
+pub fn Options.misfit(self) -> Text? { @time_over_limits() else @unknown_line() }
+
+fn Options.time_over_limits(self) -> Text? {
+  (years, shift_lengths) = ("{max_years}y", "{max_shift_lengths.with_commas()} shift lengths")
+  limit = min(year * max_years, @shift_length * max_shift_lengths)
+  if @shift_length * @shifts > limit {
+    return "--shifts must last at most {years} in all, and at most {shift_lengths}"
+  }
+
+  for (option, length) in [("--max-delay", @max_delay), ("--max-outage", @max_outage)] {
+    if length > limit {
+      return "{option} must be at most {years}, and at most {shift_lengths}"
+    }
+  }
+
+  for (option, windows) in @windows_by_option() {
+    if windows.any(window => window.until > limit) {
+      return "{option} must end within {years}, and within {shift_lengths}"
+    }
+  }
+
+  none
+}
+
+fn Options.unknown_line(self) -> Text? {
+  for (option, windows) in @windows_by_option() {
+    if windows.any(window => window.node is :line(id) and id >= @lines) {
+      return "{option} names a line that the plant doesn't have"
+    }
+  }
+
+  none
+}
+
+fn Options.windows_by_option(self) -> List<(Text, List<Window>)> {
+  [("--crash", @crash), ("--cut", @cut), ("--maintenance", @maintenance.map(it => it.window()))]
+}
+
 // Outages that begin or end at the same instant do so in the order that they're listed here: those
 // of --crash and then of --cut, each as it was given, and then the random crashes and cuts.
 pub fn Options.plan(self) -> Plan {
+  require @misfit() is none
+
   var plan = Plan {
     seed: @seed,
     line_count: u32(@lines),
@@ -135,19 +176,11 @@ fn LineWindow.planned_stop(self) -> PlannedStop {
 // The simulation's clock counts whole milliseconds.
 fn is_in_order(from: Duration, until: Duration) -> Bool { from >= 0s and from.ms() < until.ms() }
 
-fn is_within_limits(length: Duration, shift_length: Duration) -> Bool {
-  length <= max_time and length <= shift_length * max_count
-}
-
 fn parse_node(name: Str) -> Node? {
   if name == "aggregator" { return :aggregator }
   number = try name.to_int()
   if number < 1 { return none }
   :line(try Size.of(number - 1))
-}
-
-fn has_lines(line_count: LineCount, windows: [Window]) -> Bool {
-  not windows.any(window => window.node is :line(id) and id >= line_count)
 }
 
 expect Window.read("2:7h-9h30m") == Window { node: :line(1), from: 7h, until: 570m }

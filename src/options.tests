@@ -53,8 +53,8 @@ test "each option reaches its own part of the plan" {
 // Why a command line is refused, or none if it's accepted. Nothing is run.
 fn refusal_of(command_line: Str) -> Text? {
   args = command_line.words().map(word => "{word}")
-  _ = cli.parse<Options>("baletally", args) catch e { return "{e}" }
-  none
+  options = cli.parse<Options>("baletally", args) catch e { return "{e}" }
+  options.misfit()
 }
 
 test "an absurd size is refused, by the option's name" {

@@ -31,6 +31,31 @@ test "sizes over the limits are refused" {
     == refusal("--shifts must last at most 10y in all, and at most 1,000,000 shift lengths")
 }
 
+test "of several options that don't fit the rest, the refusal is of the first in this order" {
+  misfits = [
+    (
+      "--shifts 10951",
+      "--shifts must last at most 10y in all, and at most 1,000,000 shift lengths",
+    ),
+    ("--max-delay 11y", "--max-delay must be at most 10y, and at most 1,000,000 shift lengths"),
+    ("--max-outage 11y", "--max-outage must be at most 10y, and at most 1,000,000 shift lengths"),
+    ("--crash 1:0s-11y", "--crash must end within 10y, and within 1,000,000 shift lengths"),
+    ("--cut 1:0s-11y", "--cut must end within 10y, and within 1,000,000 shift lengths"),
+    (
+      "--maintenance 1:0s-11y",
+      "--maintenance must end within 10y, and within 1,000,000 shift lengths",
+    ),
+    ("--crash 5:0s-1s", "--crash names a line that the plant doesn't have"),
+    ("--cut 5:0s-1s", "--cut names a line that the plant doesn't have"),
+    ("--maintenance 5:0s-1s", "--maintenance names a line that the plant doesn't have"),
+  ]
+
+  for at, (_, message) in misfits {
+    options = misfits[at..].reversed().map(((option, _)) => option).join(" ")
+    expect run_tool(options) == refusal(message)
+  }
+}
+
 test "a time for the books that makes no sense is refused" {
   expect run_tool("--as-of {each("soon", "90", "37000y", "-1h", "-1ns")}")
     == refusal("--as-of has to be a length of time, such as 250ms, 30s or 1h30m")
