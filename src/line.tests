@@ -124,3 +124,10 @@ test "a line can't weigh during a stop, even after a crash or with its clock set
   line.restart(150)
   expect not line.can_weigh(each(99, 150, 199)) and line.can_weigh(200)
 }
+
+test "a line whose clock once jumps into a stop can't weigh until that stop is over" {
+  var line = line_with_bales(0, [long_stop])
+  _ = line.tick(2000)
+  line.restart(100)
+  expect not line.can_weigh(each(100, 999, 499_999)) and line.can_weigh(500_000)
+}
