@@ -108,7 +108,7 @@ test "a last report brings in a backlog of many batches" {
   expect outcome.named_lines() == [[], [], []] and outcome.final_times[0] < 21 * minute
 }
 
-test "a last report that a crash holds up comes at the restart, and after a cut at the next repeat" {
+test "after a crash a last report comes at the restart, and after a cut at the next repeat" {
   (stops, from) = ([stop(0, 40s, 250s)], each(35s, 40s))
   expect report_times(stops, [crash(:line(0), from, 50s)]) == [0, 30, 50, 250, 280]
   expect report_times(stops, [cut(:line(0), from, 50s)]) == [0, 30, 70, 250, 280]
